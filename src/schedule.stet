@@ -1,0 +1,71 @@
+// Two-stage closing schedules. They're all whole numbers, as they are in the controller.
+import json { Json }
+
+// The bound keeps a position's arithmetic inside an Int.
+pub type Ticks = Int where 1 <= it <= 1_000_000_000
+pub type KneePercent = Int where 1 <= it <= 100
+
+// A gate position is in millionths of the opening that the gates started from.
+pub const start_position = 1_000_000
+pub type Position = Int where 0 <= it <= start_position
+
+// The gates close steadily to the knee in `first_ticks`, and from there to shut in `second_ticks`.
+pub data Schedule { first_ticks: Ticks, knee_percent: KneePercent, second_ticks: Ticks }
+
+pub fn Schedule.total_ticks(self) -> Int { @first_ticks + @second_ticks }
+
+// `tick` counts from when the gates start to move, so it's negative during the controller's delay.
+pub fn Schedule.position(self, tick: Int) -> Position {
+  claim if tick <= 0 { result == start_position }
+  claim if tick == @first_ticks { result * 100 == @knee_percent * start_position }
+  claim if tick >= @first_ticks + @second_ticks { result == 0 }
+
+  knee = @knee_percent * (start_position / 100)
+  if tick <= 0 {
+    start_position
+  } else if tick < @first_ticks {
+    start_position - (start_position - knee) * tick / @first_ticks
+  } else if tick < @total_ticks() {
+    knee - knee * (tick - @first_ticks) / @second_ticks
+  } else {
+    0
+  }
+}
+
+pub proof fn gates_never_reopen(schedule: Schedule, earlier: Int, later: Int) {
+  require earlier <= later
+  claim schedule.position(later) <= schedule.position(earlier)
+}
+
+// The values `from`, `from + step` and so on, up to and including `to`.
+pub data Range { from: Ticks, to: Ticks, step: Ticks = 1 } where from <= to, "from is above to"
+
+pub Range is Json
+
+pub fn Range.count(self) -> Int { (@to - @from) / @step + 1 }
+
+pub fn Range.values(self) -> List<Ticks> { List.filled_by(@count(), i => @from + i * @step) }
+
+// A sweep tries every combination of its three ranges.
+pub data Sweep { first_ticks: Range, knee_percent: Range, second_ticks: Range }
+  where knee_percent.to <= 100, "knee_percent can't go above 100"
+
+pub Sweep is Json
+
+pub fn Sweep.count(self) -> i128 {
+  i128(@knee_percent.count()) * @first_ticks.count() * @second_ticks.count()
+}
+
+// Lists the schedules by knee, then by first stage, then by second stage.
+pub fn Sweep.schedules(self) -> List<Schedule> {
+  var schedules = List<Schedule>()
+  for knee_percent in @knee_percent.values() {
+    for first_ticks in @first_ticks.values() {
+      for second_ticks in @second_ticks.values() {
+        schedules.push(Schedule { first_ticks, knee_percent, second_ticks })
+      }
+    }
+  }
+
+  schedules
+}
