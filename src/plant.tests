@@ -1,0 +1,37 @@
+import ./samples { example, example_file }
+
+test "the example is read, with defaults for what it leaves out" {
+  plant = example()
+  expect plant.sections.map(section => plant.max_pressure_in(section)) == [75.0, 270.0, 270.0]
+  expect plant.penstock_start() == 1
+  expect plant.accuracy == Accuracy {}
+}
+
+test "without a shaft, the whole pipe is the penstock" {
+  expect Plant { ..example(), surge_shaft: none }.penstock_start() == 0
+}
+
+fn refusal(from: Str, to: Str) -> Text {
+  _ = Plant.read(example_file.replace(from, to)) catch e { return "{e}" }
+  "accepted"
+}
+
+test "a plant that makes no sense is refused" {
+  expect refusal(`"max_pressure_m": 75`, `"max_presure_m": 75`).contains("max_presure_m")
+  expect refusal(`"length_m": 600`, `"length_m": 0`).contains("sections[1].length_m")
+  expect refusal(`"length_m": 600`, `"length_m": "NaN"`).contains("sections[1].length_m")
+  expect refusal(`"Penstock"`, `"Headrace"`).contains("the same name")
+  expect refusal(`"after": "Headrace"`, `"after": "Tunnel"`).contains("must name a section")
+  expect refusal(`"after": "Headrace"`, `"after": "Inlet pipe"`).contains("not the last")
+  expect refusal(`"floor_m": 392`, `"floor_m": 384`).contains("below the pipe")
+  expect refusal("[3, 7, 10]", "[]").contains("at least one starting flow")
+  expect refusal("[3, 7, 10]", "[3, -7]").contains("starting_flows_m3_s[1]")
+  expect refusal(`"min_pressure_m": 2`, `"min_pressure_m": -11`).contains("water boils")
+}
+
+test "a sweep's times are whole ticks" {
+  expect refusal(`"from": 50`, `"from": 50.5`).contains("sweep.first_ticks.from")
+  expect refusal(`"from": 50`, `"from": 0`).contains("sweep.first_ticks.from")
+  expect refusal(`"from": 50`, `"from": 500`).contains("from is above to")
+  expect refusal(`"to": 60`, `"to": 101`).contains("above 100")
+}
