@@ -1,0 +1,99 @@
+// A plant that's ready to simulate: its curves, its grid, and its steady state at each starting
+// flow. Both solvers start from here.
+import math { tau }
+import ./grid { Grid }
+import ./plant { Plant }
+import ./schedule { Schedule }
+import ./turbine { Curves }
+import ./units { gravity }
+
+// The turbine's curves have no opening that passes this starting flow, under the head that's left.
+pub data UnreachableFlow { flow: F64 }
+
+// Steady running, at the instant when the load is lost. A head is a level, like the reservoir's.
+pub data Start { flow: F64, opening: F64, heads: List<F64> }
+
+// What happens at time zero. In `:hold`, the gates stay still and the generator keeps the speed.
+pub type Event = close(Schedule) | hold
+
+pub type Model {
+  pub readonly plant: Plant,
+  pub readonly curves: Curves,
+  pub readonly grid: Grid,
+  pub readonly starts: List<Start>,
+}
+  claim @starts.size == @plant.starting_flows_m3_s.size
+  claim every i in 0..@starts.size { identical(@starts[i].flow, @plant.starting_flows_m3_s[i]) }
+
+pub fn Model.new(take plant: Plant) -> Model {
+  claim if succeeds { identical(result.plant, old plant) }
+
+  curves = Curves(plant.turbine)
+  grid = Grid(plant, rotor_time(plant, curves))
+  var starts = List<Start>()
+  for flow in plant.starting_flows_m3_s { starts.push(steady_start(plant, curves, grid, flow)) }
+  Model { plant, curves, grid, starts }
+}
+
+// The seconds in which the curves' largest torque would double the rotor's speed.
+fn rotor_time(plant: Plant, curves: Curves) -> F64 {
+  var torque = 0.0
+  for row in curves.torques {
+    for unit_torque in row { torque = max(torque, unit_torque.abs()) }
+  }
+
+  gross_head = (plant.reservoir_level_m - plant.tailwater_level_m).abs()
+  plant.turbine.inertia_kg_m2 * plant.turbine.speed_rpm * tau / 60.0 / (torque * gross_head)
+}
+
+fn steady_start(plant: Plant, curves: Curves, grid: Grid, flow: F64) -> Start {
+  claim if succeeds { identical(result.flow, flow) }
+
+  var heads = List<F64>(), head: F64 = plant.reservoir_level_m
+  for pipe in grid.pipes {
+    heads.push(head)
+    for _ in pipe.first..pipe.last {
+      head -= pipe.resistance * flow * flow
+      heads.push(head)
+    }
+  }
+
+  net_head = head - plant.tailwater_level_m
+  if not (net_head > 0.0) { fail UnreachableFlow { flow } }
+  opening = curves.opening_for(flow, net_head, plant.turbine.speed_rpm)
+    else fail UnreachableFlow { flow }
+  Start { flow, opening, heads }
+}
+
+pub fn Model.net_head(self, start: Start) -> F64 {
+  start.heads[start.heads.size - 1] - @plant.tailwater_level_m
+}
+
+// The node that the surge shaft stands on, which ends the headrace.
+pub fn Model.shaft_node(self) -> Size { @grid.pipes[@plant.penstock_start() - 1].last }
+
+// The head that changes the flow in the shaft by 1 m³/s in one step. The water there is taken as a
+// rigid column of its steady height.
+pub fn Model.shaft_inertia(self, start: Start, area: F64) -> F64 {
+  node = @shaft_node()
+  (start.heads[node] - @grid.nodes[node].elevation) / (gravity * area * @grid.time_step)
+}
+
+// The rpm that the unloaded rotor gains from 1 N·m in one step.
+pub fn Model.rotor_gain(self) -> F64 { @grid.time_step / @plant.turbine.inertia_kg_m2 * 60.0 / tau }
+
+// How many ticks an event is followed for.
+pub fn Model.ticks_for(self, event: Event) -> Int {
+  match event {
+    :close(schedule) => @plant.controller.delay_ticks + schedule.total_ticks() + @grid.follow_ticks
+    :hold => @grid.follow_ticks
+  }
+}
+
+// The gates' position at this many ticks after time zero. They move steadily between ticks.
+pub fn Model.position_at(self, event: Event, tick: Int) -> schedule.Position {
+  match event {
+    :close(closing) => closing.position(tick - @plant.controller.delay_ticks)
+    :hold => schedule.start_position
+  }
+}
