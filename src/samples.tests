@@ -1,6 +1,75 @@
 // Plants that several modules' tests share.
-import ./plant { Plant }
+import ./model { Event }
+import ./plant { Accuracy, Controller, Limits, Plant, Section }
+import ./schedule { Range, Schedule, Sweep, Ticks }
+import ./turbine { GateCurve, Turbine }
 
 pub const example_file: Str = embed "../examples/francis.json"
 
 pub fn example() -> Plant { Plant.read(example_file) }
+
+// The example on a coarse grid, with ticks of 100 ms, which is quick without optimizing.
+pub fn coarse_example() -> Plant {
+  var plant = example()
+  plant.sections[0].length_m = 360.0
+  plant.sections[2].length_m = 100.0
+  plant.controller = Controller { tick_ms: 100.0, delay_ticks: 2 }
+  plant.accuracy = Accuracy { penstock_reaches: 6 }
+  plant.turbine.inertia_kg_m2 = 70_000.0
+  plant.limits.max_speed_rpm = 740.0
+  plant.sweep = Sweep {
+    first_ticks: Range { from: 10, to: 90, step: 20 },
+    knee_percent: Range { from: 20, to: 50, step: 30 },
+    second_ticks: Range { from: 10, to: 130, step: 40 },
+  }
+
+  plant
+}
+
+// A level pipe with no friction, of 1 m² and 1,000 m, which a wave crosses in a second.
+pub fn ideal_section(name: Str) -> Section {
+  Section {
+    name,
+    length_m: 1000.0,
+    diameter_m: 1.1283791670955126,
+    wave_speed_m_s: 1000.0,
+    friction_factor: 0.0,
+    end_elevation_m: 0.0,
+    max_pressure_m: none,
+  }
+}
+
+// One ideal section with 1 m³/s under 400 m. Its turbine is a plain valve, whose flow and torque
+// don't depend on its speed, so the answers are in the textbooks.
+pub fn ideal_plant() -> Plant {
+  curve = GateCurve {
+    opening_percent: 100.0,
+    flow_factors: [0.02, 0.02],
+    torque_factors: [0.003, 0.003],
+  }
+
+  Plant {
+    ..example(),
+    reservoir_level_m: 400.0,
+    intake_elevation_m: 0.0,
+    tailwater_level_m: 0.0,
+    sections: [ideal_section("Pipe")],
+    surge_shaft: none,
+    turbine: Turbine {
+      diameter_m: 1.0,
+      speed_rpm: 600.0,
+      inertia_kg_m2: 5000.0,
+      speed_factors: [0.0, 2.0],
+      curves: [curve],
+    },
+    starting_flows_m3_s: [1.0],
+    limits: Limits { max_pressure_m: 600.0, min_pressure_m: 0.0, max_speed_rpm: 900.0 },
+    controller: Controller { tick_ms: 100.0 },
+    accuracy: Accuracy { penstock_reaches: 10 },
+  }
+}
+
+// Shuts the gates at one rate, in twice this many ticks.
+pub fn straight_closing(half_ticks: Ticks) -> Event {
+  :close(Schedule { first_ticks: half_ticks, knee_percent: 50, second_ticks: half_ticks })
+}

@@ -1,0 +1,112 @@
+// These compare the solver with results that are known in closed form.
+import math { tau }
+import ./plant { Plant, Section }
+import ./samples { coarse_example, ideal_plant, ideal_section, straight_closing }
+
+fn run(plant: Plant, event: Event) -> Trace {
+  model = Model(plant)
+  follow(model, model.starts[0], event)
+}
+
+fn Trace.at_turbine(self) -> Span { @pressures[@pressures.size - 1] }
+
+test "a sudden closing gives Joukowsky's rise, and then as deep a fall" {
+  trace = run(ideal_plant(), straight_closing(1))
+  rise = 1000.0 * 1.0 / 9.81
+  expect trace.at_turbine().high.is_near(400.0 + rise, 1e-6)
+  expect trace.at_turbine().low.is_near(400.0 - rise, 1e-6)
+  expect trace.pressures[0] == Span.at(400.0)
+}
+
+test "a slow closing peaks where Allievi's chain of equations does" {
+  // With z² the head over the steady one: z² + z₋² - 2 = 2ρ (y₋ z₋ - y z), a round trip apart.
+  rho = 1000.0 / (2.0 * 9.81 * 400.0)
+  var peak = 1.0
+  for phase in 1..=20 {
+    var z = 1.0, y = 1.0
+    for tick in phase..200 by 20 {
+      next_y = max(1.0 - F64(tick) / 80.0, 0.0)
+      z = -rho * next_y + ((rho * next_y).powi(2) + 2.0 - z * z + 2.0 * rho * y * z).sqrt()
+      y = next_y
+      peak = max(peak, z * z)
+    }
+  }
+
+  expect run(ideal_plant(), straight_closing(40)).at_turbine().high.is_near(400.0 * peak, 1e-6)
+}
+
+test "a joint passes on the share of a wave that its impedances give" {
+  // The wide section has a quarter of the impedance, so 2 × ¼ / (1 + ¼) of the rise goes into it.
+  wide = Section { ..ideal_section("Wide"), diameter_m: 2.0 * ideal_section("").diameter_m }
+  model = Model(Plant { ..ideal_plant(), sections: [wide, ideal_section("Narrow")] })
+  start = model.starts[0]
+  var state = State.steady(model, start)
+  for _ in 0..15 * model.grid.steps_per_tick {
+    state.send_waves(model)
+    state.meet_boundaries(model, start)
+    expect state.meet_turbine(model, 0.0)
+  }
+
+  expect state.heads[model.grid.pipes[0].last].is_near(400.0 + 0.4 * 1000.0 / 9.81, 1e-6)
+}
+
+fn plant_with_shaft(throttle: F64) -> Plant {
+  var plant = ideal_plant()
+  plant.sections = [ideal_section("Headrace"), ideal_section("Penstock")]
+  plant.surge_shaft = SurgeShaft {
+    after: "Headrace",
+    area_m2: 10.0,
+    throttle_s2_m5: throttle,
+    floor_m: 0.0,
+    top_m: 500.0,
+  }
+
+  plant
+}
+
+test "the shaft swings as far as the headrace's kinetic energy lifts it" {
+  level = run(plant_with_shaft(0.0), straight_closing(20)).shaft_level else panic("it has a shaft")
+
+  // The shaft's own column of 400 m shares the headrace's momentum: 1000 / 1 against 400 / 10.
+  swing = 1000.0 / (1000.0 + 40.0) * ((1000.0 + 40.0) / (9.81 * 10.0)).sqrt()
+  expect level.high.is_near(400.0 + swing, 0.01 * swing)
+  expect level.low.is_near(400.0 - swing, 0.01 * swing)
+}
+
+test "a throttle cuts the swing to the rigid column's root" {
+  level = run(plant_with_shaft(2.0), straight_closing(20)).shaft_level else panic("it has a shaft")
+
+  // Q² falls with the level z as d(Q²)/dz = -m (z + k Q²), where m = 2 g A / (1000 + 40).
+  m = 2.0 * 9.81 * 10.0 / 1040.0
+  k = 2.0
+  offset = 1.0 / (m * k * k)
+  z = level.high - 400.0
+  flow_squared = ((1000.0 / 1040.0).powi(2) - offset) * (-m * k * z).exp() + offset - z / k
+  expect z < 2.5 and flow_squared.abs() < 0.02
+}
+
+test "the rotor gains the momentum that the torque gives it" {
+  // With so wide a pipe the head stays put, and the torque falls with the opening in 8 s.
+  var plant = ideal_plant()
+  plant.sections[0].diameter_m = 100.0
+  opening = 1.0 / (0.02 * (9.81 * 400.0).sqrt())
+  torque = 0.003 * opening * 1000.0 * 9.81 * 400.0
+
+  // Each step takes the torque at its start, which adds half a step of 0.1 s.
+  gain = torque * (8.0 + 0.1) / 2.0 / 5000.0 * 60.0 / tau
+  expect run(plant, straight_closing(40)).peak_rpm.is_near(600.0 + gain, 0.001)
+}
+
+test "with the gates held still, steady flow stays steady" {
+  model = Model(coarse_example())
+  trace = follow(model, model.starts[each(0..3)], :hold)
+  expect trace.pressures.all(span => span.high - span.low < 1e-9)
+  expect trace.peak_rpm == 600.0 and not trace.left_curves
+}
+
+test "a run ends when the turbine leaves its curves" {
+  var plant = ideal_plant()
+  plant.turbine.speed_factors = [0.0, 0.165]
+  expect run(plant, straight_closing(200)).left_curves
+  expect not run(plant, straight_closing(10)).left_curves
+}
