@@ -1,0 +1,29 @@
+import ./samples { example }
+
+fn Surface.at(self, above_lowest: F64, unit_speed: F64) -> F64 {
+  @fixed_base
+    + @fixed_slope * above_lowest
+    + (@per_speed_base + @per_speed_slope * above_lowest) * unit_speed
+}
+
+test "a patch holds the operating point that bisection finds" {
+  curves = Curves(example().turbine)
+  for opening in [0.001, 0.1, 0.33, 0.85, 1.0] {
+    for rpm in [-600.0, 300.0, 600.0, 850.0, 1200.0] {
+      for shut_head in [-10.0, 60.0, 210.0, 500.0, 900.0] {
+        supply = Supply { shut_head, impedance: 57.0 }
+        found = find(curves, opening, rpm, supply)
+        expected = curves.operating_point(opening, rpm, supply)
+        expect (found is none) == (expected is none)
+        (some(patch), some(point)) = (found, expected) else continue
+
+        head = shut_head - 57.0 * point.flow
+        unit_speed = rpm / head.sqrt()
+        above_lowest = opening - patch.lowest_opening
+        expect patch.lowest_speed <= unit_speed <= patch.highest_speed
+        expect (patch.flow.at(above_lowest, unit_speed) * head.sqrt()).is_near(point.flow, 1e-9)
+        expect (patch.torque.at(above_lowest, unit_speed) * head).is_near(point.torque, 1e-5)
+      }
+    }
+  }
+}
