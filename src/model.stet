@@ -11,7 +11,7 @@ import ./units { gravity }
 pub data UnreachableFlow { flow: F64 }
 
 // Steady running, at the instant when the load is lost. A head is a level, like the reservoir's.
-pub data Start { flow: F64, opening: F64, heads: List<F64> }
+pub data Start { flow: F64, opening: F64, torque: F64, heads: List<F64> }
 
 // What happens at time zero. In `:hold`, the gates stay still and the generator keeps the speed.
 pub type Event = close(Schedule) | hold
@@ -60,9 +60,10 @@ fn steady_start(plant: Plant, curves: Curves, grid: Grid, flow: F64) -> Start {
 
   net_head = head - plant.tailwater_level_m
   if not (net_head > 0.0) { fail UnreachableFlow { flow } }
-  opening = curves.opening_for(flow, net_head, plant.turbine.speed_rpm)
-    else fail UnreachableFlow { flow }
-  Start { flow, opening, heads }
+  rpm = plant.turbine.speed_rpm
+  opening = curves.opening_for(flow, net_head, rpm) else fail UnreachableFlow { flow }
+  torque = curves.unit_torque(opening, rpm / net_head.sqrt()) * net_head
+  Start { flow, opening, torque, heads }
 }
 
 pub fn Model.net_head(self, start: Start) -> F64 {

@@ -70,8 +70,6 @@ fn Trace.record(edit self, model: Model, state: State) {
 }
 
 fn State.steady(model: Model, start: Start) -> State {
-  rpm = model.plant.turbine.speed_rpm
-  head = model.net_head(start)
   nodes = start.heads.size
   State {
     heads: start.heads,
@@ -83,8 +81,8 @@ fn State.steady(model: Model, start: Start) -> State {
     } else {
       start.heads[model.shaft_node()]
     },
-    rpm,
-    torque: model.curves.unit_torque(start.opening, rpm / head.sqrt()) * head,
+    rpm: model.plant.turbine.speed_rpm,
+    torque: start.torque,
   }
 }
 

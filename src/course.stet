@@ -1,0 +1,102 @@
+// What all the lanes share: one starting flow's constants, in single precision and in the form that
+// the inner loop wants.
+//
+// The lanes follow how far things are from steady running, which keeps small changes from being
+// rounded away beside large heads. Each node has a wave going down the pipe and one going up. Their
+// sum is the change in head, and their difference is the change in flow times the impedance.
+import ./limits { Gauge, gauges }
+import ./model { Model, Start }
+
+// Multiplying a change by one of these gives the share of the room that it uses.
+pub data Scales { high: F32 = 0.0, low: F32 = 0.0 }
+
+pub data Run {
+  first: Size,
+  last: Size,
+  steady_flow: F32,  // times the impedance, like every flow in a pipe
+  friction: F32,     // what a wave loses in a reach, over the square of such a flow
+}
+
+// Where the run that ends at `node` meets the next. With no flow into a shaft, its head is the
+// weighted sum of the two waves that arrive.
+pub data Joint { node: Size, down_weight: F32, up_weight: F32, shaft: Shaft? }
+
+pub data Shaft { impedance: F32, rise: F32, inertia: F32, throttle: F32 }
+
+pub data Course {
+  runs: List<Run>,
+  joints: List<Joint>,
+  node_scales: List<Scales>,
+  shaft_scales: Scales = Scales {},
+  speed_scale: F32 = 0.0,
+  opening: F32,
+  flow: F32,
+  impedance: F32,  // at the turbine
+  shut_head: F32,  // the net head, if the steady flow stopped at once
+  rpm: F32,
+  rotor_gain: F32,
+}
+
+pub fn Course.new(model: Model, start: Start) -> Course {
+  pipes = model.grid.pipes
+  impedance = pipes[pipes.size - 1].impedance
+  var course = Course {
+    runs: pipes.map(pipe => Run {
+      first: pipe.first,
+      last: pipe.last,
+      steady_flow: F32(pipe.impedance * start.flow),
+      friction: F32(pipe.resistance / (2.0 * pipe.impedance * pipe.impedance)),
+    }),
+    joints: List.filled_by(pipes.size - 1, i => joint_after(model, start, i)),
+    node_scales: List.filled(model.grid.nodes.size, Scales {}),
+    opening: F32(start.opening),
+    flow: F32(start.flow),
+    impedance: F32(impedance),
+    shut_head: F32(model.net_head(start) + impedance * start.flow),
+    rpm: F32(model.plant.turbine.speed_rpm),
+    rotor_gain: F32(model.rotor_gain()),
+  }
+
+  for gauge in gauges(model, start) {
+    match gauge.place {
+      :node(i) => course.node_scales[i].set(gauge)
+      :shaft => course.shaft_scales.set(gauge)
+      :rotor => course.speed_scale = scale_of(gauge)
+    }
+  }
+
+  course
+}
+
+fn scale_of(gauge: Gauge) -> F32 {
+  require gauge.room() > 0.0
+
+  F32(gauge.limit.sign / gauge.room())
+}
+
+fn Scales.set(edit self, gauge: Gauge) {
+  if gauge.limit is :low_pressure { @low = scale_of(gauge) } else { @high = scale_of(gauge) }
+}
+
+fn joint_after(model: Model, start: Start, pipe: Int) -> Joint {
+  above = model.grid.pipes[pipe]
+  below = model.grid.pipes[pipe + 1]
+  impedance = 1.0 / (1.0 / above.impedance + 1.0 / below.impedance)
+  var joint = Joint {
+    node: above.last,
+    down_weight: F32(2.0 * impedance / above.impedance),
+    up_weight: F32(2.0 * impedance / below.impedance),
+    shaft: none,
+  }
+
+  if model.plant.surge_shaft is some(shaft) and above.last == model.shaft_node() {
+    joint.shaft = Shaft {
+      impedance: F32(impedance),
+      rise: F32(model.grid.time_step / (2.0 * shaft.area_m2)),
+      inertia: F32(model.shaft_inertia(start, shaft.area_m2)),
+      throttle: F32(shaft.throttle_s2_m5),
+    }
+  }
+
+  joint
+}

@@ -1,0 +1,95 @@
+import ./plant { Plant }
+import ./samples { coarse_example, ideal_plant, straight_closing }
+import ./schedule { KneePercent, Schedule }
+import ./trace
+
+fn expect_agreement(plant: Plant, events: [Event]) -> List<Outcome> {
+  model = Model(plant)
+  start = model.starts[model.starts.size - 1]
+  outcomes = follow_all(model, start, events)
+  expect outcomes.size == events.size
+  for i, event in events {
+    plain = Outcome.of_trace(model, start, trace.follow(model, start, event))
+    expect outcomes[i].left_curves == plain.left_curves
+    expect outcomes[i].high_pressure.is_near(plain.high_pressure, 1e-4)
+    expect outcomes[i].low_pressure.is_near(plain.low_pressure, 1e-4)
+    expect outcomes[i].speed.is_near(plain.speed, 1e-4)
+  }
+
+  outcomes
+}
+
+fn swept(plant: Plant) -> List<Event> {
+  plant.sweep.schedules().map(schedule => Event.close(schedule))
+}
+
+test "the lanes agree with the plain solver, over two full blocks and a part of one" {
+  expect expect_agreement(coarse_example(), swept(coarse_example())).size == 40
+}
+
+type ShortTicks = Int where 1 <= it <= 150
+type Digit = Int where 0 <= it <= 9
+
+// Ways to vary the coarse example.
+data Changes {
+  flow: Digit,
+  inertia: Digit,
+  friction: Digit,
+  width: Digit,
+  tick: Digit,
+  delay: Digit,
+  shaft: (Digit, Digit)?,
+}
+
+fn varied(changes: Changes) -> Plant {
+  var plant = coarse_example()
+  plant.starting_flows_m3_s = [0.5 + F64(changes.flow)]
+  plant.turbine.inertia_kg_m2 += 30_000.0 * F64(changes.inertia)
+  plant.sections[0].friction_factor = 0.02 * F64(changes.friction)
+  plant.sections[1].diameter_m = 1.6 + 0.3 * F64(changes.width)
+  plant.controller.tick_ms = 100.0 * F64(1 + changes.tick % 3)
+  plant.controller.delay_ticks = changes.delay
+  if changes.shaft is some((area, throttle)) and edit plant.surge_shaft is some(shaft) {
+    shaft.area_m2 = 0.5 + 2.0 * F64(area)
+    shaft.throttle_s2_m5 = 0.1 * F64(throttle)
+  } else {
+    plant.surge_shaft = none
+  }
+
+  plant
+}
+
+test "they agree on other plants" (
+  changes: Changes,
+  first_ticks: ShortTicks,
+  knee_percent: KneePercent,
+  second_ticks: ShortTicks,
+) {
+  closing = Event.close(Schedule { first_ticks, knee_percent, second_ticks })
+  _ = expect_agreement(varied(changes), [closing, :hold])
+}
+
+test "a lane that leaves the curves stops there, and the others go on" {
+  var plant = ideal_plant()
+  plant.turbine.speed_factors = [0.152, 0.19]
+  events = [straight_closing(200), straight_closing(25), straight_closing(2)]
+
+  // The slow one runs off the top of the curves, and the fast one's hammer takes it off the bottom.
+  expect expect_agreement(plant, events).map(outcome => outcome.left_curves) == [true, false, true]
+}
+
+test "an outcome doesn't depend on its lane or its neighbors" {
+  model = Model(coarse_example())
+  start = model.starts[2]
+  events = swept(model.plant)
+  together = follow_all(model, start, events)
+  expect follow_all(model, start, events.reversed()).reversed() == together
+  expect follow_all(model, start, [events[21]]) == [together[21]]
+  expect follow_all(model, start, []) == []
+}
+
+test "with the gates held still, steady flow stays steady" {
+  model = Model(coarse_example())
+  outcome = follow_all(model, model.starts[each(0..3)], [:hold])[0]
+  expect outcome.margin() > 1.0 - 1e-4 and outcome.speed == 1.0 and not outcome.left_curves
+}
