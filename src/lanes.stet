@@ -1,5 +1,6 @@
 // The fast solver. Each SIMD lane follows one event, through the same equations as trace.stet.
 // course.stet says what its numbers mean.
+import arrays
 import parallel
 import ./course { Course, Joint, Run, Scales, Shaft }
 import ./limits { Outcome }
@@ -93,7 +94,7 @@ simd fn follow_block(model: Model, start: Start, course: Course, events: [Event]
       }
 
       // The reservoir's level doesn't change, so it sends each wave back upside down.
-      for k in 0..width { waves[1].down[k] = -waves[1].up[k] }
+      waves[1].down = arrays.map(waves[1].up, wave => -wave)
       for joint in course.joints {
         meet_joint(course, joint, edit waves, edit shafts, edit usage)
       }
@@ -168,21 +169,22 @@ inline fn send_waves(run: Run, scales: [Scales], edit waves: [Waves], edit usage
   steady_square = run.steady_flow * run.steady_flow
   var used = usage, carried = zeros
   for i in 0..scales.size {
-    var down = zeros, up = zeros, heads = zeros
+    var down = zeros, up = zeros, heads = zeros, sent = zeros
     for k in 0..width {
       (down[k], up[k]) = (waves[i + 1].down[k], waves[i + 1].up[k])
     }
 
-    for k in 0..width { waves[i + 1].down[k] = carried[k] }
     for k in 0..width {
       heads[k] = down[k] + up[k]
       flow = down[k] - up[k] + run.steady_flow
       drag = flow.mul_add(flow.abs(), -steady_square)
+      sent[k] = carried[k]
       carried[k] = drag.mul_add(-run.friction, down[k])
       up[k] = drag.mul_add(run.friction, up[k])
     }
 
-    for k in 0..width { waves[i].up[k] = up[k] }
+    waves[i + 1].down = sent
+    waves[i].up = up
     used.record(heads, scales[i])
   }
 
