@@ -27,7 +27,7 @@ test "both judges pass a run that touches a limit, and fail one that's past it o
     :low => trace.pressures[1].low = 2.0 - excess
     :shaft_high => trace.shaft_level = Span { low: 420.0, high: 445.0 + excess }
     :shaft_low => trace.shaft_level = Span { low: 392.0 - excess, high: 420.0 }
-    :rpm => trace.peak_rpm = 740.0 + excess
+    :rpm => trace.peak_rpm = 800.0 + excess
   }
 
   expect is_safe(model, trace) == (excess == 0.0)

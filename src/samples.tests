@@ -16,7 +16,7 @@ pub fn coarse_example() -> Plant {
   plant.controller = Controller { tick_ms: 100.0, delay_ticks: 2 }
   plant.accuracy = Accuracy { penstock_reaches: 6 }
   plant.turbine.inertia_kg_m2 = 70_000.0
-  plant.limits.max_speed_rpm = 740.0
+  plant.limits.max_speed_rpm = 800.0
   plant.sweep = Sweep {
     first_ticks: Range { from: 10, to: 90, step: 20 },
     knee_percent: Range { from: 20, to: 50, step: 30 },

@@ -1,0 +1,99 @@
+// Picks a schedule. The lanes propose it, and the plain solver has the last word.
+import ./limits { Outcome, is_safe }
+import ./model { Model }
+import ./schedule { Schedule }
+import ./trace { Trace, follow }
+
+// One of the swept schedules, with its trace from each starting flow.
+pub data Review { at: Size, traces: List<Trace> }
+
+spec fn is_best(outcomes: [Outcome], at: Int) -> Bool {
+  0 <= at < outcomes.size and outcomes[at].passes() and every other in outcomes {
+    if other.passes() { other.margin() <= outcomes[at].margin() }
+  }
+}
+
+// Of equals, it returns the first.
+fn best_passing(outcomes: [Outcome]) -> Size? {
+  claim if result is some(at) { is_best(outcomes, at) }
+  claim if result is none {
+    every outcome in outcomes { not outcome.passes() }
+  }
+
+  var best: Size? = none
+  for i, outcome in outcomes {
+    invariant if best is some(at) { is_best(outcomes[..i], at) }
+    invariant if best is none {
+      every earlier in outcomes[..i] { not earlier.passes() }
+    }
+
+    if not outcome.passes() { continue }
+    if best is some(at) and outcome.margin() <= outcomes[at].margin() { continue }
+    best = i
+  }
+
+  best
+}
+
+fn traces_of(model: Model, schedule: Schedule) -> List<Trace> {
+  claim result.size == model.starts.size
+  claim every i in 0..result.size {
+    if follow(model, model.starts[i], :close(schedule)) returns trace {
+      identical(result[i], trace)
+    }
+  }
+
+  var traces = List<Trace>()
+  for start in model.starts { traces.push(follow(model, start, :close(schedule))) }
+  traces
+}
+
+fn are_safe(model: Model, traces: [Trace]) -> Bool { traces.all(trace => is_safe(model, trace)) }
+
+// Returns the passing schedule with the most margin. The solvers round differently, so one that's
+// a hair from a limit may pass in the lanes and fail here. Its outcome is then corrected.
+pub fn recommend(model: Model, schedules: [Schedule], edit outcomes: [Outcome]) -> Review? {
+  require outcomes.size == schedules.size
+
+  claim if result is some(review) {
+    identical(review.traces, traces_of(model, schedules[review.at]))
+      and are_safe(model, review.traces)
+  }
+
+  claim if result is some(review) { is_best(outcomes, review.at) }
+  claim if result is none {
+    every outcome in outcomes { not outcome.passes() }
+  }
+
+  // No schedule is passed over without cause.
+  claim every i in 0..outcomes.size {
+    identical(outcomes[i], (old outcomes)[i]) or not are_safe(model, traces_of(model, schedules[i]))
+  }
+
+  loop {
+    at = try best_passing(outcomes)
+    traces = traces_of(model, schedules[at])
+    if are_safe(model, traces) { return Review { at, traces } }
+
+    outcomes[at] = outcome_of(model, traces)
+    if outcomes[at].passes() {
+      panic("an unsafe trace has a negative margin, or left the curves")
+    }
+  }
+}
+
+fn outcome_of(model: Model, traces: [Trace]) -> Outcome {
+  var worst = Outcome {}
+  for i, trace in traces {
+    worst = worst.worst_with(Outcome.of_trace(model, model.starts[i], trace))
+  }
+
+  worst
+}
+
+// For when nothing passes: of the schedules that stayed on the curves, the one that came closest.
+pub fn nearest_miss(model: Model, schedules: [Schedule], outcomes: [Outcome]) -> Review? {
+  at = try outcomes.find_min_by(outcome => (outcome.left_curves, -outcome.margin()))
+  if outcomes[at].left_curves { return none }
+  Review { at, traces: traces_of(model, schedules[at]) }
+}
