@@ -50,17 +50,26 @@ fn traces_of(model: Model, schedule: Schedule) -> List<Trace> {
 
 fn are_safe(model: Model, traces: [Trace]) -> Bool { traces.all(trace => is_safe(model, trace)) }
 
+// What a recommendation promises: no passing schedule has more margin, and the plain solver found
+// this one within every limit at every starting flow.
+pub spec fn is_sound(
+  model: Model,
+  schedules: [Schedule],
+  outcomes: [Outcome],
+  review: Review,
+) -> Bool {
+  is_best(outcomes, review.at)
+    and review.at < schedules.size
+    and identical(review.traces, traces_of(model, schedules[review.at]))
+    and are_safe(model, review.traces)
+}
+
 // Returns the passing schedule with the most margin. The solvers round differently, so one that's
 // a hair from a limit may pass in the lanes and fail here. Its outcome is then corrected.
 pub fn recommend(model: Model, schedules: [Schedule], edit outcomes: [Outcome]) -> Review? {
   require outcomes.size == schedules.size
 
-  claim if result is some(review) {
-    identical(review.traces, traces_of(model, schedules[review.at]))
-      and are_safe(model, review.traces)
-  }
-
-  claim if result is some(review) { is_best(outcomes, review.at) }
+  claim if result is some(review) { is_sound(model, schedules, outcomes, review) }
   claim if result is none {
     every outcome in outcomes { not outcome.passes() }
   }

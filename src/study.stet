@@ -1,0 +1,81 @@
+// Tries every schedule at every starting flow, and comes to a verdict.
+import ./choice { Review }
+import ./lanes
+import ./limits { Gauge, Outcome, gauges }
+import ./model { Event, Model, Start }
+import ./schedule { Schedule }
+import ./trace { follow }
+
+// With the gates held still, no pressure may stray by more than this share of the net head.
+const steady_tolerance = 1e-4
+
+// The results of more would take over 10 GB.
+pub const max_schedules = 100_000_000
+
+pub type Refusal =
+  | too_many_schedules
+  | no_room(flow: F64, gauge: Gauge)  // Steady running is already at a limit, or past it.
+  | unsteady(flow: F64)
+
+pub type Verdict = recommended(Review) | nearest_miss(Review) | all_left_curves
+
+pub data Study {
+  schedules: List<Schedule>,
+  outcomes: List<Outcome>,  // each schedule's worst, over the starting flows
+  verdict: Verdict,
+  drift: F64,  // the furthest that a pressure strayed with the gates held still
+}
+
+pub fn run(model: Model) -> Study {
+  claim if succeeds and result.verdict is :recommended(review) {
+    choice.is_sound(model, result.schedules, result.outcomes, review)
+  }
+
+  claim if succeeds and result.verdict is not :recommended(_) {
+    every outcome in result.outcomes { not outcome.passes() }
+  }
+
+  if model.plant.sweep.count() > max_schedules { fail Refusal.too_many_schedules }
+  var drift = 0.0
+  for start in model.starts {
+    if gauges(model, start).first_where(gauge => not (gauge.room() > 0.0)) is some(gauge) {
+      fail Refusal.no_room(start.flow, gauge)
+    }
+
+    drift = max(drift, drift_when_held(model, start))
+  }
+
+  schedules = model.plant.sweep.schedules()
+  var outcomes = sweep(model, schedules)
+  verdict: Verdict = if choice.recommend(model, schedules, edit outcomes) is some(review) {
+    :recommended(review)
+  } else if choice.nearest_miss(model, schedules, outcomes) is some(review) {
+    :nearest_miss(review)
+  } else {
+    :all_left_curves
+  }
+
+  Study { schedules, outcomes, verdict, drift }
+}
+
+// Fails unless steady flow stays steady, since no other result could be trusted.
+fn drift_when_held(model: Model, start: Start) -> F64 {
+  held = follow(model, start, :hold)
+  var drift = 0.0
+  for span in held.pressures { drift = max(drift, span.high - span.low) }
+  is_steady = not held.left_curves and drift <= steady_tolerance * model.net_head(start)
+  if not is_steady { fail Refusal.unsteady(start.flow) }
+  drift
+}
+
+fn sweep(model: Model, schedules: [Schedule]) -> List<Outcome> {
+  events = schedules.map(schedule => Event.close(schedule))
+  var worst = List.filled(schedules.size, Outcome {})
+  for start in model.starts {
+    for i, outcome in lanes.follow_all(model, start, events) {
+      worst[i] = worst[i].worst_with(outcome)
+    }
+  }
+
+  worst
+}
