@@ -91,7 +91,7 @@ pub fn recommend(model: Model, schedules: [Schedule], edit outcomes: [Outcome]) 
   }
 }
 
-fn outcome_of(model: Model, traces: [Trace]) -> Outcome {
+pub fn outcome_of(model: Model, traces: [Trace]) -> Outcome {
   var worst = Outcome {}
   for i, trace in traces {
     worst = worst.worst_with(Outcome.of_trace(model, model.starts[i], trace))

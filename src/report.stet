@@ -1,0 +1,118 @@
+// Puts a study into words and tables.
+import unicode
+import ./choice { Review }
+import ./limits { Gauge, Limit, Place, gauges }
+import ./model { Model }
+import ./schedule { Schedule }
+import ./study { Refusal, Study }
+
+pub fn text(model: Model, study: Study) -> Text {
+  var parts: List<Text> = [summary(model, study)]
+  match study.verdict {
+    :recommended(review) => parts.append(details(model, study, review, "Recommended"))
+    :nearest_miss(review) =>
+      parts.append(details(model, study, review, "Do not use. The nearest miss"))
+    :all_left_curves => parts.push("Every schedule takes the turbine beyond its curves.\n")
+  }
+
+  parts.join("\n")
+}
+
+fn summary(model: Model, study: Study) -> Text {
+  grid = model.grid
+  passing = study.outcomes.count(outcome => outcome.passes()).with_commas()
+  flows = model.starts.size.with_noun("starting flow", "starting flows")
+  reaches = (grid.nodes.size - grid.pipes.size).with_noun("reach", "reaches")
+  step = (grid.time_step * 1000.0).to_fixed(3)
+  change = (grid.wave_speed_error * 100.0).to_fixed(1)
+  """
+    Schedules that pass at {flows}: {passing} of {study.schedules.size.with_commas()}.
+    The pipe has {reaches}, with steps of {step} ms and wave speeds changed by up to {change}%.
+    Each run goes on for {seconds(model, grid.follow_ticks)} after the gates shut.
+    With the gates held still, every pressure stays within {study.drift.to_fixed(3)} m.
+
+    """
+}
+
+fn details(model: Model, study: Study, review: Review, title: Str) -> List<Text> {
+  margin = percent(choice.outcome_of(model, review.traces).margin())
+  [
+    "{title}, with a margin of {margin}:\n{stages(model, study.schedules[review.at])}",
+    closest_approaches(model, review),
+  ]
+}
+
+fn stages(model: Model, schedule: Schedule) -> Text {
+  knee = "close to {schedule.knee_percent}% of the starting opening in"
+  rows = [
+    stage(model, "wait", model.plant.controller.delay_ticks),
+    stage(model, knee, schedule.first_ticks),
+    stage(model, "close the rest of the way in", schedule.second_ticks),
+  ]
+
+  unicode.format_table(rows, [:left, :right, :right])
+}
+
+fn stage(model: Model, action: Str, ticks: Int) -> List<Text> {
+  ["  {action}", ticks.with_noun("tick", "ticks"), seconds(model, ticks)]
+}
+
+// For each starting flow and limit, the place with the least margin.
+fn closest_approaches(model: Model, review: Review) -> Text {
+  var rows: List<List<Text>> = [
+    ["Flow", "Opening", "Limit", "Reached", "Allowed", "Margin", "Where"],
+  ]
+  for i, start in model.starts {
+    trace = review.traces[i]
+    for limit in Limit.all {
+      candidates = gauges(model, start).filter(gauge => gauge.limit == limit)
+      gauge =
+        candidates.min_by(candidate => candidate.margin(trace)) else panic("each limit has a gauge")
+      is_first = limit is :high_pressure
+      rows.push([
+        if is_first { "{start.flow} m³/s" } else { "" },
+        if is_first { "{(start.opening * 100.0).to_fixed(1)}%" } else { "" },
+        limit.title,
+        amount(gauge, gauge.extreme(trace)),
+        amount(gauge, gauge.bound),
+        percent(gauge.margin(trace)),
+        place_name(model, gauge.place),
+      ])
+    }
+  }
+
+  unicode.format_table(rows, [:right, :right, :left, :right, :right, :right, :left])
+}
+
+pub fn refusal_text(model: Model, refusal: Refusal) -> Text {
+  match refusal {
+    :too_many_schedules => "the sweep has more than {study.max_schedules.with_commas()} schedules"
+    :no_room(flow, gauge) =>
+      "no schedule can pass: steady running at {flow} m³/s leaves no room to the "
+        + "{gauge.limit.title} limit ({place_name(model, gauge.place)}: "
+        + "{amount(gauge, gauge.steady)} against {amount(gauge, gauge.bound)})"
+    :unsteady(flow) => "the simulation doesn't stay steady at {flow} m³/s with the gates held still"
+  }
+}
+
+fn place_name(model: Model, place: Place) -> Text {
+  match place {
+    :node(node) => {
+      section = model.grid.pipes.partition_point(pipe => pipe.last < node)
+      "{model.plant.sections[section].name} at {model.grid.nodes[node].distance.to_fixed(0)} m"
+    }
+    :shaft => "surge shaft level"
+    :rotor => "rotor"
+  }
+}
+
+fn amount(gauge: Gauge, value: F64) -> Text {
+  "{value.to_fixed(1)} {if gauge.limit is :speed { "rpm" } else { "m" }}"
+}
+
+// It rounds down, so that a margin never looks better than it is.
+fn percent(margin: F64) -> Text { "{((margin * 1000.0).floor() / 10.0).to_fixed(1)}%" }
+
+fn seconds(model: Model, ticks: Int) -> Text {
+  "{(F64(ticks) * model.plant.controller.tick_ms / 1000.0).to_fixed(3)} s"
+}
