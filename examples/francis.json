@@ -66,8 +66,8 @@
   "limits": { "max_pressure_m": 270, "min_pressure_m": 2, "max_speed_rpm": 870 },
   "controller": { "tick_ms": 20, "delay_ticks": 10 },
   "sweep": {
-    "first_ticks": { "from": 50, "to": 430, "step": 20 },
+    "first_ticks": { "from": 90, "to": 300, "step": 10 },
     "knee_percent": { "from": 10, "to": 60, "step": 10 },
-    "second_ticks": { "from": 25, "to": 750, "step": 25 }
+    "second_ticks": { "from": 20, "to": 365, "step": 15 }
   }
 }

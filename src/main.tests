@@ -29,7 +29,8 @@ test "when nothing passes, it shows the nearest miss and recommends nothing" wit
     result = run_command("plant.json")
     expect result.exit_code == 1 and result.stdout.contains(": 0 of 40.")
     expect result.stdout.contains("Do not use. The nearest miss, with a margin of -")
-    expect not result.stdout.lower_ascii().contains("recommended")
+    expect not result.stdout.contains("Recommended")
+    expect result.stdout.count("@") == 1  // It's only in the chart's legend.
   })
 }
 

@@ -30,8 +30,8 @@ test "a plant that makes no sense is refused" {
 }
 
 test "a sweep's times are whole ticks" {
-  expect refusal(`"from": 50`, `"from": 50.5`).contains("sweep.first_ticks.from")
-  expect refusal(`"from": 50`, `"from": 0`).contains("sweep.first_ticks.from")
-  expect refusal(`"from": 50`, `"from": 500`).contains("from is above to")
+  expect refusal(`"from": 90`, `"from": 90.5`).contains("sweep.first_ticks.from")
+  expect refusal(`"from": 90`, `"from": 0`).contains("sweep.first_ticks.from")
+  expect refusal(`"from": 90`, `"from": 500`).contains("from is above to")
   expect refusal(`"to": 60`, `"to": 101`).contains("above 100")
 }

@@ -1,5 +1,6 @@
 // Puts a study into words and tables.
 import unicode
+import ./chart
 import ./choice { Review }
 import ./limits { Gauge, Limit, Place, gauges }
 import ./model { Model }
@@ -7,7 +8,12 @@ import ./schedule { Schedule }
 import ./study { Refusal, Study }
 
 pub fn text(model: Model, study: Study) -> Text {
-  var parts: List<Text> = [summary(model, study)]
+  recommended: Size? = if study.verdict is :recommended(review) { review.at } else { none }
+  var parts: List<Text> = [
+    summary(model, study),
+    chart.draw(model.plant.sweep, study.outcomes, recommended),
+  ]
+
   match study.verdict {
     :recommended(review) => parts.append(details(model, study, review, "Recommended"))
     :nearest_miss(review) =>

@@ -3,6 +3,19 @@ The pipe has 18 reaches, with steps of 50.000 ms and wave speeds changed by up t
 Each run goes on for 42.200 s after the gates shut.
 With the gates held still, every pressure stays within 0.000 m.
 
+   Knee at 20%      Knee at 50%
+10 │^^^^         10 │^^^^
+30 │^^^^         30 │^@▓▒
+50 │^███         50 │^▒..
+70 │^▓▒▒         70 │^...
+90 │^...         90 │^...
+   └┬───            └┬───
+    10               10
+
+Rows are the first stage's ticks, and columns are the second stage's.
+Passes:  ░▒▓█ from no margin up to the most   @ recommended
+Fails:   ^ high pressure   v low pressure   . speed   ? beyond the turbine's curves
+
 Recommended, with a margin of 21.0%:
   wait                                      2 ticks  0.200 s
   close to 50% of the starting opening in  30 ticks  3.000 s
