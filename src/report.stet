@@ -4,6 +4,7 @@ import ./chart
 import ./choice { Review }
 import ./limits { Gauge, Limit, Place, gauges }
 import ./model { Model }
+import ./profile
 import ./schedule { Schedule }
 import ./study { Refusal, Study }
 
@@ -45,6 +46,7 @@ fn details(model: Model, study: Study, review: Review, title: Str) -> List<Text>
   [
     "{title}, with a margin of {margin}:\n{stages(model, study.schedules[review.at])}",
     closest_approaches(model, review),
+    profile.draw(model, review.traces),
   ]
 }
 

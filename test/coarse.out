@@ -31,3 +31,25 @@ Recommended, with a margin of 21.0%:
 10 m³/s    93.0%  high pressure    255.3 m    270.0 m   21.0%  Inlet pipe at 1060 m
                   low pressure     415.5 m    392.0 m   85.2%  surge shaft level
                   speed          752.3 rpm  800.0 rpm   23.8%  rotor
+
+Pressure extremes over all the starting flows, between the limits [ and ]:
+Section       From      To   Lowest  Highest  2.0 m                                270.0 m
+Headrace       0 m    60 m   20.0 m   23.9 m  [··██·······]
+              60 m   120 m   21.7 m   27.5 m  [··██·······]
+             120 m   180 m   23.3 m   31.1 m  [··███······]
+             180 m   240 m   25.1 m   34.6 m  [···██······]
+             240 m   300 m   26.8 m   38.0 m  [···███·····]
+             300 m   360 m   28.6 m   41.4 m  [···███·····]
+Penstock     360 m   420 m   30.4 m   60.8 m  [····█████·································]
+             420 m   480 m   43.4 m   79.5 m  [······██████······························]
+             480 m   540 m   56.3 m   97.5 m  [········███████···························]
+             540 m   600 m   69.4 m  115.1 m  [··········████████························]
+             600 m   660 m   82.5 m  134.1 m  [············█████████·····················]
+             660 m   720 m   95.8 m  153.6 m  [··············██████████··················]
+             720 m   780 m  109.5 m  173.0 m  [················███████████···············]
+             780 m   840 m  123.6 m  192.3 m  [···················████████████···········]
+             840 m   900 m  138.2 m  211.6 m  [·····················█████████████········]
+             900 m   960 m  153.1 m  230.9 m  [·······················██████████████·····]
+Inlet pipe   960 m  1010 m  168.4 m  243.1 m  [··························█████████████···]
+            1010 m  1060 m  172.9 m  255.3 m  [··························███████████████·]
+The surge shaft's level swings from 415.5 m to 426.2 m. Its floor is at 392.0 m and its top at 445.0 m.
