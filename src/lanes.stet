@@ -1,6 +1,5 @@
 // The fast solver. Each SIMD lane follows one event, through the same equations as trace.stet.
 // course.stet says what its numbers mean.
-import arrays
 import parallel
 import ./course { Course, Joint, Run, Scales, Shaft }
 import ./limits { Outcome }
@@ -62,6 +61,9 @@ simd fn follow_block(model: Model, start: Start, course: Course, events: [Event]
   var turbines = Turbines { torque: [F32(start.torque); width] }
   var shafts = Shafts {}, usage = Usage {}
   var outcomes = List.filled(events.size, Outcome {})
+
+  // `running` has a bit for each lane with no outcome yet, and `moving` for each with open gates.
+  // `from` and `to` are the openings as a tick starts and ends.
   var running = (u32(1) << events.size) - 1
   var from = zeros, to = zeros, rotor_gain = zeros, end_ticks = [0; width]
   for lane, event in events {
@@ -89,12 +91,12 @@ simd fn follow_block(model: Model, start: Start, course: Course, events: [Event]
       for lane in bits_of(lost) {
         outcomes[lane] = Outcome { ..outcome_of(course, usage, turbines, lane), left_curves: true }
         (from[lane], to[lane]) = (0.0, 0.0)
-        running &= ~lost
-        moving &= ~lost
       }
 
-      // The reservoir's level doesn't change, so it sends each wave back upside down.
-      waves[1].down = arrays.map(waves[1].up, wave => -wave)
+      running &= ~lost
+      moving &= ~lost
+
+      meet_reservoir(edit waves[1])
       for joint in course.joints {
         meet_joint(course, joint, edit waves, edit shafts, edit usage)
       }
@@ -127,6 +129,7 @@ simd fn follow_block(model: Model, start: Start, course: Course, events: [Event]
   outcomes
 }
 
+// Goes through the positions of a mask's set bits.
 data Bits { left: u32 }
 
 Bits is Iterator {
@@ -189,6 +192,11 @@ inline fn send_waves(run: Run, scales: [Scales], edit waves: [Waves], edit usage
   }
 
   usage = used
+}
+
+// The reservoir's level doesn't change, so it sends each wave back upside down.
+inline fn meet_reservoir(edit waves: Waves) {
+  for k in 0..width { waves.down[k] = -waves.up[k] }
 }
 
 inline fn meet_joint(
