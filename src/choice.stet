@@ -4,6 +4,13 @@ import ./model { Model }
 import ./schedule { Schedule }
 import ./trace { Trace, follow }
 
+// Little damps the waves between shut gates and the reservoir, so their echoes can line up long
+// after a sweep's run has ended. A review follows them for this many times as long.
+pub const review_factor = 10
+
+// The solvers round differently, so their margins may differ by this much.
+const rounding = 1e-4
+
 // One of the swept schedules, with its trace from each starting flow.
 pub data Review { at: Size, traces: List<Trace> }
 
@@ -35,23 +42,28 @@ fn best_passing(outcomes: [Outcome]) -> Size? {
   best
 }
 
+fn extra_ticks(model: Model) -> Int { (review_factor - 1) * model.grid.follow_ticks }
+
 fn traces_of(model: Model, schedule: Schedule) -> List<Trace> {
   claim result.size == model.starts.size
   claim every i in 0..result.size {
-    if follow(model, model.starts[i], :close(schedule)) returns trace {
+    if follow(model, model.starts[i], :close(schedule), extra_ticks(model)) returns trace {
       identical(result[i], trace)
     }
   }
 
   var traces = List<Trace>()
-  for start in model.starts { traces.push(follow(model, start, :close(schedule))) }
+  for start in model.starts {
+    traces.push(follow(model, start, :close(schedule), extra_ticks(model)))
+  }
+
   traces
 }
 
 fn are_safe(model: Model, traces: [Trace]) -> Bool { traces.all(trace => is_safe(model, trace)) }
 
 // What a recommendation promises: no passing schedule has more margin, and the plain solver found
-// this one within every limit at every starting flow.
+// this one within every limit at every starting flow, with the margin that it was chosen for.
 pub spec fn is_sound(
   model: Model,
   schedules: [Schedule],
@@ -62,10 +74,12 @@ pub spec fn is_sound(
     and review.at < schedules.size
     and identical(review.traces, traces_of(model, schedules[review.at]))
     and are_safe(model, review.traces)
+    and outcome_of(model, review.traces).margin() >= outcomes[review.at].margin() - rounding
 }
 
-// Returns the passing schedule with the most margin. The solvers round differently, so one that's
-// a hair from a limit may pass in the lanes and fail here. Its outcome is then corrected.
+// Returns the passing schedule with the most margin. If a review finds less margin than the lanes
+// did, it corrects that outcome and picks again. A longer run can only lose margin, so the
+// schedules further down need no review.
 pub fn recommend(model: Model, schedules: [Schedule], edit outcomes: [Outcome]) -> Review? {
   require outcomes.size == schedules.size
 
@@ -76,18 +90,20 @@ pub fn recommend(model: Model, schedules: [Schedule], edit outcomes: [Outcome]) 
 
   // No schedule is passed over without cause.
   claim every i in 0..outcomes.size {
-    identical(outcomes[i], (old outcomes)[i]) or not are_safe(model, traces_of(model, schedules[i]))
+    identical(outcomes[i], (old outcomes)[i])
+      or identical(outcomes[i], outcome_of(model, traces_of(model, schedules[i])))
   }
 
   loop {
     at = try best_passing(outcomes)
     traces = traces_of(model, schedules[at])
-    if are_safe(model, traces) { return Review { at, traces } }
-
-    outcomes[at] = outcome_of(model, traces)
-    if outcomes[at].passes() {
-      panic("an unsafe trace has a negative margin, or left the curves")
+    reviewed = outcome_of(model, traces)
+    if are_safe(model, traces) != reviewed.passes() { panic("the margins and the limits agree") }
+    if reviewed.passes() and reviewed.margin() >= outcomes[at].margin() - rounding {
+      return Review { at, traces }
     }
+
+    outcomes[at] = reviewed
   }
 }
 

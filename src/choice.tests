@@ -1,4 +1,5 @@
-import ./samples { coarse_example }
+import ./plant { Plant, Section }
+import ./samples { coarse_example, ideal_plant, ideal_section }
 
 const safe = Schedule { first_ticks: 50, knee_percent: 20, second_ticks: 90 }
 const slam = Schedule { first_ticks: 5, knee_percent: 20, second_ticks: 5 }
@@ -27,6 +28,27 @@ test "one starting flow is enough to rule a schedule out, wherever it's listed" 
   expect recommend(Model(plant), [slam], edit outcomes) is not none
   plant.starting_flows_m3_s.insert(each(0..3), 10.0)
   expect recommend(Model(plant), [slam], edit outcomes) is none
+}
+
+test "a schedule with less margin than the lanes gave it loses its place" {
+  better = Schedule { first_ticks: 30, knee_percent: 50, second_ticks: 50 }
+  var outcomes = [0.9, 0.2].map(with_margin)
+  expect recommend(Model(coarse_example()), [safe, better], edit outcomes)?.at == 1
+  expect 0.0 < outcomes[0].margin() < 0.2
+}
+
+test "echoes that line up after the sweep's run has ended still rule a schedule out" {
+  var plant = ideal_plant()
+  plant.sections.push(Section { ..ideal_section("Narrow"), length_m: 300.0, diameter_m: 1.1 })
+  model = Model(plant)
+  early = follow(model, model.starts[0], :close(slam))
+  peak = early.pressures.map(span => span.high).max() else panic("a pipe has nodes")
+
+  plant.limits.max_pressure_m = peak + 1.0
+  tight = Model(plant)
+  var outcomes: List<Outcome> = [outcome_of(tight, [early])]
+  expect outcomes[0].passes()
+  expect recommend(tight, [slam], edit outcomes) is none
 }
 
 test "the nearest miss is one that stayed on the curves" {

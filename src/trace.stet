@@ -34,7 +34,7 @@ data State {
   torque: F64,
 }
 
-pub fn follow(model: Model, start: Start, event: Event) -> Trace {
+pub fn follow(model: Model, start: Start, event: Event, extra_ticks: Int = 0) -> Trace {
   var state = State.steady(model, start)
   var trace = Trace {
     pressures: List.filled_by(start.heads.size, i => Span.at(state.pressure(model, i))),
@@ -43,7 +43,7 @@ pub fn follow(model: Model, start: Start, event: Event) -> Trace {
   }
 
   steps = model.grid.steps_per_tick
-  for tick in 0..model.ticks_for(event) {
+  for tick in 0..model.ticks_for(event) + extra_ticks {
     from = F64(model.position_at(event, tick)) / F64(start_position)
     to = F64(model.position_at(event, tick + 1)) / F64(start_position)
     for step in 1..=steps {
