@@ -33,6 +33,11 @@ test "a slow closing peaks where Allievi's chain of equations does" {
   }
 
   expect run(ideal_plant(), straight_closing(40)).at_turbine().high.is_near(400.0 * peak, 1e-6)
+
+  // With four steps in a tick, the gates have to move steadily between ticks to give the same.
+  var plant = ideal_plant()
+  plant.controller.tick_ms = 400.0
+  expect run(plant, straight_closing(10)).at_turbine().high.is_near(400.0 * peak, 1e-6)
 }
 
 test "a joint passes on the share of a wave that its impedances give" {
