@@ -9,6 +9,9 @@
   and starting flow, and a schedule's margin is the least of its three.
 - **What is the tolerance for steady flow?** Here it's 0.01% of the net head, with the generator
   still on the grid. Without its load, a turbine speeds up even though its gates are still.
+- **For how long must the limits hold?** Here the sweep follows the shut gates for one swing of the
+  shaft or ten periods of the pipe, whichever is longer, and the winner for ten times that. So the
+  chart may show another schedule as passing that a late echo would fail.
 - **Which files does the laboratory supply?** None came with SPEC.md. The format is this program's
   own, and the example plant is invented.
 
@@ -20,3 +23,20 @@
 4. With the gates held still, steady flow stays steady.
 5. A schedule never passes on a guess about what my turbine does beyond its curves.
 6. A schedule's result doesn't depend on which other schedules were tried beside it.
+
+## Other rules
+- The shaft's top counts as a high pressure limit, and its floor as a low one.
+- Touching a limit passes. But if steady running already touches one, there's no room to measure a
+  margin in, so nothing is swept, and the command names the place and exits with 1.
+- Of schedules with equal margins, the lowest knee wins, then the shortest first stage, then the
+  shortest second. Margins within 0.01 points of each other, or of zero, may fall either way.
+- A printed margin is rounded down.
+- A run stops where the turbine leaves its curves. The chart shows `?` if it had broken no limit by
+  then. Any other failure is marked by the limit that it's furthest past.
+- When nothing passes, the nearest miss is shown, from among the schedules that stay on the curves.
+- Shut gates pass no water and give no torque. Below the first curve, both fall in a straight line.
+- A starting flow gets the smallest opening that passes it, and is refused if there's none.
+- Curves whose flow falls as the head rises, like a pump-turbine's S, are refused.
+- A plant is refused if it would need over a million reaches, a billion steps in a run or a hundred
+  million schedules, since it couldn't finish or fit in memory. A quantity can be up to a billion in
+  size, and one that has to be positive can be down to a millionth.
