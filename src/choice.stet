@@ -29,6 +29,7 @@ fn best_passing(outcomes: [Outcome]) -> Size? {
 
   var best: Size? = none
   for i, outcome in outcomes {
+    // `best` is the answer for the outcomes so far.
     invariant if best is some(at) { is_best(outcomes[..i], at) }
     invariant if best is none {
       every earlier in outcomes[..i] { not earlier.passes() }
