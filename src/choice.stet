@@ -2,7 +2,7 @@
 import ./limits { Outcome, is_safe }
 import ./model { Model }
 import ./schedule { Schedule }
-import ./trace { Trace, follow }
+import ./trace { Trace, follow_each }
 
 // Little damps the waves between shut gates and the reservoir, so their echoes can line up long
 // after a sweep's run has ended. A review follows them for this many times as long.
@@ -46,19 +46,7 @@ fn best_passing(outcomes: [Outcome]) -> Size? {
 fn extra_ticks(model: Model) -> Int { (review_factor - 1) * model.grid.follow_ticks }
 
 fn traces_of(model: Model, schedule: Schedule) -> List<Trace> {
-  claim result.size == model.starts.size
-  claim every i in 0..result.size {
-    if follow(model, model.starts[i], :close(schedule), extra_ticks(model)) returns trace {
-      identical(result[i], trace)
-    }
-  }
-
-  var traces = List<Trace>()
-  for start in model.starts {
-    traces.push(follow(model, start, :close(schedule), extra_ticks(model)))
-  }
-
-  traces
+  follow_each(model, :close(schedule), extra_ticks(model))
 }
 
 fn are_safe(model: Model, traces: [Trace]) -> Bool { traces.all(trace => is_safe(model, trace)) }

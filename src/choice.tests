@@ -1,5 +1,6 @@
 import ./plant { Plant, Section }
 import ./samples { coarse_example, ideal_plant, ideal_section }
+import ./trace { follow }
 
 const safe = Schedule { first_ticks: 50, knee_percent: 20, second_ticks: 90 }
 const slam = Schedule { first_ticks: 5, knee_percent: 20, second_ticks: 5 }

@@ -1,7 +1,7 @@
 import ./plant { Plant }
-import ./samples { coarse_example, ideal_plant, straight_closing }
+import ./samples { Changes, ShortTicks, coarse_example, ideal_plant, straight_closing, varied }
 import ./schedule { KneePercent, Schedule }
-import ./trace
+import ./textbook
 
 fn expect_agreement(plant: Plant, events: [Event]) -> List<Outcome> {
   model = Model(plant)
@@ -9,7 +9,7 @@ fn expect_agreement(plant: Plant, events: [Event]) -> List<Outcome> {
   outcomes = follow_all(model, start, events)
   expect outcomes.size == events.size
   for i, event in events {
-    plain = Outcome.of_trace(model, start, trace.follow(model, start, event))
+    plain = Outcome.of_trace(model, start, textbook.follow(model, start, event))
     expect outcomes[i].left_curves == plain.left_curves
     expect outcomes[i].high_pressure.is_near(plain.high_pressure, 1e-4)
     expect outcomes[i].low_pressure.is_near(plain.low_pressure, 1e-4)
@@ -25,38 +25,6 @@ fn swept(plant: Plant) -> List<Event> {
 
 test "the lanes agree with the plain solver, over two full blocks and a part of one" {
   expect expect_agreement(coarse_example(), swept(coarse_example())).size == 40
-}
-
-type ShortTicks = Int where 1 <= it <= 150
-type Digit = Int where 0 <= it <= 9
-
-// Ways to vary the coarse example.
-data Changes {
-  flow: Digit,
-  inertia: Digit,
-  friction: Digit,
-  width: Digit,
-  tick: Digit,
-  delay: Digit,
-  shaft: (Digit, Digit)?,
-}
-
-fn varied(changes: Changes) -> Plant {
-  var plant = coarse_example()
-  plant.starting_flows_m3_s = [0.5 + F64(changes.flow)]
-  plant.turbine.inertia_kg_m2 += 30_000.0 * F64(changes.inertia)
-  plant.sections[0].friction_factor = 0.02 * F64(changes.friction)
-  plant.sections[1].diameter_m = 1.6 + 0.3 * F64(changes.width)
-  plant.controller.tick_ms = 100.0 * F64(1 + changes.tick % 3)
-  plant.controller.delay_ticks = changes.delay
-  if changes.shaft is some((area, throttle)) and edit plant.surge_shaft is some(shaft) {
-    shaft.area_m2 = 0.5 + 2.0 * F64(area)
-    shaft.throttle_s2_m5 = 0.1 * F64(throttle)
-  } else {
-    plant.surge_shaft = none
-  }
-
-  plant
 }
 
 test "they agree on other plants" (

@@ -1,5 +1,6 @@
 import ./samples { coarse_example, ideal_plant, straight_closing }
-import ./trace { Span, follow }
+import ./trace { follow }
+import ./waterway { Span }
 
 test "a margin is the share of the room that's left" {
   model = Model(ideal_plant())

@@ -1,7 +1,7 @@
 // A patch is the part of the turbine's curves between two openings and two speeds. Inside one, flow
 // is linear in the root of the head, so the operating point is the root of a quadratic. A turbine
 // stays in a patch for many steps, which spares the lanes from searching the curves at each.
-import ./turbine { Curves, Supply, between, interval_of }
+import ./turbine { Curves, OperatingPoint, Supply, between, interval_of }
 
 // Across a patch, a unit value is `fixed + per_speed * unit_speed`, and each of those two is
 // `base + slope * (opening - lowest_opening)`.
@@ -34,6 +34,24 @@ pub fn find(curves: Curves, opening: F64, rpm: F64, supply: Supply) -> Patch? {
     flow: fit(curves.flows[row], curves.flows[row + 1], height, curves.speeds, column),
     torque: fit(curves.torques[row], curves.torques[row + 1], height, curves.speeds, column),
   }
+}
+
+// Returns where the turbine and the pipe would agree if this patch went on forever, and whether
+// that's inside it.
+pub inline fn Patch.solve(self, opening: F64, rpm: F64, supply: Supply) -> (OperatingPoint, Bool) {
+  above = opening - @lowest_opening
+
+  // With r as the root of the head, flow = a r + b, and r² = shut_head - impedance * flow.
+  a = @flow.fixed_base + @flow.fixed_slope * above
+  b = (@flow.per_speed_base + @flow.per_speed_slope * above) * rpm
+  half_slope = 0.5 * supply.impedance * a
+  head_left = supply.shut_head - supply.impedance * b
+  root = head_left / (half_slope + (half_slope * half_slope + head_left).sqrt())
+
+  c = @torque.fixed_base + @torque.fixed_slope * above
+  d = (@torque.per_speed_base + @torque.per_speed_slope * above) * rpm
+  is_inside = above >= 0.0 and rpm > 0.0 and @lowest_speed * root <= rpm <= @highest_speed * root
+  (OperatingPoint { flow: a * root + b, torque: (c * root + d) * root }, is_inside)
 }
 
 fn find_column(curves: Curves, row: Int, up: F64, rpm: F64, supply: Supply) -> Int? {

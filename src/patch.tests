@@ -1,4 +1,5 @@
 import ./samples { example }
+import ./textbook { operating_point }
 
 fn Surface.at(self, above_lowest: F64, unit_speed: F64) -> F64 {
   @fixed_base
@@ -13,9 +14,12 @@ test "a patch holds the operating point that bisection finds" {
       for shut_head in [-10.0, 60.0, 210.0, 500.0, 900.0] {
         supply = Supply { shut_head, impedance: 57.0 }
         found = find(curves, opening, rpm, supply)
-        expected = curves.operating_point(opening, rpm, supply)
+        expected = operating_point(curves, opening, rpm, supply)
         expect (found is none) == (expected is none)
         (some(patch), some(point)) = (found, expected) else continue
+
+        (solved, _) = patch.solve(opening, rpm, supply)
+        expect solved.flow.is_near(point.flow, 1e-9) and solved.torque.is_near(point.torque, 1e-5)
 
         head = shut_head - 57.0 * point.flow
         unit_speed = rpm / head.sqrt()

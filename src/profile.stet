@@ -2,7 +2,8 @@
 import unicode
 import ./grid { Pipe }
 import ./model { Model }
-import ./trace { Span, Trace }
+import ./trace { Trace }
+import ./waterway { Span }
 
 const rows_wanted = 20
 const bar_width = 44

@@ -73,3 +73,35 @@ pub fn ideal_plant() -> Plant {
 pub fn straight_closing(half_ticks: Ticks) -> Event {
   :close(Schedule { first_ticks: half_ticks, knee_percent: 50, second_ticks: half_ticks })
 }
+
+pub type ShortTicks = Int where 1 <= it <= 150
+pub type Digit = Int where 0 <= it <= 9
+
+// Ways to vary the coarse example.
+pub data Changes {
+  flow: Digit,
+  inertia: Digit,
+  friction: Digit,
+  width: Digit,
+  tick: Digit,
+  delay: Digit,
+  shaft: (Digit, Digit)?,
+}
+
+pub fn varied(changes: Changes) -> Plant {
+  var plant = coarse_example()
+  plant.starting_flows_m3_s = [0.5 + F64(changes.flow)]
+  plant.turbine.inertia_kg_m2 += 30_000.0 * F64(changes.inertia)
+  plant.sections[0].friction_factor = 0.02 * F64(changes.friction)
+  plant.sections[1].diameter_m = 1.6 + 0.3 * F64(changes.width)
+  plant.controller.tick_ms = 100.0 * F64(1 + changes.tick % 3)
+  plant.controller.delay_ticks = changes.delay
+  if changes.shaft is some((area, throttle)) and edit plant.surge_shaft is some(shaft) {
+    shaft.area_m2 = 0.5 + 2.0 * F64(area)
+    shaft.throttle_s2_m5 = 0.1 * F64(throttle)
+  } else {
+    plant.surge_shaft = none
+  }
+
+  plant
+}

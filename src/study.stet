@@ -4,7 +4,7 @@ import ./lanes
 import ./limits { Gauge, Outcome, gauges }
 import ./model { Event, Model, Start }
 import ./schedule { Schedule }
-import ./trace { follow }
+import ./trace { Trace, follow_each }
 
 // With the gates held still, no pressure may stray by more than this share of the net head.
 const steady_tolerance = 1e-4
@@ -37,12 +37,13 @@ pub fn run(model: Model) -> Study {
 
   if model.plant.sweep.count() > max_schedules { fail Refusal.too_many_schedules }
   var drift = 0.0
-  for start in model.starts {
+  for i, held in follow_each(model, :hold, 0) {
+    start = model.starts[i]
     if gauges(model, start).first_where(gauge => not (gauge.room() > 0.0)) is some(gauge) {
       fail Refusal.no_room(start.flow, gauge)
     }
 
-    drift = max(drift, drift_when_held(model, start))
+    drift = max(drift, drift_of(model, start, held))
   }
 
   schedules = model.plant.sweep.schedules()
@@ -59,8 +60,7 @@ pub fn run(model: Model) -> Study {
 }
 
 // Fails unless steady flow stays steady, since no other result could be trusted.
-fn drift_when_held(model: Model, start: Start) -> F64 {
-  held = follow(model, start, :hold)
+fn drift_of(model: Model, start: Start, held: Trace) -> F64 {
   var drift = 0.0
   for span in held.pressures { drift = max(drift, span.high - span.low) }
   is_steady = not held.left_curves and drift <= steady_tolerance * model.net_head(start)

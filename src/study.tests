@@ -1,6 +1,7 @@
 import ./limits { is_safe }
 import ./samples { coarse_example }
 import ./schedule { Range }
+import ./textbook
 
 test "the study agrees with the plain solver on every schedule, at every flow" {
   var plant = coarse_example()
@@ -13,7 +14,7 @@ test "the study agrees with the plain solver on every schedule, at every flow" {
   for i, schedule in study.schedules {
     var is_harmless = true, margin = 1.0
     for start in model.starts {
-      traced = follow(model, start, :close(schedule))
+      traced = textbook.follow(model, start, :close(schedule))
       is_harmless = is_harmless and is_safe(model, traced)
       margin = min(margin, Outcome.of_trace(model, start, traced).margin())
     }
@@ -58,11 +59,8 @@ test "a plant whose steady running is at a limit or past it has no margin to sha
 
 test "a start that isn't steady is caught" {
   model = Model(coarse_example())
-  start = model.starts[2]
-  expect drift_when_held(model, Start {
-    ..start,
-    opening: start.opening * 1.001,
-  }) fails Refusal.unsteady(_)
+  start = Start { ..model.starts[2], opening: model.starts[2].opening * 1.001 }
+  expect drift_of(model, start, trace.follow(model, start, :hold)) fails Refusal.unsteady(_)
 }
 
 test "a sweep that can't fit in memory is refused" {

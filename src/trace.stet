@@ -1,18 +1,9 @@
-// The textbook method of characteristics, in heads and flows, for one event at a time. It's in
-// double precision, and keeps the extremes at every node.
+// Follows one event in double precision, and keeps the extremes at every node.
 import ./model { Event, Model, Start }
-import ./plant { SurgeShaft }
+import ./patch { Patch }
 import ./schedule { start_position }
-import ./turbine { Supply, between }
-
-// The lowest and highest that something was during a run.
-pub data Span { low: F64, high: F64 }
-
-pub fn Span.at(value: F64) -> Span { Span { low: value, high: value } }
-
-pub fn Span.join(self, other: Span) -> Span {
-  Span { low: min(@low, other.low), high: max(@high, other.high) }
-}
+import ./turbine { OperatingPoint, Supply, between }
+import ./waterway { Span, Waterway }
 
 pub data Trace {
   pressures: List<Span>,  // at each node
@@ -21,133 +12,122 @@ pub data Trace {
   left_curves: Bool = false,  // The run ended there, so the extremes are incomplete.
 }
 
-data State {
-  heads: List<F64>,
-  flows: List<F64>,
-  // What arrives at each node in a step: head + impedance * flow from upstream, and
-  // head - impedance * flow from downstream.
-  from_upstream: List<F64>,
-  from_downstream: List<F64>,
-  shaft_level: F64,
-  shaft_flow: F64 = 0.0,  // upward
+data Run {
+  water: Waterway,
+  tick: Int = 0,
   rpm: F64,
+  peak_rpm: F64,
   torque: F64,
+  patch: Patch? = none,  // where the turbine last was on its curves
+  left_curves: Bool = false,
 }
 
 pub fn follow(model: Model, start: Start, event: Event, extra_ticks: Int = 0) -> Trace {
-  var state = State.steady(model, start)
-  var trace = Trace {
-    pressures: List.filled_by(start.heads.size, i => Span.at(state.pressure(model, i))),
-    shaft_level: model.plant.surge_shaft.map(_ => Span.at(state.shaft_level)),
-    peak_rpm: state.rpm,
+  var run = Run(model, start)
+  run.advance(model, start, event, model.ticks_for(event) + extra_ticks)
+  run.trace(model)
+}
+
+// Follows the event from each of the model's starts, on several cores.
+pub fn follow_each(model: Model, event: Event, extra_ticks: Int) -> List<Trace> {
+  tested claim result.size == model.starts.size
+  tested claim every i in 0..result.size {
+    if follow(model, model.starts[i], event, extra_ticks) returns trace {
+      identical(result[i], trace)
+    }
   }
 
-  steps = model.grid.steps_per_tick
-  for tick in 0..model.ticks_for(event) + extra_ticks {
-    from = F64(model.position_at(event, tick)) / F64(start_position)
-    to = F64(model.position_at(event, tick + 1)) / F64(start_position)
-    for step in 1..=steps {
-      if event is not :hold { state.rpm += model.rotor_gain() * state.torque }
-      trace.peak_rpm = max(trace.peak_rpm, state.rpm)
+  // Five runs would take four cores as long as eight do. So a multiple of four go at a time, and
+  // they take turns to sit out a round.
+  count = model.starts.size
+  at_once = if count > 4 { count - count % 4 } else { count }
+  rounds = if at_once < count { count } else { 1 }
+  end = model.ticks_for(event) + extra_ticks
+  ticks_in_round = if at_once < count { end.ceil_div(at_once) } else { end }
+  var runs = model.starts.map(start => Run(model, start))
+  for round in 0..rounds {
+    runs.parallel_each((i, edit run) => {
+      if (i + round) % count < at_once {
+        run.advance(model, model.starts[i], event, min(run.tick + ticks_in_round, end))
+      }
+    })
+  }
 
-      state.send_waves(model)
-      state.meet_boundaries(model, start)
-      if not state.meet_turbine(model, start.opening * between(from, to, F64(step) / F64(steps))) {
-        trace.left_curves = true
-        return trace
+  runs.map(run => run.trace(model))
+}
+
+fn Run.new(model: Model, start: Start) -> Run {
+  rpm = model.plant.turbine.speed_rpm
+  Run { water: Waterway.steady(model, start), rpm, peak_rpm: rpm, torque: start.torque }
+}
+
+// Goes on until this tick, unless the turbine leaves its curves.
+simd fn Run.advance(edit self, model: Model, start: Start, event: Event, end: Int) {
+  steps = model.grid.steps_per_tick
+  gain = if event is :hold { 0.0 } else { model.rotor_gain() }
+  gross_head = model.plant.reservoir_level_m - model.plant.tailwater_level_m
+  while @tick < end and not @left_curves {
+    from = F64(model.position_at(event, @tick)) / F64(start_position)
+    if from == 0.0 { break }
+    to = F64(model.position_at(event, @tick + 1)) / F64(start_position)
+    for step in 1..=steps {
+      @rpm += gain * @torque
+      @peak_rpm = max(@peak_rpm, @rpm)
+
+      opening = start.opening * between(from, to, F64(step) / F64(steps))
+      supply = Supply { shut_head: gross_head + @water.shut_head(), impedance: @water.impedance }
+      point = @operating_point(model, opening, supply) else {
+        @left_curves = true
+        return
       }
 
-      trace.record(model, state)
+      @torque = point.torque
+      @water.step(point.flow)
     }
+
+    @tick += 1
   }
 
-  trace
+  // The gates are shut from here on, so the rotor has no torque.
+  if @left_curves { return }
+  for _ in @tick * steps..end * steps { @water.step(0.0) }
+  @tick = end
 }
 
-fn Trace.record(edit self, model: Model, state: State) {
-  for i, edit span in @pressures { span = span.join(Span.at(state.pressure(model, i))) }
-  if edit @shaft_level is some(span) { span = span.join(Span.at(state.shaft_level)) }
-}
-
-fn State.steady(model: Model, start: Start) -> State {
-  nodes = start.heads.size
-  State {
-    heads: start.heads,
-    flows: List.filled(nodes, start.flow),
-    from_upstream: List.filled(nodes, 0.0),
-    from_downstream: List.filled(nodes, 0.0),
-    shaft_level: if model.plant.surge_shaft is none {
-      0.0
-    } else {
-      start.heads[model.shaft_node()]
-    },
-    rpm: model.plant.turbine.speed_rpm,
-    torque: start.torque,
+inline fn Run.operating_point(
+  edit self,
+  model: Model,
+  opening: F64,
+  supply: Supply,
+) -> OperatingPoint? {
+  if opening == 0.0 { return OperatingPoint { flow: 0.0, torque: 0.0 } }
+  if @patch is some(known) {
+    (point, is_inside) = known.solve(opening, @rpm, supply)
+    if is_inside { return point }
   }
+
+  // On a patch's edge, rounding may still put the point just outside, where the answer is as good.
+  found = try patch.find(model.curves, opening, @rpm, supply)
+  @patch = found
+  found.solve(opening, @rpm, supply).0
 }
 
-fn State.pressure(self, model: Model, node: Int) -> F64 {
-  @heads[node] - model.grid.nodes[node].elevation
-}
-
-// Moves every wave one reach, and works out the nodes inside each section.
-fn State.send_waves(edit self, model: Model) {
+fn Run.trace(self, model: Model) -> Trace {
+  datum = model.plant.reservoir_level_m
+  var pressures = List<Span>()
   for pipe in model.grid.pipes {
-    for i in pipe.first..=pipe.last {
-      carried = (pipe.impedance - pipe.resistance * @flows[i].abs()) * @flows[i]
-      if i < pipe.last { @from_upstream[i + 1] = @heads[i] + carried }
-      if i > pipe.first { @from_downstream[i - 1] = @heads[i] - carried }
-    }
+    for node in pipe.first..=pipe.last {
+      own = @water.heads(pipe, node).raised(datum).raised(-model.grid.nodes[node].elevation)
 
-    for i in pipe.first + 1..pipe.last {
-      @heads[i] = (@from_upstream[i] + @from_downstream[i]) / 2.0
-      @flows[i] = (@from_upstream[i] - @from_downstream[i]) / (2.0 * pipe.impedance)
+      // A joint's two nodes have one head, and rounding mustn't tell them apart.
+      pressures.push(if node == pipe.first { pressures.last() else own } else { own })
     }
   }
-}
 
-// Works out the intake, and each joint between sections.
-fn State.meet_boundaries(edit self, model: Model, start: Start) {
-  pipes = model.grid.pipes
-  @flows[0] = (@heads[0] - @from_downstream[0]) / pipes[0].impedance
-  for i in 1..pipes.size {
-    above = pipes[i - 1]
-    below = pipes[i]
-    impedance = 1.0 / (1.0 / above.impedance + 1.0 / below.impedance)
-    var head = impedance * (
-      @from_upstream[above.last] / above.impedance + @from_downstream[below.first] / below.impedance
-    )
-    if model.plant.surge_shaft is some(shaft) and above.last == model.shaft_node() {
-      @move_shaft(model, start, shaft, Supply { shut_head: head, impedance })
-      head -= impedance * @shaft_flow
-    }
-
-    @heads[above.last] = head
-    @heads[below.first] = head
-    @flows[above.last] = (@from_upstream[above.last] - head) / above.impedance
-    @flows[below.first] = (head - @from_downstream[below.first]) / below.impedance
+  Trace {
+    pressures,
+    shaft_level: model.plant.surge_shaft.map(_ => @water.shaft_levels().raised(datum)),
+    peak_rpm: @peak_rpm,
+    left_curves: @left_curves,
   }
-}
-
-// The joint's head is the shaft's level, plus the throttle's loss and what speeds the column up.
-fn State.move_shaft(edit self, model: Model, start: Start, shaft: SurgeShaft, joint: Supply) {
-  rise = model.grid.time_step / (2.0 * shaft.area_m2)
-  inertia = model.shaft_inertia(start, shaft.area_m2)
-  drive = joint.shut_head - @shaft_level + (inertia - rise) * @shaft_flow
-  drag = joint.impedance + inertia + rise
-  flow = 2.0 * drive / (drag + (drag * drag + 4.0 * shaft.throttle_s2_m5 * drive.abs()).sqrt())
-  @shaft_level += rise * (@shaft_flow + flow)
-  @shaft_flow = flow
-}
-
-// Works out the last node. Returns false if the turbine has left its curves.
-fn State.meet_turbine(edit self, model: Model, opening: F64) -> Bool {
-  pipe = model.grid.pipes[model.grid.pipes.size - 1]
-  arriving = @from_upstream[pipe.last]
-  supply = Supply { shut_head: arriving - model.plant.tailwater_level_m, impedance: pipe.impedance }
-  point = model.curves.operating_point(opening, @rpm, supply) else return false
-  @heads[pipe.last] = arriving - pipe.impedance * point.flow
-  @flows[pipe.last] = point.flow
-  @torque = point.torque
-  true
 }

@@ -1,7 +1,10 @@
-// These compare the solver with results that are known in closed form.
+// These compare the solver with results that are known in closed form, and with the textbook.
 import math { tau }
-import ./plant { Plant, Section }
-import ./samples { coarse_example, ideal_plant, ideal_section, straight_closing }
+import ./plant { Plant, Section, SurgeShaft }
+import ./samples { Changes, ShortTicks, coarse_example, ideal_plant, ideal_section }
+import ./samples { straight_closing, varied }
+import ./schedule { KneePercent, Schedule }
+import ./textbook
 
 fn run(plant: Plant, event: Event) -> Trace {
   model = Model(plant)
@@ -44,15 +47,10 @@ test "a joint passes on the share of a wave that its impedances give" {
   // The wide section has a quarter of the impedance, so 2 × ¼ / (1 + ¼) of the rise goes into it.
   wide = Section { ..ideal_section("Wide"), diameter_m: 2.0 * ideal_section("").diameter_m }
   model = Model(Plant { ..ideal_plant(), sections: [wide, ideal_section("Narrow")] })
-  start = model.starts[0]
-  var state = State.steady(model, start)
-  for _ in 0..15 * model.grid.steps_per_tick {
-    state.send_waves(model)
-    state.meet_boundaries(model, start)
-    expect state.meet_turbine(model, 0.0)
-  }
-
-  expect state.heads[model.grid.pipes[0].last].is_near(400.0 + 0.4 * 1000.0 / 9.81, 1e-6)
+  var water = Waterway.steady(model, model.starts[0])
+  for _ in 0..15 * model.grid.steps_per_tick { water.step(0.0) }
+  expect water.heads(model.grid.pipes[0], model.grid.pipes[0].last).high
+    .is_near(0.4 * 1000.0 / 9.81, 1e-6)
 }
 
 fn plant_with_shaft(throttle: F64) -> Plant {
@@ -114,4 +112,45 @@ test "a run ends when the turbine leaves its curves" {
   plant.turbine.speed_factors = [0.0, 0.165]
   expect run(plant, straight_closing(200)).left_curves
   expect not run(plant, straight_closing(10)).left_curves
+}
+
+fn Span.is_near(self, other: Span) -> Bool {
+  @low.is_near(other.low, 1e-8) and @high.is_near(other.high, 1e-8)
+}
+
+fn expect_textbook_trace(plant: Plant, event: Event) {
+  model = Model(plant)
+  traced = follow(model, model.starts[0], event)
+  plain = textbook.follow(model, model.starts[0], event)
+  expect traced.left_curves == plain.left_curves and traced.peak_rpm.is_near(plain.peak_rpm, 1e-8)
+  expect traced.pressures.size == plain.pressures.size
+  for i, span in plain.pressures { expect traced.pressures[i].is_near(span) }
+  expect (traced.shaft_level else Span.at(0.0)).is_near(plain.shaft_level else Span.at(0.0))
+}
+
+test "it agrees with the textbook at every node" (
+  changes: Changes,
+  first_ticks: ShortTicks,
+  knee_percent: KneePercent,
+  second_ticks: ShortTicks,
+) {
+  closing = Event.close(Schedule { first_ticks, knee_percent, second_ticks })
+  expect_textbook_trace(varied(changes), closing)
+}
+
+test "it agrees however the nodes fill the strands, and off either end of the curves" {
+  var plant = ideal_plant()
+  plant.controller.tick_ms = 1000.0 / F64(each(1, 30, 31, 32))
+  plant.accuracy.penstock_reaches = 1
+  plant.turbine.inertia_kg_m2 *= 10.0
+  plant.turbine.speed_factors = [0.152, 0.165]
+  expect_textbook_trace(plant, straight_closing(each(1, 25, 600)))
+}
+
+test "runs that take turns on the cores give what each does alone" {
+  var plant = coarse_example()
+  plant.starting_flows_m3_s = List.filled_by(each(1, 4, 5, 7), i => 10.0 - F64(i))
+  model = Model(plant)
+  closing = straight_closing(40)
+  expect follow_each(model, closing, 13) == model.starts.map(at => follow(model, at, closing, 13))
 }

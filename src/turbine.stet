@@ -128,26 +128,3 @@ pub fn Supply.shortfall(self, rpm: F64, unit_speed: F64, unit_flow: F64) -> F64 
 }
 
 pub data OperatingPoint { flow: F64, torque: F64 }
-
-// Finds where the turbine and the pipe agree, by bisection. Returns none if it's beyond the curves.
-pub fn Curves.operating_point(self, opening: F64, rpm: F64, supply: Supply) -> OperatingPoint? {
-  if opening == 0.0 { return OperatingPoint { flow: 0.0, torque: 0.0 } }
-
-  var low = @lowest_speed(), high = @highest_speed()
-  is_bracketed = rpm > 0.0
-    and supply.shortfall(rpm, low, @unit_flow(opening, low)) >= 0.0
-    and supply.shortfall(rpm, high, @unit_flow(opening, high)) <= 0.0
-  if not is_bracketed { return none }
-
-  for _ in 0..50 {
-    middle = (low + high) / 2.0
-    is_short = supply.shortfall(rpm, middle, @unit_flow(opening, middle)) > 0.0
-    if is_short { low = middle } else { high = middle }
-  }
-
-  root_head = rpm / high
-  OperatingPoint {
-    flow: @unit_flow(opening, high) * root_head,
-    torque: @unit_torque(opening, high) * root_head * root_head,
-  }
-}

@@ -1,0 +1,162 @@
+// The textbook method of characteristics, in heads and flows, with nothing done for speed. The
+// tests compare trace.stet with it, so the two mustn't share their equations.
+import ./model { Event, Model, Start }
+import ./plant { SurgeShaft }
+import ./schedule { start_position }
+import ./trace { Trace }
+import ./turbine { Curves, OperatingPoint, Supply, between }
+import ./waterway { Span }
+
+data State {
+  heads: List<F64>,
+  flows: List<F64>,
+  // What arrives at each node in a step: head + impedance * flow from upstream, and
+  // head - impedance * flow from downstream.
+  from_upstream: List<F64>,
+  from_downstream: List<F64>,
+  shaft_level: F64,
+  shaft_flow: F64 = 0.0,  // upward
+  rpm: F64,
+  torque: F64,
+}
+
+pub fn follow(model: Model, start: Start, event: Event, extra_ticks: Int = 0) -> Trace {
+  var state = State.steady(model, start)
+  var trace = Trace {
+    pressures: List.filled_by(start.heads.size, i => Span.at(state.pressure(model, i))),
+    shaft_level: model.plant.surge_shaft.map(_ => Span.at(state.shaft_level)),
+    peak_rpm: state.rpm,
+  }
+
+  steps = model.grid.steps_per_tick
+  for tick in 0..model.ticks_for(event) + extra_ticks {
+    from = F64(model.position_at(event, tick)) / F64(start_position)
+    to = F64(model.position_at(event, tick + 1)) / F64(start_position)
+    for step in 1..=steps {
+      if event is not :hold { state.rpm += model.rotor_gain() * state.torque }
+      trace.peak_rpm = max(trace.peak_rpm, state.rpm)
+
+      state.send_waves(model)
+      state.meet_boundaries(model, start)
+      if not state.meet_turbine(model, start.opening * between(from, to, F64(step) / F64(steps))) {
+        trace.left_curves = true
+        return trace
+      }
+
+      trace.record(model, state)
+    }
+  }
+
+  trace
+}
+
+fn Trace.record(edit self, model: Model, state: State) {
+  for i, edit span in @pressures { span = span.join(Span.at(state.pressure(model, i))) }
+  if edit @shaft_level is some(span) { span = span.join(Span.at(state.shaft_level)) }
+}
+
+fn State.steady(model: Model, start: Start) -> State {
+  nodes = start.heads.size
+  State {
+    heads: start.heads,
+    flows: List.filled(nodes, start.flow),
+    from_upstream: List.filled(nodes, 0.0),
+    from_downstream: List.filled(nodes, 0.0),
+    shaft_level: if model.plant.surge_shaft is none {
+      0.0
+    } else {
+      start.heads[model.shaft_node()]
+    },
+    rpm: model.plant.turbine.speed_rpm,
+    torque: start.torque,
+  }
+}
+
+fn State.pressure(self, model: Model, node: Int) -> F64 {
+  @heads[node] - model.grid.nodes[node].elevation
+}
+
+// Moves every wave one reach, and works out the nodes inside each section.
+fn State.send_waves(edit self, model: Model) {
+  for pipe in model.grid.pipes {
+    for i in pipe.first..=pipe.last {
+      carried = (pipe.impedance - pipe.resistance * @flows[i].abs()) * @flows[i]
+      if i < pipe.last { @from_upstream[i + 1] = @heads[i] + carried }
+      if i > pipe.first { @from_downstream[i - 1] = @heads[i] - carried }
+    }
+
+    for i in pipe.first + 1..pipe.last {
+      @heads[i] = (@from_upstream[i] + @from_downstream[i]) / 2.0
+      @flows[i] = (@from_upstream[i] - @from_downstream[i]) / (2.0 * pipe.impedance)
+    }
+  }
+}
+
+// Works out the intake, and each joint between sections.
+fn State.meet_boundaries(edit self, model: Model, start: Start) {
+  pipes = model.grid.pipes
+  @flows[0] = (@heads[0] - @from_downstream[0]) / pipes[0].impedance
+  for i in 1..pipes.size {
+    above = pipes[i - 1]
+    below = pipes[i]
+    impedance = 1.0 / (1.0 / above.impedance + 1.0 / below.impedance)
+    var head = impedance * (
+      @from_upstream[above.last] / above.impedance + @from_downstream[below.first] / below.impedance
+    )
+    if model.plant.surge_shaft is some(shaft) and above.last == model.shaft_node() {
+      @move_shaft(model, start, shaft, Supply { shut_head: head, impedance })
+      head -= impedance * @shaft_flow
+    }
+
+    @heads[above.last] = head
+    @heads[below.first] = head
+    @flows[above.last] = (@from_upstream[above.last] - head) / above.impedance
+    @flows[below.first] = (head - @from_downstream[below.first]) / below.impedance
+  }
+}
+
+// The joint's head is the shaft's level, plus the throttle's loss and what speeds the column up.
+fn State.move_shaft(edit self, model: Model, start: Start, shaft: SurgeShaft, joint: Supply) {
+  rise = model.grid.time_step / (2.0 * shaft.area_m2)
+  inertia = model.shaft_inertia(start, shaft.area_m2)
+  drive = joint.shut_head - @shaft_level + (inertia - rise) * @shaft_flow
+  drag = joint.impedance + inertia + rise
+  flow = 2.0 * drive / (drag + (drag * drag + 4.0 * shaft.throttle_s2_m5 * drive.abs()).sqrt())
+  @shaft_level += rise * (@shaft_flow + flow)
+  @shaft_flow = flow
+}
+
+// Works out the last node. Returns false if the turbine has left its curves.
+fn State.meet_turbine(edit self, model: Model, opening: F64) -> Bool {
+  pipe = model.grid.pipes[model.grid.pipes.size - 1]
+  arriving = @from_upstream[pipe.last]
+  supply = Supply { shut_head: arriving - model.plant.tailwater_level_m, impedance: pipe.impedance }
+  point = operating_point(model.curves, opening, @rpm, supply) else return false
+  @heads[pipe.last] = arriving - pipe.impedance * point.flow
+  @flows[pipe.last] = point.flow
+  @torque = point.torque
+  true
+}
+
+// Finds where the turbine and the pipe agree, by bisection. Returns none if it's beyond the curves.
+pub fn operating_point(curves: Curves, opening: F64, rpm: F64, supply: Supply) -> OperatingPoint? {
+  if opening == 0.0 { return OperatingPoint { flow: 0.0, torque: 0.0 } }
+
+  var low = curves.lowest_speed(), high = curves.highest_speed()
+  is_bracketed = rpm > 0.0
+    and supply.shortfall(rpm, low, curves.unit_flow(opening, low)) >= 0.0
+    and supply.shortfall(rpm, high, curves.unit_flow(opening, high)) <= 0.0
+  if not is_bracketed { return none }
+
+  for _ in 0..50 {
+    middle = (low + high) / 2.0
+    is_short = supply.shortfall(rpm, middle, curves.unit_flow(opening, middle)) > 0.0
+    if is_short { low = middle } else { high = middle }
+  }
+
+  root_head = rpm / high
+  OperatingPoint {
+    flow: curves.unit_flow(opening, high) * root_head,
+    torque: curves.unit_torque(opening, high) * root_head * root_head,
+  }
+}
