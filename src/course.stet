@@ -23,7 +23,26 @@ pub data Joint { node: Size, down_weight: F32, up_weight: F32, shaft: Shaft? }
 
 pub data Shaft { impedance: F32, rise: F32, inertia: F32, throttle: F32 }
 
+// The lanes take this many steps in one leg of the pipe before they go on to the next, so that its
+// waves stay in the cache.
+pub const batch = 16
+
+// A plain leg is made of tiles of 8 and 12 waves, and has up to this many in all. A longer one is
+// cheaper to test for quiet, but less often passes.
+const plain_leg_size = 96
+
+// A leg follows the downward waves that start a batch at these nodes, so it moves on by a node in
+// each step. It needs nothing from the legs above it. A joint stays in one leg for a whole batch.
+pub data Leg {
+  from: Size,
+  to: Size,
+  first_run: Size,
+  last_run: Size,
+  plain: Scales?,  // the largest scales that it passes, if it meets no joint or end
+}
+
 pub data Course {
+  legs: List<Leg> = [],  // from the turbine up to the intake
   runs: List<Run>,
   joints: List<Joint>,
   node_scales: List<Scales>,
@@ -65,7 +84,35 @@ pub fn Course.new(model: Model, start: Start) -> Course {
     }
   }
 
+  course.legs = legs_of(course)
   course
+}
+
+// Covers as much of each run as it can with plain legs. What's between them makes up the others.
+fn legs_of(course: Course) -> List<Leg> {
+  var legs = List<Leg>(), from: Size = 0, first_run: Size = 0
+  for i, run in course.runs {
+    fours = (run.last - run.first - batch) / 4
+    if fours < 2 { continue }
+    legs.push(Leg { from, to: run.first + 1, first_run, last_run: i, plain: none })
+    (from, first_run) = (run.first + 1, i)
+    count = (4 * fours).ceil_div(plain_leg_size)
+    for done in 1..=count {
+      to = run.first + 1 + 4 * (fours * done / count)
+      var largest = Scales {}
+      for scales in course.node_scales[from..to + batch - 1] {
+        largest = Scales { high: max(largest.high, scales.high), low: min(largest.low, scales.low) }
+      }
+
+      legs.push(Leg { from, to, first_run, last_run: i, plain: largest })
+      from = to
+    }
+  }
+
+  last_run = course.runs.size - 1
+  legs.push(Leg { from, to: course.node_scales.size, first_run, last_run, plain: none })
+  legs.reverse()
+  legs
 }
 
 fn scale_of(gauge: Gauge) -> F32 {

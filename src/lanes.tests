@@ -1,5 +1,7 @@
+import ./plain_lanes
 import ./plant { Plant }
 import ./samples { Changes, ShortTicks, coarse_example, ideal_plant, straight_closing, varied }
+import ./samples { long_example }
 import ./schedule { KneePercent, Schedule }
 import ./textbook
 
@@ -60,4 +62,15 @@ test "with the gates held still, steady flow stays steady" {
   model = Model(coarse_example())
   outcome = follow_all(model, model.starts[each(0..3)], [:hold])[0]
   expect outcome.margin() > 1.0 - 1e-4 and outcome.speed == 1.0 and not outcome.left_curves
+}
+
+test "skipping what can't matter leaves the plain lanes' margins, to the bit" {
+  var plant = long_example()
+  plant.sections[0].max_pressure_m = each(75.0, 42.0)
+  model = Model(plant)
+  events = swept(plant)[4..20]
+  plain = plain_lanes.follow_all(model, model.starts[2], events)
+  for i, outcome in follow_all(model, model.starts[2], events) {
+    expect outcome.margin() == plain[i].margin() and outcome.tightest() == plain[i].tightest()
+  }
 }

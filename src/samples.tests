@@ -26,6 +26,14 @@ pub fn coarse_example() -> Plant {
   plant
 }
 
+// The coarse example with a tunnel that's long enough for the lanes to take in tiles.
+pub fn long_example() -> Plant {
+  var plant = coarse_example()
+  plant.sections[0].length_m = 2640.0
+  if edit plant.surge_shaft is some(shaft) { shaft.area_m2 = 12.0 }
+  plant
+}
+
 // A level pipe with no friction, of 1 m² and 1,000 m, which a wave crosses in a second.
 pub fn ideal_section(name: Str) -> Section {
   Section {

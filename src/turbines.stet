@@ -1,0 +1,108 @@
+// A turbine in each lane.
+import ./course { Course }
+import ./model { Model }
+import ./patch { Surface }
+import ./rows { Row, bits_of, larger, width, zeros }
+import ./turbine { Supply }
+
+// A patch.Surface for each lane.
+pub data Surfaces {
+  fixed_base: Row = zeros,
+  fixed_slope: Row = zeros,
+  per_speed_base: Row = zeros,
+  per_speed_slope: Row = zeros,
+}
+
+pub data Turbines {
+  opening: Row = zeros,
+  flow: Row = zeros,
+  torque: Row,
+  rpm_rise: Row = zeros,
+  peak_rpm_rise: Row = zeros,
+  // Each lane's patch of the curves. No opening is in the first one, so the first step finds it.
+  lowest_opening: Row = [F32.infinity(); width],
+  lowest_speed: Row = zeros,
+  highest_speed: Row = zeros,
+  flows: Surfaces = Surfaces {},
+  torques: Surfaces = Surfaces {},
+}
+
+pub inline fn Turbines.spin(edit self, gain: Row) {
+  for k in 0..width {
+    @rpm_rise[k] += gain[k] * @torque[k]
+    @peak_rpm_rise[k] = larger(@peak_rpm_rise[k], @rpm_rise[k])
+  }
+}
+
+// Answers the waves that arrive at the turbines. Returns a bit for each that has left its curves.
+pub inline fn Turbines.meet(edit self, model: Model, course: Course, arriving: Row) -> u32 {
+  strayed = @solve(course, arriving)
+  var lost: u32 = 0
+  if strayed != 0 {
+    for lane in bits_of(strayed) {
+      if not @find_patch(model, course, lane, arriving[lane]) { lost |= u32(1) << lane }
+    }
+
+    // On a patch's edge, rounding may still put a lane just outside, where the answer is as good.
+    _ = @solve(course, arriving)
+  }
+
+  lost
+}
+
+// Works out each flow and torque. Returns a bit for each lane whose answer isn't in its patch.
+inline fn Turbines.solve(edit self, course: Course, arriving: Row) -> u32 {
+  var strayed: u32 = 0
+  for k in 0..width {
+    rpm = course.rpm + @rpm_rise[k]
+    above = @opening[k] - @lowest_opening[k]
+
+    // With r as the root of the head, flow = a r + b, and r² = shut_head - impedance * flow.
+    a = @flows.fixed_base[k] + @flows.fixed_slope[k] * above
+    b = (@flows.per_speed_base[k] + @flows.per_speed_slope[k] * above) * rpm
+    half_slope = 0.5 * course.impedance * a
+    head_left = course.shut_head + 2.0 * arriving[k] - course.impedance * b
+    root = head_left / (half_slope + (half_slope * half_slope + head_left).sqrt())
+
+    c = @torques.fixed_base[k] + @torques.fixed_slope[k] * above
+    d = (@torques.per_speed_base[k] + @torques.per_speed_slope[k] * above) * rpm
+    is_open = @opening[k] > 0.0
+    @flow[k] = if is_open { a * root + b } else { 0.0 }
+    @torque[k] = if is_open { (c * root + d) * root } else { 0.0 }
+
+    // A NaN is outside every patch.
+    is_inside =
+      (above >= 0.0) & (@lowest_speed[k] * root <= rpm) & (rpm <= @highest_speed[k] * root)
+    strayed |= if is_open & (not is_inside) { u32(1) << k } else { 0 }
+  }
+
+  strayed
+}
+
+// Returns false, and shuts the lane's gates, if it has left the curves.
+fn Turbines.find_patch(edit self, model: Model, course: Course, lane: Int, arriving: F32) -> Bool {
+  supply = Supply {
+    shut_head: F64(course.shut_head + 2.0 * arriving),
+    impedance: F64(course.impedance),
+  }
+
+  rpm = F64(course.rpm + @rpm_rise[lane])
+  found = patch.find(model.curves, F64(@opening[lane]), rpm, supply) else {
+    @opening[lane] = 0.0
+    return false
+  }
+
+  @lowest_opening[lane] = F32(found.lowest_opening)
+  @lowest_speed[lane] = F32(found.lowest_speed)
+  @highest_speed[lane] = F32(found.highest_speed)
+  @flows.set(lane, found.flow)
+  @torques.set(lane, found.torque)
+  true
+}
+
+fn Surfaces.set(edit self, lane: Int, surface: Surface) {
+  @fixed_base[lane] = F32(surface.fixed_base)
+  @fixed_slope[lane] = F32(surface.fixed_slope)
+  @per_speed_base[lane] = F32(surface.per_speed_base)
+  @per_speed_slope[lane] = F32(surface.per_speed_slope)
+}
