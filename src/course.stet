@@ -50,6 +50,7 @@ pub data Course {
   speed_scale: F32 = 0.0,
   opening: F32,
   flow: F32,
+  torque: F32,
   impedance: F32,  // at the turbine
   shut_head: F32,  // the net head, if the steady flow stopped at once
   rpm: F32,
@@ -70,6 +71,7 @@ pub fn Course.new(model: Model, start: Start) -> Course {
     node_scales: List.filled(model.grid.nodes.size, Scales {}),
     opening: F32(start.opening),
     flow: F32(start.flow),
+    torque: F32(start.torque),
     impedance: F32(impedance),
     shut_head: F32(model.net_head(start) + impedance * start.flow),
     rpm: F32(model.plant.turbine.speed_rpm),

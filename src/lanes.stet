@@ -1,102 +1,178 @@
-// The fast solver. Each SIMD lane follows one event, through the same equations as trace.stet.
-// course.stet says what its numbers mean.
-import parallel
+// The fast solver. It follows every schedule of a sweep at every starting flow, one in each lane of
+// a block. Schedules with the same first stage share its work.
+import ./block { Block }
 import ./course { Course }
 import ./limits { Outcome }
-import ./model { Event, Model, Start }
-import ./rows { bits_of, width, zeros }
-import ./schedule { start_position }
-import ./turbines { Turbines }
-import ./waves { Usage, Waves }
+import ./model { Model }
+import ./rows { Picks, bits_of, width }
+import ./schedule { Schedule, start_position }
 
-// Returns each event's outcome from this start. Every limit has to have some room there.
-pub fn follow_all(model: Model, start: Start, events: [Event]) -> List<Outcome> {
-  course = Course(model, start)
-  blocks = parallel.filled_by(events.size.ceil_div(width), block => {
-    follow_block(model, start, course, events[block * width..].first_items(width))
+// Returns each schedule's worst outcome over the starting flows, in the sweep's order. Every limit
+// has to have some room. A schedule's margin and tightest limit are exact, but its margins to the
+// other limits may be too high.
+pub fn sweep(model: Model) -> List<Outcome> {
+  // The largest flow usually has the least margin, which leaves less to record at the others.
+  courses = model.starts.sorted_by(start => -start.flow).map(start => Course(model, start))
+  var outcomes = List.filled(Int(model.plant.sweep.count()), Outcome {})
+  outcomes.parallel_chunks(part_size(model), (first, edit part) => {
+    for course in courses { follow_part(model, course, first, edit part) }
   })
-
-  blocks.flat_map(outcomes => outcomes)
-}
-
-// A lane's outcome is taken when its own event ends. It then idles with shut gates, so how long its
-// neighbors run makes no difference to it.
-simd fn follow_block(model: Model, start: Start, course: Course, events: [Event]) -> List<Outcome> {
-  require events.size <= width
-
-  var waves = Waves.steady(course)
-  var turbines = Turbines { torque: [F32(start.torque); width] }
-  var outcomes = List.filled(events.size, Outcome {})
-
-  // `running` has a bit for each lane with no outcome yet, and `moving` for each with open gates.
-  // `from` and `to` are the openings as a tick starts and ends.
-  var running = (u32(1) << events.size) - 1
-  var from = zeros, to = zeros, rotor_gain = zeros, end_ticks = [0; width]
-  for lane, event in events {
-    to[lane] = course.opening
-    rotor_gain[lane] = if event is :hold { 0.0 } else { course.rotor_gain }
-    end_ticks[lane] = model.ticks_for(event)
-  }
-
-  steps = model.grid.steps_per_tick
-  var tick = 0, moving = running, next_end = 0
-  while running != 0 {
-    tick += 1
-    from = copy to
-    for lane in bits_of(moving) {
-      position = model.position_at(events[lane], tick)
-      to[lane] = course.opening * (F32(position) / F32(start_position))
-      if position == 0 { moving &= ~(u32(1) << lane) }
-    }
-
-    for step in 1..=steps {
-      share = F32(step) / F32(steps)
-      for k in 0..width { turbines.opening[k] = from[k] + (to[k] - from[k]) * share }
-      turbines.spin(rotor_gain)
-      lost = turbines.meet(model, course, waves.at_turbine(course))
-      if lost != 0 { waves.catch_up(course, zeros) }
-      for lane in bits_of(lost) {
-        outcomes[lane] = Outcome {
-          ..outcome_of(course, waves.usage, turbines, lane),
-          left_curves: true,
-        }
-
-        (from[lane], to[lane]) = (0.0, 0.0)
-      }
-
-      running &= ~lost
-      moving &= ~lost
-
-      if waves.step(course, turbines.flow) {
-        var bar = copy turbines.peak_rpm_rise
-        for k in 0..width { bar[k] *= course.speed_scale }
-        waves.catch_up(course, bar)
-      }
-    }
-
-    if tick < next_end { continue }
-    waves.catch_up(course, zeros)
-    next_end = Int.max_value()
-    for lane in bits_of(running) {
-      if end_ticks[lane] > tick {
-        next_end = min(next_end, end_ticks[lane])
-        continue
-      }
-
-      outcomes[lane] = outcome_of(course, waves.usage, turbines, lane)
-      to[lane] = 0.0
-      running &= ~(u32(1) << lane)
-      moving &= running
-    }
-  }
 
   outcomes
 }
 
-inline fn outcome_of(course: Course, usage: Usage, turbines: Turbines, lane: Int) -> Outcome {
-  Outcome {
-    high_pressure: 1.0 - F64(usage.high[lane]),
-    low_pressure: 1.0 - F64(usage.low[lane]),
-    speed: 1.0 - F64(turbines.peak_rpm_rise[lane] * course.speed_scale),
+// A core takes this many schedules at a time. That's best as a multiple of a block of first stages.
+fn part_size(model: Model) -> Size {
+  sweep = model.plant.sweep
+  count = Int(sweep.count())
+  size = count.ceil_div((count / 1200).clamp(8, 256))
+  family = width * sweep.second_ticks.count()
+  size.round_up(if size >= family / 2 { family } else { width })
+}
+
+// The schedule that a lane is following, by its place in the part.
+data Rider { at: Size, ticks_left: Int }
+
+data Crew { block: Block, riders: [Rider?; width] = [none; width] }
+
+// Follows the schedules from `first` on at one flow, and makes their outcomes worse by what it
+// finds.
+fn follow_part(model: Model, course: Course, first: Size, edit outcomes: [Outcome]) {
+  sweep = model.plant.sweep
+  seconds = sweep.second_ticks.count()
+  stages_end = (first + outcomes.size).ceil_div(seconds)
+  var knees = Block.steady(course)
+  var closing = Crew { block: Block.steady(course) }, shut = Crew { block: Block.steady(course) }
+  for first_stage in first / seconds..stages_end by width {
+    stages = List.filled_by(min(width, stages_end - first_stage), lane => {
+      sweep.schedule((first_stage + lane) * seconds)
+    })
+
+    reach_knees(model, course, stages, edit closing.block, edit knees)
+
+    // Lanes with the same second stage go together, so that they shut together.
+    var picks = Picks {}, places = List<Size>()
+    for second in 0..seconds {
+      for lane in 0..stages.size {
+        at = (first_stage + lane) * seconds + second - first
+        if not (0 <= at < outcomes.size) { continue }
+        picks.add(places.size, lane)
+        places.push(at)
+        if places.size < width { continue }
+        closing.close(model, course, knees, picks, first, places, edit outcomes)
+        shut.take_over(model, course, edit closing, edit outcomes)
+        (picks, places) = (Picks {}, [])
+      }
+    }
+
+    if places.is_empty() { continue }
+    closing.close(model, course, knees, picks, first, places, edit outcomes)
+    shut.take_over(model, course, edit closing, edit outcomes)
+  }
+
+  while shut.is_busy() { shut.advance(model, course, edit outcomes) }
+}
+
+// Follows these schedules' first stages in `block`, and leaves each in `knees` as it ends.
+fn reach_knees(
+  model: Model,
+  course: Course,
+  stages: [Schedule],
+  edit block: Block,
+  edit knees: Block,
+) {
+  block = Block.steady(course)
+  for lane in 0..stages.size {
+    block.close(lane, start_position, start_position, 1, Outcome {})
+  }
+
+  _ = block.advance(model, course, model.plant.controller.delay_ticks)
+  for lane, stage in stages {
+    if block.outcome(course, lane).left_curves { continue }
+    block.close(lane, start_position, stage.knee(), stage.first_ticks, Outcome {})
+  }
+
+  var tick = 0
+  for end in stages.map(stage => stage.first_ticks).sorted() {
+    if end == tick { continue }
+    if block.any_open() { _ = block.advance(model, course, end - tick) }
+    tick = end
+
+    var picks = Picks {}
+    for lane, stage in stages {
+      if stage.first_ticks == end { picks.add(lane, lane) }
+    }
+
+    knees.copy_lanes(course, block, picks)
+    for lane in bits_of(picks.lanes) { block.release(lane) }
+  }
+}
+
+fn Crew.is_busy(self) -> Bool { @riders.any(rider => rider is not none) }
+
+// Follows the second stages of the schedules at these places, from their knees until all have shut.
+fn Crew.close(
+  edit self,
+  model: Model,
+  course: Course,
+  knees: Block,
+  picks: Picks,
+  first: Size,
+  places: [Size],
+  edit outcomes: [Outcome],
+) {
+  @block.copy_lanes(course, knees, picks)
+  for lane, at in places {
+    schedule = model.plant.sweep.schedule(first + at)
+    @riders[lane] = Rider { at, ticks_left: schedule.second_ticks + model.grid.follow_ticks }
+    @block.close(lane, schedule.knee(), 0, schedule.second_ticks, outcomes[at])
+  }
+
+  @finish_ended(course, edit outcomes)
+  while @block.any_open() { @advance(model, course, edit outcomes) }
+}
+
+// Moves another crew's riders, whose gates are shut, into free lanes. It makes room as it has to.
+fn Crew.take_over(
+  edit self,
+  model: Model,
+  course: Course,
+  edit other: Crew,
+  edit outcomes: [Outcome],
+) {
+  while other.is_busy() {
+    var picks = Picks {}
+    for lane in 0..width {
+      if @riders[lane] is not none { continue }
+      source = other.riders.find_where(rider => rider is not none) else break
+      @riders[lane] = other.riders[source].take()
+      picks.add(lane, source)
+    }
+
+    @block.copy_lanes(course, other.block, picks)
+    for lane in bits_of(picks.lanes) { other.block.release(picks.sources[lane]) }
+    while @riders.all(rider => rider is not none) { @advance(model, course, edit outcomes) }
+  }
+}
+
+// Goes on until a run has ended, or the gates have all shut.
+fn Crew.advance(edit self, model: Model, course: Course, edit outcomes: [Outcome]) {
+  ticks = @riders.filter_map(rider => rider?.ticks_left).min() else panic("the crew is busy")
+  taken = @block.advance(model, course, ticks)
+  for edit slot in @riders {
+    if edit slot is some(rider) { rider.ticks_left -= taken }
+  }
+
+  @finish_ended(course, edit outcomes)
+}
+
+fn Crew.finish_ended(edit self, course: Course, edit outcomes: [Outcome]) {
+  for lane in 0..width {
+    rider = @riders[lane] else continue
+    outcome = @block.outcome(course, lane)
+    if rider.ticks_left > 0 and not outcome.left_curves { continue }
+    outcomes[rider.at] = outcomes[rider.at].worst_with(outcome)
+    @riders[lane] = none
+    @block.release(lane)
   }
 }

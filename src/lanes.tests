@@ -1,16 +1,48 @@
+import ./model { Event }
 import ./plain_lanes
 import ./plant { Plant }
-import ./samples { Changes, ShortTicks, coarse_example, ideal_plant, straight_closing, varied }
-import ./samples { long_example }
-import ./schedule { KneePercent, Schedule }
+import ./samples { Changes, ShortTicks, coarse_example, ideal_plant, long_example, varied }
+import ./schedule { KneePercent, Range, Sweep, Ticks }
 import ./textbook
 
-fn expect_agreement(plant: Plant, events: [Event]) -> List<Outcome> {
+fn swept(plant: Plant) -> List<Event> {
+  plant.sweep.schedules().map(schedule => Event.close(schedule))
+}
+
+fn only(value: Ticks) -> Range { Range { from: value, to: value } }
+
+fn plain_sweep(model: Model) -> List<Outcome> {
+  events = swept(model.plant)
+  var worst = List.filled(events.size, Outcome {})
+  for start in model.starts {
+    for i, outcome in plain_lanes.follow_all(model, start, events) {
+      worst[i] = worst[i].worst_with(outcome)
+    }
+  }
+
+  worst
+}
+
+// The shortcuts have to leave all that a report uses just as it was, to the bit.
+fn expect_plain_results(plant: Plant) -> List<Outcome> {
   model = Model(plant)
-  start = model.starts[model.starts.size - 1]
-  outcomes = follow_all(model, start, events)
-  expect outcomes.size == events.size
-  for i, event in events {
+  plain = plain_sweep(model)
+  outcomes = sweep(model)
+  expect outcomes.size == plain.size
+  for i, outcome in outcomes {
+    expect outcome.left_curves == plain[i].left_curves
+    expect outcome.margin() == plain[i].margin() and outcome.tightest() == plain[i].tightest()
+  }
+
+  plain
+}
+
+fn expect_agreement(take plant: Plant) -> List<Outcome> {
+  plant.starting_flows_m3_s = plant.starting_flows_m3_s.last_items(1)
+  model = Model(plant)
+  start = model.starts[0]
+  outcomes = expect_plain_results(plant)
+  for i, event in swept(plant) {
     plain = Outcome.of_trace(model, start, textbook.follow(model, start, event))
     expect outcomes[i].left_curves == plain.left_curves
     expect outcomes[i].high_pressure.is_near(plain.high_pressure, 1e-4)
@@ -21,12 +53,8 @@ fn expect_agreement(plant: Plant, events: [Event]) -> List<Outcome> {
   outcomes
 }
 
-fn swept(plant: Plant) -> List<Event> {
-  plant.sweep.schedules().map(schedule => Event.close(schedule))
-}
-
 test "the lanes agree with the plain solver, over two full blocks and a part of one" {
-  expect expect_agreement(coarse_example(), swept(coarse_example())).size == 40
+  expect expect_agreement(coarse_example()).size == 40
 }
 
 test "they agree on other plants" (
@@ -35,42 +63,56 @@ test "they agree on other plants" (
   knee_percent: KneePercent,
   second_ticks: ShortTicks,
 ) {
-  closing = Event.close(Schedule { first_ticks, knee_percent, second_ticks })
-  _ = expect_agreement(varied(changes), [closing, :hold])
+  var plant = varied(changes)
+  plant.sweep = Sweep {
+    first_ticks: only(first_ticks),
+    knee_percent: only(knee_percent),
+    second_ticks: only(second_ticks),
+  }
+
+  _ = expect_agreement(plant)
 }
 
 test "a lane that leaves the curves stops there, and the others go on" {
   var plant = ideal_plant()
   plant.turbine.speed_factors = [0.152, 0.19]
-  events = [straight_closing(200), straight_closing(25), straight_closing(2)]
+  ticks = Range { from: 2, to: 209, step: 23 }
+  plant.sweep = Sweep { first_ticks: ticks, knee_percent: only(50), second_ticks: ticks }
 
   // The slow one runs off the top of the curves, and the fast one's hammer takes it off the bottom.
-  expect expect_agreement(plant, events).map(outcome => outcome.left_curves) == [true, false, true]
+  outcomes = expect_agreement(plant)
+  expect [99, 11, 0].map(at => outcomes[at].left_curves) == [true, false, true]
 }
 
 test "an outcome doesn't depend on its lane or its neighbors" {
-  model = Model(coarse_example())
-  start = model.starts[2]
-  events = swept(model.plant)
-  together = follow_all(model, start, events)
-  expect follow_all(model, start, events.reversed()).reversed() == together
-  expect follow_all(model, start, [events[21]]) == [together[21]]
-  expect follow_all(model, start, []) == []
+  var plant = coarse_example()
+  together = sweep(Model(plant))
+  for at, schedule in plant.sweep.schedules() {
+    plant.sweep = Sweep {
+      first_ticks: only(schedule.first_ticks),
+      knee_percent: only(schedule.knee_percent),
+      second_ticks: only(schedule.second_ticks),
+    }
+
+    expect sweep(Model(plant)) == [together[at]]
+  }
 }
 
-test "with the gates held still, steady flow stays steady" {
-  model = Model(coarse_example())
-  outcome = follow_all(model, model.starts[each(0..3)], [:hold])[0]
-  expect outcome.margin() > 1.0 - 1e-4 and outcome.speed == 1.0 and not outcome.left_curves
-}
-
-test "skipping what can't matter leaves the plain lanes' margins, to the bit" {
+test "skipping what can't matter leaves the plain lanes' margins" {
   var plant = long_example()
   plant.sections[0].max_pressure_m = each(75.0, 42.0)
-  model = Model(plant)
-  events = swept(plant)[4..20]
-  plain = plain_lanes.follow_all(model, model.starts[2], events)
-  for i, outcome in follow_all(model, model.starts[2], events) {
-    expect outcome.margin() == plain[i].margin() and outcome.tightest() == plain[i].tightest()
+  _ = expect_plain_results(plant)
+}
+
+test "a sweep of any shape is shared out among blocks and cores" {
+  var plant = coarse_example()
+  plant.starting_flows_m3_s = [10.0]
+  (firsts, knees, seconds) = each((1, 1, 150), (37, 4, 1), (17, 2, 3))
+  plant.sweep = Sweep {
+    first_ticks: Range { from: 20, to: 19 + firsts },
+    knee_percent: Range { from: 101 - knees, to: 100 },
+    second_ticks: Range { from: 30, to: 23 + 7 * seconds, step: 7 },
   }
+
+  _ = expect_plain_results(plant)
 }

@@ -1,6 +1,7 @@
 // A row has one number for each SIMD lane.
 
 pub const width = 16
+pub type Lane = Int where 0 <= it < width
 pub type Row = [F32; width]
 pub const zeros: Row = [F32(0); width]
 
@@ -26,3 +27,22 @@ pub Bits is Iterator {
 }
 
 pub fn bits_of(mask: u32) -> Bits { Bits { left: mask } }
+
+// Which lanes of a block are to be replaced, and by which lanes of another.
+pub data Picks { lanes: u32 = 0, sources: [u32; width] = [0; width] }
+
+pub fn Picks.add(edit self, lane: Lane, source: Lane) {
+  @lanes |= u32(1) << lane
+  @sources[lane] = u32(source)
+}
+
+pub inline fn Picks.apply(self, from: Row, edit to: Row) {
+  source = copy from
+  var picked = zeros, kept = to
+  for k in 0..width { picked[k] = source[@sources[k] % width] }
+  for k in 0..width {
+    kept[k] = if @lanes & (u32(1) << k) != 0 { picked[k] } else { kept[k] }
+  }
+
+  to = kept
+}

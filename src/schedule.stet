@@ -14,13 +14,15 @@ pub data Schedule { first_ticks: Ticks, knee_percent: KneePercent, second_ticks:
 
 pub fn Schedule.total_ticks(self) -> Int { @first_ticks + @second_ticks }
 
+pub fn Schedule.knee(self) -> Position { @knee_percent * (start_position / 100) }
+
 // `tick` counts from when the gates start to move, so it's negative during the controller's delay.
 pub fn Schedule.position(self, tick: Int) -> Position {
   claim if tick <= 0 { result == start_position }
   claim if tick == @first_ticks { result * 100 == @knee_percent * start_position }
   claim if tick >= @first_ticks + @second_ticks { result == 0 }
 
-  knee = @knee_percent * (start_position / 100)
+  knee = @knee()
   if tick <= 0 {
     start_position
   } else if tick < @first_ticks {
@@ -44,7 +46,9 @@ pub Range is Json
 
 pub fn Range.count(self) -> Int { (@to - @from) / @step + 1 }
 
-pub fn Range.values(self) -> List<Ticks> { List.filled_by(@count(), i => @from + i * @step) }
+fn Range.value(self, i: Int) -> Ticks { @from + i * @step }
+
+pub fn Range.values(self) -> List<Ticks> { List.filled_by(@count(), i => @value(i)) }
 
 // A sweep tries every combination of its three ranges.
 pub data Sweep { first_ticks: Range, knee_percent: Range, second_ticks: Range }
@@ -56,16 +60,16 @@ pub fn Sweep.count(self) -> i128 {
   i128(@knee_percent.count()) * @first_ticks.count() * @second_ticks.count()
 }
 
-// Lists the schedules by knee, then by first stage, then by second stage.
-pub fn Sweep.schedules(self) -> List<Schedule> {
-  var schedules = List<Schedule>()
-  for knee_percent in @knee_percent.values() {
-    for first_ticks in @first_ticks.values() {
-      for second_ticks in @second_ticks.values() {
-        schedules.push(Schedule { first_ticks, knee_percent, second_ticks })
-      }
-    }
+// The schedules are numbered by knee, then by first stage, then by second stage.
+pub fn Sweep.schedule(self, at: Size) -> Schedule {
+  first_stage = at / @second_ticks.count()
+  Schedule {
+    first_ticks: @first_ticks.value(first_stage % @first_ticks.count()),
+    knee_percent: @knee_percent.value(first_stage / @first_ticks.count()),
+    second_ticks: @second_ticks.value(at % @second_ticks.count()),
   }
+}
 
-  schedules
+pub fn Sweep.schedules(self) -> List<Schedule> {
+  List.filled_by(Int(@count()), at => @schedule(at))
 }

@@ -47,7 +47,7 @@ pub fn run(model: Model) -> Study {
   }
 
   schedules = model.plant.sweep.schedules()
-  var outcomes = sweep(model, schedules)
+  var outcomes = lanes.sweep(model)
   verdict: Verdict = if choice.recommend(model, schedules, edit outcomes) is some(review) {
     :recommended(review)
   } else if choice.nearest_miss(model, schedules, outcomes) is some(review) {
@@ -66,16 +66,4 @@ fn drift_of(model: Model, start: Start, held: Trace) -> F64 {
   is_steady = not held.left_curves and drift <= steady_tolerance * model.net_head(start)
   if not is_steady { fail Refusal.unsteady(start.flow) }
   drift
-}
-
-fn sweep(model: Model, schedules: [Schedule]) -> List<Outcome> {
-  events = schedules.map(schedule => Event.close(schedule))
-  var worst = List.filled(schedules.size, Outcome {})
-  for start in model.starts {
-    for i, outcome in lanes.follow_all(model, start, events) {
-      worst[i] = worst[i].worst_with(outcome)
-    }
-  }
-
-  worst
 }

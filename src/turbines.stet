@@ -2,7 +2,7 @@
 import ./course { Course }
 import ./model { Model }
 import ./patch { Surface }
-import ./rows { Row, bits_of, larger, width, zeros }
+import ./rows { Picks, Row, bits_of, larger, width, zeros }
 import ./turbine { Supply }
 
 // A patch.Surface for each lane.
@@ -27,9 +27,30 @@ pub data Turbines {
   torques: Surfaces = Surfaces {},
 }
 
-pub inline fn Turbines.spin(edit self, gain: Row) {
+pub fn Turbines.steady(course: Course) -> Turbines { Turbines { torque: [course.torque; width] } }
+
+// The opening and the flow aren't copied, since each step works them out afresh.
+pub inline fn Turbines.copy_lanes(edit self, from: Turbines, picks: Picks) {
+  picks.apply(from.torque, edit @torque)
+  picks.apply(from.rpm_rise, edit @rpm_rise)
+  picks.apply(from.peak_rpm_rise, edit @peak_rpm_rise)
+  picks.apply(from.lowest_opening, edit @lowest_opening)
+  picks.apply(from.lowest_speed, edit @lowest_speed)
+  picks.apply(from.highest_speed, edit @highest_speed)
+  @flows.copy_lanes(from.flows, picks)
+  @torques.copy_lanes(from.torques, picks)
+}
+
+inline fn Surfaces.copy_lanes(edit self, from: Surfaces, picks: Picks) {
+  picks.apply(from.fixed_base, edit @fixed_base)
+  picks.apply(from.fixed_slope, edit @fixed_slope)
+  picks.apply(from.per_speed_base, edit @per_speed_base)
+  picks.apply(from.per_speed_slope, edit @per_speed_slope)
+}
+
+pub inline fn Turbines.spin(edit self, gain: F32) {
   for k in 0..width {
-    @rpm_rise[k] += gain[k] * @torque[k]
+    @rpm_rise[k] += gain * @torque[k]
     @peak_rpm_rise[k] = larger(@peak_rpm_rise[k], @rpm_rise[k])
   }
 }

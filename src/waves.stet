@@ -1,7 +1,7 @@
 // The water in the pipe and the shaft, for one event in each lane. course.stet says what its
 // numbers mean, and how the pipe is divided into legs.
 import ./course { Course, Joint, Leg, Run, Scales, Shaft, batch }
-import ./rows { Row, larger, smaller, width, zeros }
+import ./rows { Picks, Row, larger, smaller, width, zeros }
 
 // The largest share of its room that each limit has had used.
 pub data Usage { high: Row = zeros, low: Row = zeros }
@@ -25,6 +25,25 @@ pub type Waves {
 pub fn Waves.steady(course: Course) -> Waves {
   size = course.node_scales.size + slack
   Waves { downs: List.filled(size, zeros), ups: List.filled(size, zeros) }
+}
+
+// Both have to have caught up.
+pub inline fn Waves.copy_lanes(edit self, course: Course, from: Waves, picks: Picks) {
+  require @lead == 0, from.lead == 0
+
+  nodes = course.node_scales.size
+  copy_rows(from.downs[slack - from.age..][..nodes], edit @downs[slack - @age..][..nodes], picks)
+  copy_rows(from.ups[from.age..][..nodes], edit @ups[@age..][..nodes], picks)
+  picks.apply(from.shafts.level, edit @shafts.level)
+  picks.apply(from.shafts.flow, edit @shafts.flow)
+  picks.apply(from.usage.high, edit @usage.high)
+  picks.apply(from.usage.low, edit @usage.low)
+}
+
+inline fn copy_rows(from: [Row], edit to: [Row], picks: Picks) {
+  require from.size == to.size
+
+  for i in 0..from.size { picks.apply(from[i], edit to[i]) }
 }
 
 pub inline fn Waves.at_turbine(self, course: Course) -> Row {

@@ -1,0 +1,118 @@
+// A plant in each SIMD lane, which follows the same equations as trace.stet in single precision.
+import ./course { Course }
+import ./gates { Gates }
+import ./limits { Outcome }
+import ./model { Model }
+import ./rows { Picks, Row, bits_of, larger, width, zeros }
+import ./schedule { Position, Ticks }
+import ./turbines { Turbines }
+import ./waves { Waves }
+
+// A lane that isn't in use has shut gates and no bar.
+pub type Block {
+  waves: Waves,
+  turbines: Turbines,
+  gates: Gates = Gates.shut(),
+  // A pressure that uses less of its room than this doesn't need to be recorded.
+  bar: Row = [F32.infinity(); width],
+  losses: [Outcome?; width] = [none; width],  // how each lane stood when it left the curves
+}
+
+pub fn Block.steady(course: Course) -> Block {
+  Block { waves: Waves.steady(course), turbines: Turbines.steady(course) }
+}
+
+// Sets a lane's gates closing. Its outcome only has to be right if it's worse than `known`.
+pub fn Block.close(
+  edit self,
+  lane: Int,
+  from: Position,
+  to: Position,
+  ticks: Ticks,
+  known: Outcome,
+) {
+  @gates.start(lane, from, to, ticks)
+  @bar[lane] = F32(1.0 - known.margin())
+}
+
+pub fn Block.release(edit self, lane: Int) {
+  @gates.slam(lane)
+  @bar[lane] = F32.infinity()
+}
+
+pub fn Block.any_open(self) -> Bool { @gates.any_open() }
+
+// Copies lanes from another block. They come with their gates shut, until `close` is called.
+pub simd fn Block.copy_lanes(edit self, course: Course, from: Block, picks: Picks) {
+  @waves.copy_lanes(course, from.waves, picks)
+  @turbines.copy_lanes(from.turbines, picks)
+  picks.apply(from.bar, edit @bar)
+  for lane in bits_of(picks.lanes) { @losses[lane] = from.losses[picks.sources[lane]] }
+}
+
+// The lane's outcome so far. Only its least margin is sure to be as low as it should be.
+pub fn Block.outcome(self, course: Course, lane: Int) -> Outcome {
+  @losses[lane] else Outcome {
+    high_pressure: 1.0 - F64(@waves.usage.high[lane]),
+    low_pressure: 1.0 - F64(@waves.usage.low[lane]),
+    speed: 1.0 - F64(@turbines.peak_rpm_rise[lane] * course.speed_scale),
+  }
+}
+
+// Goes on for this many ticks, or until the last open gates have shut. Returns the ticks taken.
+pub simd fn Block.advance(edit self, model: Model, course: Course, ticks: Int) -> Int {
+  steps = model.grid.steps_per_tick
+  var taken = 0
+  if not @gates.any_open() {
+    for _ in 0..ticks * steps { @step(course, zeros) }
+    taken = ticks
+  }
+
+  var to = @gates.openings(course.opening)
+  while taken < ticks and @gates.any_open() {
+    var from = copy to
+    @gates.tick()
+    to = @gates.openings(course.opening)
+    for step in 1..=steps {
+      share = F32(step) / F32(steps)
+      for k in 0..width { @turbines.opening[k] = from[k] + (to[k] - from[k]) * share }
+      @turbines.spin(course.rotor_gain)
+      lost = @turbines.meet(model, course, @waves.at_turbine(course))
+      if lost != 0 {
+        @lose(course, lost)
+        for k in 0..width {
+          if lost & (u32(1) << k) != 0 { (from[k], to[k]) = (0.0, 0.0) }
+        }
+      }
+
+      @step(course, @turbines.flow)
+    }
+
+    taken += 1
+  }
+
+  @waves.catch_up(course, @bars(course))
+  taken
+}
+
+inline fn Block.step(edit self, course: Course, flows: Row) {
+  if @waves.step(course, flows) { @waves.catch_up(course, @bars(course)) }
+}
+
+inline fn Block.bars(self, course: Course) -> Row {
+  var bars = zeros
+  for k in 0..width {
+    bars[k] = larger(@turbines.peak_rpm_rise[k] * course.speed_scale, @bar[k])
+  }
+
+  bars
+}
+
+// Takes the outcomes of these lanes, which have just left the curves.
+fn Block.lose(edit self, course: Course, lost: u32) {
+  @waves.catch_up(course, @bars(course))
+  for lane in bits_of(lost) {
+    @losses[lane] = Outcome { ..@outcome(course, lane), left_curves: true }
+    @release(lane)
+  }
+}
