@@ -82,7 +82,7 @@ simd fn Run.advance(edit self, model: Model, start: Start, event: Event, end: In
       }
 
       @torque = point.torque
-      @water.step(point.flow)
+      _ = @water.step(point.flow)
     }
 
     @tick += 1
@@ -90,7 +90,7 @@ simd fn Run.advance(edit self, model: Model, start: Start, event: Event, end: In
 
   // The gates are shut from here on, so the rotor has no torque.
   if @left_curves { return }
-  for _ in @tick * steps..end * steps { @water.step(0.0) }
+  for _ in @tick * steps..end * steps { _ = @water.step(0.0) }
   @tick = end
 }
 
@@ -114,14 +114,9 @@ inline fn Run.operating_point(
 
 fn Run.trace(self, model: Model) -> Trace {
   datum = model.plant.reservoir_level_m
-  var pressures = List<Span>()
-  for pipe in model.grid.pipes {
-    for node in pipe.first..=pipe.last {
-      own = @water.heads(pipe, node).raised(datum).raised(-model.grid.nodes[node].elevation)
-
-      // A joint's two nodes have one head, and rounding mustn't tell them apart.
-      pressures.push(if node == pipe.first { pressures.last() else own } else { own })
-    }
+  var pressures = @water.heads(model)
+  for i, edit span in pressures {
+    span = span.raised(datum).raised(-model.grid.nodes[i].elevation)
   }
 
   Trace {

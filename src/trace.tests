@@ -48,9 +48,8 @@ test "a joint passes on the share of a wave that its impedances give" {
   wide = Section { ..ideal_section("Wide"), diameter_m: 2.0 * ideal_section("").diameter_m }
   model = Model(Plant { ..ideal_plant(), sections: [wide, ideal_section("Narrow")] })
   var water = Waterway.steady(model, model.starts[0])
-  for _ in 0..15 * model.grid.steps_per_tick { water.step(0.0) }
-  expect water.heads(model.grid.pipes[0], model.grid.pipes[0].last).high
-    .is_near(0.4 * 1000.0 / 9.81, 1e-6)
+  for _ in 0..15 * model.grid.steps_per_tick { _ = water.step(0.0) }
+  expect water.heads(model)[model.grid.pipes[0].last].high.is_near(0.4 * 1000.0 / 9.81, 1e-6)
 }
 
 fn plant_with_shaft(throttle: F64) -> Plant {

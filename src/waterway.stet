@@ -125,19 +125,97 @@ fn steady_shaft(model: Model, start: Start) -> Shaft {
   }
 }
 
-// The extremes of the head at one of this pipe's nodes.
-pub fn Waterway.heads(self, pipe: Pipe, node: Size) -> Span {
-  slot = slot_of(pipe, node, @downs.size)
-  Span { low: get(@lowest, slot), high: get(@highest, slot) }
+// The extremes of the head at each node.
+pub fn Waterway.heads(self, model: Model) -> List<Span> {
+  var spans = List<Span>()
+  for pipe in model.grid.pipes {
+    for node in pipe.first..=pipe.last {
+      slot = slot_of(pipe, node, @downs.size)
+      own = Span { low: get(@lowest, slot), high: get(@highest, slot) }
+
+      // A joint's two nodes have one head, and rounding mustn't tell them apart.
+      spans.push(if node == pipe.first { spans.last() else own } else { own })
+    }
+  }
+
+  spans
 }
 
 pub fn Waterway.shaft_levels(self) -> Span { @shaft.levels }
 
+// Forgets the extremes so far, and starts again from about the present heads.
+pub fn Waterway.restart_extremes(edit self, model: Model) {
+  for pipe in model.grid.pipes {
+    for node in pipe.first..=pipe.last {
+      (down, up) = @waves_in(pipe, min(node, pipe.last - 1))
+      put(edit @highest, slot_of(pipe, node, @downs.size), down + up)
+      put(edit @lowest, slot_of(pipe, node, @downs.size), down + up)
+    }
+  }
+
+  @shaft.levels = Span.at(@shaft.level)
+}
+
+// The two waves that have just crossed the reach below this node.
+fn Waterway.waves_in(self, pipe: Pipe, node: Size) -> (F64, F64) {
+  rows = @downs.size
+  (get(@downs, slot_of(pipe, node + 1, rows)), get(@ups[1..], slot_of(pipe, node, rows)))
+}
+
+// Gives each node's waves in metres. One that's to come from a boundary means nothing yet.
+pub fn Waterway.read_waves(self, model: Model, edit downs: [F64], edit ups: [F64]) {
+  var row: Size = 0, strand: Size = 0
+  for pipe in model.grid.pipes {
+    unit = slot_of(pipe, pipe.first, @downs.size).unit
+    for node in pipe.first..=pipe.last {
+      if row == @downs.size { (row, strand) = (0, strand + 1) }
+      (downs[node], ups[node]) = (@downs[row][strand] * unit, @ups[row + 1][strand] * unit)
+      row += 1
+    }
+  }
+}
+
+// The shaft's level half a step from now, and its flow.
+pub fn Waterway.shaft_state(self) -> (F64, F64) {
+  (@shaft.level + @shaft.rise * @shaft.flow, @shaft.flow)
+}
+
+pub fn Waterway.shaft_energy(self) -> F64 {
+  (level, flow) = @shaft_state()
+  if @shaft.rise == 0.0 { return 0.0 }
+  level * level / (4.0 * @shaft.rise) + @shaft.inertia * flow * flow / 2.0
+}
+
+// Stops the water in the penstock, and turns all of the headrace's flow into the shaft.
+pub fn Waterway.still_penstock(edit self, model: Model) {
+  penstock = model.plant.penstock_start()
+  if penstock > 0 {
+    headrace = model.grid.pipes[penstock - 1]
+    (down, up) = @waves_in(headrace, headrace.last - 1)
+    @shaft.flow = (down - up) / headrace.impedance
+  }
+
+  head = @shaft.level + @shaft.throttle * @shaft.flow * @shaft.flow.abs()
+  for pipe in model.grid.pipes[penstock..] {
+    for node in pipe.first..=pipe.last {
+      put(edit @downs, slot_of(pipe, node, @downs.size), head / 2.0)
+      put(edit @ups[1..], slot_of(pipe, node, @downs.size), head / 2.0)
+    }
+  }
+
+  // The padding would otherwise go on passing the old waves for a while.
+  for node in model.grid.nodes.size..strands * @downs.size {
+    @downs[node % @downs.size][node / @downs.size] = 0.0
+    @ups[node % @downs.size + 1][node / @downs.size] = 0.0
+  }
+}
+
 // The head that the turbine would have in the next step, if it passed no water.
 pub inline fn Waterway.shut_head(self) -> F64 { 2.0 * get(@downs, @outlet) }
 
-// Takes one step, in which the turbine passes this flow.
-pub inline fn Waterway.step(edit self, outflow: F64) {
+// Takes one step, in which the turbine passes this flow. Returns at least the largest share of a
+// flow that friction took in one reach.
+pub inline fn Waterway.step(edit self, outflow: F64) -> F64 {
   @downs[0][0] = -@ups[1][0]
   for joint in @joints {
     down = get(@downs, joint.above)
@@ -166,12 +244,17 @@ inline fn Shaft.absorb(edit self, head: F64) -> F64 {
 }
 
 // Records each node's head, takes friction from its two waves, and moves them to its neighbors.
-inline fn send_waves(edit downs: [Row], edit ups: [Row], edit highest: [Row], edit lowest: [Row]) {
+inline fn send_waves(
+  edit downs: [Row],
+  edit ups: [Row],
+  edit highest: [Row],
+  edit lowest: [Row],
+) -> F64 {
   require downs.size > 0, ups.size == downs.size + 1
   require highest.size == downs.size, lowest.size == downs.size
 
   rows = downs.size
-  var carried = zeros, at: Size = 0
+  var carried = zeros, fastest = zeros, at: Size = 0
   while at + group <= rows {
     var down = [zeros; group], up = [zeros; group], heads = [zeros; group], records: u32 = 0
     for i in 0..group { (down[i], up[i]) = (downs[at + i], ups[at + i + 1]) }
@@ -196,6 +279,7 @@ inline fn send_waves(edit downs: [Row], edit ups: [Row], edit highest: [Row], ed
       downs[at + i] = carried
       for k in 0..strands {
         flow = down[i][k] - up[i][k]
+        fastest[k] = if flow.abs() > fastest[k] { flow.abs() } else { fastest[k] }
         carried[k] = flow.mul_add(-flow.abs(), down[i][k])
         up[i][k] = flow.mul_add(flow.abs(), up[i][k])
       }
@@ -216,6 +300,13 @@ inline fn send_waves(edit downs: [Row], edit ups: [Row], edit highest: [Row], ed
 
   downs[0] = next_down
   ups[rows] = next_up
+
+  var most = 0.0
+  for k in 0..strands {
+    most = if fastest[k] > most { fastest[k] } else { most }
+  }
+
+  2.0 * most
 }
 
 inline fn record(heads: Row, edit highest: Row, edit lowest: Row) {

@@ -1,0 +1,147 @@
+// A calm run has shut gates and a swinging shaft, like any schedule's, but no hammer in the
+// penstock. forecast.stet measures the lanes against it.
+//
+// Its measure is energy: the square of each wave over its pipe's impedance, and the shaft's level
+// and flow in the same units. A distance is the root of the energy in the difference of two states.
+import ./model { Model, Start }
+import ./waterway { Span, Waterway }
+
+// The run is kept at this many moments, and its extremes in this many equal periods.
+pub const moments = 256
+pub const periods = 8
+
+// The pipe's waves are kept as their means over about this many stretches.
+const stretches_wanted = 12
+
+// The reaches from one node to another, in one pipe.
+pub data Stretch { pipe: Size, from: Size, to: Size }
+
+// Like the lanes' numbers, the level and the means are changes from steady running.
+pub data Moment {
+  shaft_level: F32,  // half a step ahead, which is what the shaft's energy depends on
+  shaft_flow: F32,
+  roughness: F32,  // the distance from the means to the waves themselves
+  size: F32,       // the distance from still water
+}
+
+pub data Mean { down: F32, up: F32 }
+
+pub type Calm {
+  pub readonly stretches: List<Stretch>,
+  pub readonly moments: List<Moment> = [],
+  means: List<Mean> = [],
+  ramp: Int,      // the steps in which its flow was stopped, before its first moment
+  interval: Int,  // the steps between moments
+  // The largest share of a flow that friction ever takes in one reach.
+  pub readonly damping: F64 = 0.0,
+}
+
+// The extremes in one period of the heads at each node and of the shaft's level. They're heights
+// above the reservoir's level.
+pub data Extremes { heads: List<Span>, shaft_level: Span }
+
+pub simd fn Calm.follow(model: Model, start: Start, end_period: fn(Extremes)) -> Calm {
+  sweep = model.plant.sweep
+  (first, second) = (sweep.first_ticks, sweep.second_ticks)
+  steps = model.grid.steps_per_tick
+  follow = model.grid.follow_ticks * steps
+
+  // Any run would give a sound forecast. It's tightest if this one swings as the schedules do.
+  ramp = ((first.from + first.to + second.from + second.to) * steps / 3).clamp(1, follow)
+  length = follow + min((first.to + second.to) * steps, follow)
+  var calm = Calm { stretches: stretches_of(model), ramp, interval: length.ceil_div(moments) }
+  var water = Waterway.steady(model, start)
+  for left in reverse 0..ramp { _ = water.step(start.flow * F64(left) / F64(ramp)) }
+  water.still_penstock(model)
+
+  var downs = List.filled(start.heads.size, 0.0), ups = List.filled(start.heads.size, 0.0)
+  var damping = 0.0
+  for _ in 0..periods {
+    water.restart_extremes(model)
+    for _ in 0..moments / periods {
+      water.read_waves(model, edit downs, edit ups)
+      calm.keep(model, start, water, downs, ups)
+      for _ in 0..calm.interval { damping = max(damping, water.step(0.0)) }
+    }
+
+    end_period(Extremes { heads: water.heads(model), shaft_level: water.shaft_levels() })
+  }
+
+  calm.damping = damping
+  calm
+}
+
+fn stretches_of(model: Model) -> List<Stretch> {
+  var stretches = List<Stretch>()
+  for i, pipe in model.grid.pipes {
+    reaches = pipe.last - pipe.first
+    count = min((stretches_wanted * reaches).ceil_div(model.grid.nodes.size), reaches)
+    for part in 0..count {
+      from = pipe.first + reaches * part / count
+      stretches.push(Stretch { pipe: i, from, to: pipe.first + reaches * (part + 1) / count })
+    }
+  }
+
+  stretches
+}
+
+fn Calm.keep(edit self, model: Model, start: Start, water: Waterway, downs: [F64], ups: [F64]) {
+  datum = model.plant.reservoir_level_m
+  var roughness = 0.0, energy = 0.0
+  for stretch in @stretches {
+    impedance = model.grid.pipes[stretch.pipe].impedance
+    carried = impedance * start.flow
+    (from, to) = (stretch.from, stretch.to)
+    down = spread_of(downs[from + 1..=to], start.heads[from + 1..=to], carried - datum)
+    up = spread_of(ups[from..to], start.heads[from..to], -carried - datum)
+    @means.push(Mean { down: F32(down.mean), up: F32(up.mean) })
+    roughness += (down.scatter + up.scatter) / impedance
+    energy += (down.squares + up.squares) / impedance
+  }
+
+  (level, flow) = water.shaft_state()
+  steady_level = if model.plant.surge_shaft is none {
+    0.0
+  } else {
+    start.heads[model.shaft_node()] - datum
+  }
+
+  @moments.push(Moment {
+    shaft_level: F32(level - steady_level),
+    shaft_flow: F32(flow),
+    roughness: F32(roughness.sqrt()),
+    size: F32((energy + water.shaft_energy()).sqrt()),
+  })
+}
+
+// The mean change of some waves, the sum of their squares about it, and that of their own squares.
+data Spread { mean: F64, scatter: F64, squares: F64 }
+
+// A steady wave is half the sum of its head and `offset`.
+fn spread_of(waves: [F64], heads: [F64], offset: F64) -> Spread {
+  require waves.size == heads.size, waves.size > 0
+
+  // Measuring from the first change keeps the scatter from being rounded away.
+  base = waves[0] - 0.5 * (heads[0] + offset)
+  var sum = 0.0, scatter = 0.0, squares = 0.0
+  for i, wave in waves {
+    change = wave - 0.5 * (heads[i] + offset) - base
+    sum += change
+    scatter += change * change
+    squares += wave * wave
+  }
+
+  count = F64(waves.size)
+  Spread { mean: base + sum / count, scatter: max(scatter - sum * sum / count, 0.0), squares }
+}
+
+pub inline fn Calm.mean(self, moment: Size, stretch: Size) -> Mean {
+  @means[moment * @stretches.size + stretch]
+}
+
+// Returns the moment that's most like a run whose gates have held back this many steps of the
+// starting flow. It's early enough for the calm run to outlast the steps that the other has left.
+pub fn Calm.moment_like(self, held_back: F64, steps_left: Int) -> Size {
+  latest = moments - max(steps_left.ceil_div(@interval), 1)
+  ((held_back - F64(@ramp) / 2.0) / F64(@interval) + 0.5).to_int_clamped(0, latest)
+}
