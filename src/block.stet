@@ -1,12 +1,14 @@
 // A plant in each SIMD lane, which follows the same equations as trace.stet in single precision.
+import arrays
 import ./course { Course }
+import ./forecast { Forecast }
 import ./gates { Gates }
 import ./limits { Outcome }
 import ./model { Model }
 import ./rows { Picks, Row, bits_of, larger, width, zeros }
 import ./schedule { Position, Ticks }
 import ./turbines { Turbines }
-import ./waves { Waves }
+import ./waves { Usage, Waves }
 
 // A lane that isn't in use has shut gates and no bar.
 pub type Block {
@@ -15,6 +17,7 @@ pub type Block {
   gates: Gates = Gates.shut(),
   // A pressure that uses less of its room than this doesn't need to be recorded.
   bar: Row = [F32.infinity(); width],
+  held_back: Row = zeros,  // the sum over the steps of how far the flow was below the starting one
   losses: [Outcome?; width] = [none; width],  // how each lane stood when it left the curves
 }
 
@@ -47,6 +50,7 @@ pub simd fn Block.copy_lanes(edit self, course: Course, from: Block, picks: Pick
   @waves.copy_lanes(course, from.waves, picks)
   @turbines.copy_lanes(from.turbines, picks)
   picks.apply(from.bar, edit @bar)
+  picks.apply(from.held_back, edit @held_back)
   for lane in bits_of(picks.lanes) { @losses[lane] = from.losses[picks.sources[lane]] }
 }
 
@@ -57,6 +61,23 @@ pub fn Block.outcome(self, course: Course, lane: Int) -> Outcome {
     low_pressure: 1.0 - F64(@waves.usage.low[lane]),
     speed: 1.0 - F64(@turbines.peak_rpm_rise[lane] * course.speed_scale),
   }
+}
+
+// Returns the most room that each of these lanes, whose gates are shut, can still use.
+pub fn Block.forecast(
+  edit self,
+  course: Course,
+  forecast: Forecast,
+  lanes: u32,
+  steps_left: [Int; width],
+) -> Usage {
+  forecast.usage(
+    course,
+    edit @waves,
+    lanes,
+    arrays.map(@held_back, sum => sum / course.flow),
+    steps_left,
+  )
 }
 
 // Goes on for this many ticks, or until the last open gates have shut. Returns the ticks taken.
@@ -96,6 +117,7 @@ pub simd fn Block.advance(edit self, model: Model, course: Course, ticks: Int) -
 }
 
 inline fn Block.step(edit self, course: Course, flows: Row) {
+  for k in 0..width { @held_back[k] += course.flow - flows[k] }
   if @waves.step(course, flows) { @waves.catch_up(course, @bars(course)) }
 }
 

@@ -1,5 +1,6 @@
-import ./samples { Changes, coarse_example, varied }
-import ./schedule { start_position }
+import ./plant { Plant }
+import ./samples { Changes, ShortTicks, coarse_example, long_example, varied }
+import ./schedule { KneePercent, Schedule, start_position }
 
 fn expect_steady(model: Model, start: Int) {
   course = Course { ..Course(model, model.starts[start]), rotor_gain: 0.0 }
@@ -16,4 +17,51 @@ test "with the gates held still, steady flow stays steady" {
 
 test "it stays steady in other plants" (changes: Changes) {
   expect_steady(Model(varied(changes)), 0)
+}
+
+// Shuts the gates by a schedule, and then returns the forecast at a few times, each with the room
+// that the rest of the run really uses.
+fn forecasts(plant: Plant, schedule: Schedule) -> List<(Usage, Usage)> {
+  model = Model(plant)
+  start = model.starts[model.starts.size - 1]
+  course = Course(model, start)
+  forecast = Forecast(model, start, course)
+  var block = Block.steady(course), found = List<(Usage, Usage)>()
+  block.close(0, start_position, schedule.knee(), schedule.first_ticks, Outcome {})
+  _ = block.advance(model, course, schedule.first_ticks)
+  block.close(0, schedule.knee(), 0, schedule.second_ticks, Outcome {})
+  _ = block.advance(model, course, schedule.second_ticks)
+  follow = model.grid.follow_ticks
+  for left in [follow, follow * 2 / 3, follow / 3] {
+    var rest = copy block
+    rest.waves.usage = Usage {}
+    rest.bar = zeros
+    rest.turbines.peak_rpm_rise = zeros
+    ahead = block.forecast(course, forecast, 1, [left * model.grid.steps_per_tick; width])
+    _ = rest.advance(model, course, left)
+    found.push((ahead, rest.waves.usage))
+    _ = block.advance(model, course, follow / 3)
+  }
+
+  found
+}
+
+test "no pressure ever passes its forecast" (
+  changes: Changes,
+  first_ticks: ShortTicks,
+  knee_percent: KneePercent,
+  second_ticks: ShortTicks,
+) {
+  schedule = Schedule { first_ticks, knee_percent, second_ticks }
+  for (ahead, used) in forecasts(varied(changes), schedule) {
+    expect used.high[0] < ahead.high[0] and used.low[0] < ahead.low[0]
+  }
+}
+
+test "after a gentle closing, the forecast is well inside the limits" {
+  gentle = Schedule { first_ticks: 50, knee_percent: 20, second_ticks: 90 }
+  for (ahead, used) in forecasts(long_example(), gentle) {
+    expect used.high[0] < ahead.high[0] < used.high[0] + 0.3
+    expect used.low[0] < ahead.low[0] < used.low[0] + 0.4
+  }
 }

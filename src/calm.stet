@@ -7,8 +7,8 @@ import ./model { Model, Start }
 import ./waterway { Span, Waterway }
 
 // The run is kept at this many moments, and its extremes in this many equal periods.
-pub const moments = 256
-pub const periods = 8
+pub const moment_count = 256
+pub const period_count = 8
 
 // The pipe's waves are kept as their means over about this many stretches.
 const stretches_wanted = 12
@@ -49,16 +49,16 @@ pub simd fn Calm.follow(model: Model, start: Start, end_period: fn(Extremes)) ->
   // Any run would give a sound forecast. It's tightest if this one swings as the schedules do.
   ramp = ((first.from + first.to + second.from + second.to) * steps / 3).clamp(1, follow)
   length = follow + min((first.to + second.to) * steps, follow)
-  var calm = Calm { stretches: stretches_of(model), ramp, interval: length.ceil_div(moments) }
+  var calm = Calm { stretches: stretches_of(model), ramp, interval: length.ceil_div(moment_count) }
   var water = Waterway.steady(model, start)
   for left in reverse 0..ramp { _ = water.step(start.flow * F64(left) / F64(ramp)) }
   water.still_penstock(model)
 
   var downs = List.filled(start.heads.size, 0.0), ups = List.filled(start.heads.size, 0.0)
   var damping = 0.0
-  for _ in 0..periods {
+  for _ in 0..period_count {
     water.restart_extremes(model)
-    for _ in 0..moments / periods {
+    for _ in 0..moment_count / period_count {
       water.read_waves(model, edit downs, edit ups)
       calm.keep(model, start, water, downs, ups)
       for _ in 0..calm.interval { damping = max(damping, water.step(0.0)) }
@@ -100,14 +100,8 @@ fn Calm.keep(edit self, model: Model, start: Start, water: Waterway, downs: [F64
   }
 
   (level, flow) = water.shaft_state()
-  steady_level = if model.plant.surge_shaft is none {
-    0.0
-  } else {
-    start.heads[model.shaft_node()] - datum
-  }
-
   @moments.push(Moment {
-    shaft_level: F32(level - steady_level),
+    shaft_level: F32(level + datum - model.steady_shaft_level(start)),
     shaft_flow: F32(flow),
     roughness: F32(roughness.sqrt()),
     size: F32((energy + water.shaft_energy()).sqrt()),
@@ -142,6 +136,6 @@ pub inline fn Calm.mean(self, moment: Size, stretch: Size) -> Mean {
 // Returns the moment that's most like a run whose gates have held back this many steps of the
 // starting flow. It's early enough for the calm run to outlast the steps that the other has left.
 pub fn Calm.moment_like(self, held_back: F64, steps_left: Int) -> Size {
-  latest = moments - max(steps_left.ceil_div(@interval), 1)
+  latest = moment_count - max(steps_left.ceil_div(@interval), 1)
   ((held_back - F64(@ramp) / 2.0) / F64(@interval) + 0.5).to_int_clamped(0, latest)
 }

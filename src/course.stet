@@ -13,6 +13,7 @@ pub data Scales { high: F32 = 0.0, low: F32 = 0.0 }
 pub data Run {
   first: Size,
   last: Size,
+  impedance: F32,
   steady_flow: F32,  // times the impedance, like every flow in a pipe
   friction: F32,     // what a wave loses in a reach, over the square of such a flow
 }
@@ -64,6 +65,7 @@ pub fn Course.new(model: Model, start: Start) -> Course {
     runs: pipes.map(pipe => Run {
       first: pipe.first,
       last: pipe.last,
+      impedance: F32(pipe.impedance),
       steady_flow: F32(pipe.impedance * start.flow),
       friction: F32(pipe.resistance / (2.0 * pipe.impedance * pipe.impedance)),
     }),
@@ -89,6 +91,8 @@ pub fn Course.new(model: Model, start: Start) -> Course {
   course.legs = legs_of(course)
   course
 }
+
+pub fn Course.shaft(self) -> Shaft? { @joints.filter_map(joint => joint.shaft).first() }
 
 // Covers as much of each run as it can with plain legs. What's between them makes up the others.
 fn legs_of(course: Course) -> List<Leg> {

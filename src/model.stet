@@ -73,6 +73,11 @@ pub fn Model.net_head(self, start: Start) -> F64 {
 // The node that the surge shaft stands on, which ends the headrace.
 pub fn Model.shaft_node(self) -> Size { @grid.pipes[@plant.penstock_start() - 1].last }
 
+// Without a shaft, the penstock starts at the reservoir.
+pub fn Model.steady_shaft_level(self, start: Start) -> F64 {
+  start.heads[if @plant.surge_shaft is none { 0 } else { @shaft_node() }]
+}
+
 // The head that changes the flow in the shaft by 1 m³/s in one step. The water there is taken as a
 // rigid column of its steady height.
 pub fn Model.shaft_inertia(self, start: Start, area: F64) -> F64 {

@@ -1,5 +1,6 @@
 // The water in the pipe and the shaft, for one event in each lane. course.stet says what its
 // numbers mean, and how the pipe is divided into legs.
+import ./calm { Calm }
 import ./course { Course, Joint, Leg, Run, Scales, Shaft, batch }
 import ./rows { Picks, Row, larger, smaller, width, zeros }
 
@@ -19,7 +20,7 @@ pub type Waves {
   age: Size = 0,
   lead: Size = 0,  // how many steps the turbine's leg is ahead of the others
   shafts: Shafts = Shafts {},
-  pub readonly usage: Usage = Usage {},
+  pub usage: Usage = Usage {},
 }
 
 pub fn Waves.steady(course: Course) -> Waves {
@@ -57,9 +58,7 @@ pub inline fn Waves.step(edit self, course: Course, flows: Row) -> Bool {
   age = @age + @lead
   edit downs = @downs[slack - age..][..nodes]
   edit ups = @ups[age..][..nodes]
-  var answer = downs[nodes - 1]
-  for k in 0..width { answer[k] -= course.impedance * (flows[k] - course.flow) }
-  ups[nodes - 1] = answer
+  meet_turbines(course, flows, downs, edit ups)
   cross(course, course.legs[0], @lead, edit downs, edit ups, edit @shafts, edit @usage)
   @lead += 1
   @lead == batch
@@ -100,6 +99,88 @@ pub simd fn Waves.catch_up(edit self, course: Course, bar: Row) {
     @age = 0
   }
 }
+
+// For lanes with shut gates, returns two energies. One is in the difference from the calm run's
+// means at each lane's moment. The other is in the change that the next step will make.
+pub inline fn Waves.energies(
+  edit self,
+  course: Course,
+  calm: Calm,
+  moments: [Size; width],
+) -> (Row, Row) {
+  require @lead == 0
+
+  // The next step meets the boundaries again, so only the shafts have to be left as they were.
+  nodes = course.node_scales.size
+  edit downs = @downs[slack - @age..][..nodes]
+  edit ups = @ups[@age..][..nodes]
+  var next = copy @shafts, unused = Usage {}
+  meet_reservoir(edit downs, ups)
+  for joint in course.joints {
+    meet_joint(course, joint, edit downs, edit ups, edit next, edit unused)
+  }
+
+  meet_turbines(course, zeros, downs, edit ups)
+
+  var apart = zeros, change = zeros
+  if course.shaft() is some(shaft) {
+    for k in 0..width {
+      moment = calm.moments[moments[k]]
+      level = @shafts.level[k] + shaft.rise * @shafts.flow[k] - moment.shaft_level
+      flow = @shafts.flow[k] - moment.shaft_flow
+      gain = next.flow[k] - @shafts.flow[k]
+      apart[k] = level * level / (4.0 * shaft.rise) + 0.5 * shaft.inertia * flow * flow
+      change[k] = shaft.rise * next.flow[k] * next.flow[k] + 0.5 * shaft.inertia * gain * gain
+    }
+  }
+
+  for i, stretch in calm.stretches {
+    var mean_down = zeros, mean_up = zeros
+    for k in 0..width {
+      mean = calm.mean(moments[k], i)
+      (mean_down[k], mean_up[k]) = (mean.down, mean.up)
+    }
+
+    run = course.runs[stretch.pipe]
+    (from, to) = (stretch.from, stretch.to)
+    (own_apart, own_change) = squares_in(run, downs[from..=to], ups[from..=to], mean_down, mean_up)
+    for k in 0..width {
+      apart[k] += own_apart[k] / run.impedance
+      change[k] += own_change[k] / run.impedance
+    }
+  }
+
+  (apart, change)
+}
+
+inline fn squares_in(
+  run: Run,
+  downs: [Row],
+  ups: [Row],
+  mean_down: Row,
+  mean_up: Row,
+) -> (Row, Row) {
+  require downs.size == ups.size, downs.size > 0
+
+  var apart = zeros, change = zeros, carried = downs[0], sent_up = ups[0]
+  _ = leave(run, edit carried, edit sent_up)
+  for i in 1..downs.size {
+    (down, up) = (downs[i], ups[i - 1])
+    var sent_down = downs[i]
+    sent_up = ups[i]
+    _ = leave(run, edit sent_down, edit sent_up)
+    for k in 0..width {
+      apart[k] += squares(down[k] - mean_down[k], up[k] - mean_up[k])
+      change[k] += squares(carried[k] - down[k], sent_up[k] - up[k])
+    }
+
+    carried = sent_down
+  }
+
+  (apart, change)
+}
+
+inline fn squares(a: F32, b: F32) -> F32 { a.mul_add(a, b * b) }
 
 // Tests that however these waves meet in a batch of steps, every lane stays under its bar.
 inline fn is_quiet(
@@ -271,6 +352,12 @@ inline fn meet_reservoir(edit downs: [Row], ups: [Row]) {
   var wave = ups[0]
   for k in 0..width { wave[k] = -wave[k] }
   downs[0] = wave
+}
+
+inline fn meet_turbines(course: Course, flows: Row, downs: [Row], edit ups: [Row]) {
+  var wave = downs[downs.size - 1]
+  for k in 0..width { wave[k] -= course.impedance * (flows[k] - course.flow) }
+  ups[ups.size - 1] = wave
 }
 
 inline fn meet_joint(
