@@ -1,24 +1,73 @@
 // The fast solver. It follows every schedule of a sweep at every starting flow, one in each lane of
 // a block. Schedules with the same first stage share its work.
+import parallel
 import ./block { Block }
 import ./course { Course }
+import ./crew { Crew, Need, Setting, Tally }
+import ./forecast { Forecast }
 import ./limits { Outcome }
 import ./model { Model }
 import ./rows { Picks, bits_of, width }
 import ./schedule { Schedule, start_position }
 
-// Returns each schedule's worst outcome over the starting flows, in the sweep's order. Every limit
-// has to have some room. A schedule's margin and tightest limit are exact, but its margins to the
-// other limits may be too high.
-pub fn sweep(model: Model) -> List<Outcome> {
-  // The largest flow usually has the least margin, which leaves less to record at the others.
-  courses = model.starts.sorted_by(start => -start.flow).map(start => Course(model, start))
+pub type Lanes { settings: List<Setting> }
+
+// Every limit has to have some room.
+pub fn Lanes.new(model: Model) -> Lanes {
+  // The largest flow usually has the least margin, which lets the others' runs end sooner.
+  settings = parallel.map(model.starts.sorted_by(start => -start.flow), start => {
+    course = Course(model, start)
+    Setting { forecast: Forecast(model, start, course), course }
+  })
+
+  Lanes { settings }
+}
+
+// Returns each schedule's worst outcome over the starting flows, in the sweep's order. It's exact
+// in whether the schedule passes or leaves the curves, in its tightest limit, and in its margin if
+// that isn't negative. Any other margin may be too high.
+pub fn Lanes.sweep(self, model: Model) -> List<Outcome> {
   var outcomes = List.filled(Int(model.plant.sweep.count()), Outcome {})
-  outcomes.parallel_chunks(part_size(model), (first, edit part) => {
-    for course in courses { follow_part(model, course, first, edit part) }
+  @follow(model, edit outcomes, (_, _) => :verdict)
+  outcomes
+}
+
+// Takes a sweep's outcomes, and finds the exact margin of each that could be the nearest miss.
+pub fn Lanes.sharpen_misses(self, model: Model, take outcomes: List<Outcome>) -> List<Outcome> {
+  likely =
+    outcomes.find_min_by(outcome => (outcome.left_curves, -outcome.margin())) else return outcomes
+  if outcomes[likely].left_curves { return outcomes }
+  @follow(model, edit outcomes, (at, _) => if at == likely { :margin } else { :nothing })
+
+  least = outcomes[likely].margin()
+  @follow(model, edit outcomes, (at, outcome) => {
+    is_rival = at != likely and not outcome.left_curves and outcome.margin() >= least
+    if is_rival { :margin } else { :nothing }
   })
 
   outcomes
+}
+
+fn Lanes.follow(
+  self,
+  model: Model,
+  edit outcomes: [Outcome],
+  need_of: pure fn(Size, Outcome) -> Need,
+) {
+  outcomes.parallel_chunks(part_size(model), (first, edit part) => {
+    needs = List.filled_by(part.size, at => need_of(first + at, part[at]))
+    var tally = Tally { first, outcomes: part, needs }
+    for setting in @settings { follow_part(model, setting, edit tally) }
+
+    // If a later flow changed the tightest limit, what was cut short might have changed it back.
+    for at, edit need in tally.needs {
+      is_doubtful = need is :past(limit) and tally.outcomes[at].tightest() != limit
+      need = if is_doubtful { :margin } else { :nothing }
+    }
+
+    for setting in @settings { follow_part(model, setting, edit tally) }
+    part.copy_from(tally.outcomes)
+  })
 }
 
 // A core takes this many schedules at a time. That's best as a multiple of a block of first stages.
@@ -30,47 +79,44 @@ fn part_size(model: Model) -> Size {
   size.round_up(if size >= family / 2 { family } else { width })
 }
 
-// The schedule that a lane is following, by its place in the part.
-data Rider { at: Size, ticks_left: Int }
-
-data Crew { block: Block, riders: [Rider?; width] = [none; width] }
-
-// Follows the schedules from `first` on at one flow, and makes their outcomes worse by what it
-// finds.
-fn follow_part(model: Model, course: Course, first: Size, edit outcomes: [Outcome]) {
+// Follows the tally's schedules at one flow.
+fn follow_part(model: Model, setting: Setting, edit tally: Tally) {
   sweep = model.plant.sweep
   seconds = sweep.second_ticks.count()
-  stages_end = (first + outcomes.size).ceil_div(seconds)
-  var knees = Block.steady(course)
-  var closing = Crew { block: Block.steady(course) }, shut = Crew { block: Block.steady(course) }
-  for first_stage in first / seconds..stages_end by width {
-    stages = List.filled_by(min(width, stages_end - first_stage), lane => {
-      sweep.schedule((first_stage + lane) * seconds)
-    })
-
-    reach_knees(model, course, stages, edit closing.block, edit knees)
-
-    // Lanes with the same second stage go together, so that they shut together.
-    var picks = Picks {}, places = List<Size>()
-    for second in 0..seconds {
-      for lane in 0..stages.size {
-        at = (first_stage + lane) * seconds + second - first
-        if not (0 <= at < outcomes.size) { continue }
-        picks.add(places.size, lane)
-        places.push(at)
-        if places.size < width { continue }
-        closing.close(model, course, knees, picks, first, places, edit outcomes)
-        shut.take_over(model, course, edit closing, edit outcomes)
-        (picks, places) = (Picks {}, [])
-      }
-    }
-
-    if places.is_empty() { continue }
-    closing.close(model, course, knees, picks, first, places, edit outcomes)
-    shut.take_over(model, course, edit closing, edit outcomes)
+  var stages = List<Size>()
+  for at, need in tally.needs {
+    stage = (tally.first + at) / seconds
+    if need is not :nothing and stages.last() != stage { stages.push(stage) }
   }
 
-  while shut.is_busy() { shut.advance(model, course, edit outcomes) }
+  if stages.is_empty() { return }
+  var knees = Block.steady(setting.course)
+  var closing = Crew(setting.course), shut = Crew(setting.course)
+  for family in stages.chunks(width) {
+    schedules = family.map(stage => sweep.schedule(stage * seconds))
+    reach_knees(model, setting.course, schedules, edit closing.block, edit knees)
+
+    // Lanes with the same second stage go together, so that they shut together.
+    var places = List<Size>(), picks = Picks {}
+    for second in 0..seconds {
+      for lane, stage in family {
+        at = stage * seconds + second - tally.first
+        if tally.needs.get(at) is some(need) and need is not :nothing {
+          picks.add(places.size, lane)
+          places.push(at)
+        }
+
+        is_last = second == seconds - 1 and lane == family.size - 1
+        if places.size == width or (is_last and places.size > 0) {
+          closing.close(model, setting, knees, picks, places, edit tally)
+          shut.take_over(model, setting, edit closing, edit tally)
+          (places, picks) = ([], Picks {})
+        }
+      }
+    }
+  }
+
+  shut.finish(model, setting, edit tally)
 }
 
 // Follows these schedules' first stages in `block`, and leaves each in `knees` as it ends.
@@ -105,74 +151,5 @@ fn reach_knees(
 
     knees.copy_lanes(course, block, picks)
     for lane in bits_of(picks.lanes) { block.release(lane) }
-  }
-}
-
-fn Crew.is_busy(self) -> Bool { @riders.any(rider => rider is not none) }
-
-// Follows the second stages of the schedules at these places, from their knees until all have shut.
-fn Crew.close(
-  edit self,
-  model: Model,
-  course: Course,
-  knees: Block,
-  picks: Picks,
-  first: Size,
-  places: [Size],
-  edit outcomes: [Outcome],
-) {
-  @block.copy_lanes(course, knees, picks)
-  for lane, at in places {
-    schedule = model.plant.sweep.schedule(first + at)
-    @riders[lane] = Rider { at, ticks_left: schedule.second_ticks + model.grid.follow_ticks }
-    @block.close(lane, schedule.knee(), 0, schedule.second_ticks, outcomes[at])
-  }
-
-  @finish_ended(course, edit outcomes)
-  while @block.any_open() { @advance(model, course, edit outcomes) }
-}
-
-// Moves another crew's riders, whose gates are shut, into free lanes. It makes room as it has to.
-fn Crew.take_over(
-  edit self,
-  model: Model,
-  course: Course,
-  edit other: Crew,
-  edit outcomes: [Outcome],
-) {
-  while other.is_busy() {
-    var picks = Picks {}
-    for lane in 0..width {
-      if @riders[lane] is not none { continue }
-      source = other.riders.find_where(rider => rider is not none) else break
-      @riders[lane] = other.riders[source].take()
-      picks.add(lane, source)
-    }
-
-    @block.copy_lanes(course, other.block, picks)
-    for lane in bits_of(picks.lanes) { other.block.release(picks.sources[lane]) }
-    while @riders.all(rider => rider is not none) { @advance(model, course, edit outcomes) }
-  }
-}
-
-// Goes on until a run has ended, or the gates have all shut.
-fn Crew.advance(edit self, model: Model, course: Course, edit outcomes: [Outcome]) {
-  ticks = @riders.filter_map(rider => rider?.ticks_left).min() else panic("the crew is busy")
-  taken = @block.advance(model, course, ticks)
-  for edit slot in @riders {
-    if edit slot is some(rider) { rider.ticks_left -= taken }
-  }
-
-  @finish_ended(course, edit outcomes)
-}
-
-fn Crew.finish_ended(edit self, course: Course, edit outcomes: [Outcome]) {
-  for lane in 0..width {
-    rider = @riders[lane] else continue
-    outcome = @block.outcome(course, lane)
-    if rider.ticks_left > 0 and not outcome.left_curves { continue }
-    outcomes[rider.at] = outcomes[rider.at].worst_with(outcome)
-    @riders[lane] = none
-    @block.release(lane)
   }
 }

@@ -1,12 +1,34 @@
+import ./limits { Limit }
 import ./model { Event }
 import ./plain_lanes
 import ./plant { Plant }
 import ./samples { Changes, ShortTicks, coarse_example, ideal_plant, long_example, varied }
+import ./samples { Digit }
 import ./schedule { KneePercent, Range, Sweep, Ticks }
 import ./textbook
 
 fn swept(plant: Plant) -> List<Event> {
   plant.sweep.schedules().map(schedule => Event.close(schedule))
+}
+
+fn exact_sweep(model: Model) -> List<Outcome> {
+  var outcomes = List.filled(Int(model.plant.sweep.count()), Outcome {})
+  Lanes(model).follow(model, edit outcomes, (_, _) => :margin)
+  outcomes
+}
+
+// All that the chart and the choice go by. A failure's margin is only known to be negative.
+fn Outcome.verdict(self) -> (Bool, Limit, F64?) {
+  (@left_curves, @tightest(), if @margin() < 0.0 { none } else { @margin() })
+}
+
+fn verdicts_of(plant: Plant) -> List<(Bool, Limit, F64?)> {
+  model = Model(plant)
+  Lanes(model).sweep(model).map(outcome => outcome.verdict())
+}
+
+fn nearest(outcomes: [Outcome]) -> Size? {
+  outcomes.find_min_by(outcome => (outcome.left_curves, -outcome.margin()))
 }
 
 fn only(value: Ticks) -> Range { Range { from: value, to: value } }
@@ -27,11 +49,15 @@ fn plain_sweep(model: Model) -> List<Outcome> {
 fn expect_plain_results(plant: Plant) -> List<Outcome> {
   model = Model(plant)
   plain = plain_sweep(model)
-  outcomes = sweep(model)
-  expect outcomes.size == plain.size
-  for i, outcome in outcomes {
-    expect outcome.left_curves == plain[i].left_curves
-    expect outcome.margin() == plain[i].margin() and outcome.tightest() == plain[i].tightest()
+  solver = Lanes(model)
+  outcomes = solver.sweep(model)
+  expect outcomes.map(outcome => outcome.verdict()) == plain.map(outcome => outcome.verdict())
+  for i, exact in exact_sweep(model) {
+    expect exact.margin() == plain[i].margin() and exact.verdict() == plain[i].verdict()
+  }
+
+  if plain.any(outcome => not outcome.left_curves) {
+    expect nearest(solver.sharpen_misses(model, outcomes)) == nearest(plain)
   }
 
   plain
@@ -86,7 +112,7 @@ test "a lane that leaves the curves stops there, and the others go on" {
 
 test "an outcome doesn't depend on its lane or its neighbors" {
   var plant = coarse_example()
-  together = sweep(Model(plant))
+  together = verdicts_of(plant)
   for at, schedule in plant.sweep.schedules() {
     plant.sweep = Sweep {
       first_ticks: only(schedule.first_ticks),
@@ -94,7 +120,7 @@ test "an outcome doesn't depend on its lane or its neighbors" {
       second_ticks: only(schedule.second_ticks),
     }
 
-    expect sweep(Model(plant)) == [together[at]]
+    expect verdicts_of(plant) == [together[at]]
   }
 }
 
@@ -114,5 +140,35 @@ test "a sweep of any shape is shared out among blocks and cores" {
     second_ticks: Range { from: 30, to: 23 + 7 * seconds, step: 7 },
   }
 
+  _ = expect_plain_results(plant)
+}
+
+// Here the shaft goes on rising long after it has overflowed.
+fn overflowing_plant() -> Plant {
+  var plant = long_example()
+  if edit plant.surge_shaft is some(shaft) { shaft.top_m = 421.0 }
+  plant
+}
+
+test "the nearest miss is found by exact margins, though the sweep cut its failures short" {
+  model = Model(overflowing_plant())
+  plain = expect_plain_results(model.plant)
+  rough = Lanes(model).sweep(model)
+  expect any i in 0..rough.size { rough[i].margin() > plain[i].margin() }
+}
+
+test "limits of every tightness give the plain lanes' results" (
+  changes: Changes,
+  high: Digit,
+  low: Digit,
+  speed: Digit,
+  flows: (Digit, Digit),
+) {
+  var plant = varied(changes)
+  plant.starting_flows_m3_s = [0.5 + F64(flows.0), 0.5 + F64(flows.1)]
+  plant.limits.max_pressure_m = 210.0 + 15.0 * F64(high)
+  plant.limits.min_pressure_m = 19.0 - 2.0 * F64(low)
+  plant.limits.max_speed_rpm = 620.0 + 30.0 * F64(speed)
+  plant.sweep.first_ticks.step = 80
   _ = expect_plain_results(plant)
 }

@@ -1,6 +1,6 @@
 // Tries every schedule at every starting flow, and comes to a verdict.
 import ./choice { Review }
-import ./lanes
+import ./lanes { Lanes }
 import ./limits { Gauge, Outcome, gauges }
 import ./model { Event, Model, Start }
 import ./schedule { Schedule }
@@ -47,10 +47,12 @@ pub fn run(model: Model) -> Study {
   }
 
   schedules = model.plant.sweep.schedules()
-  var outcomes = lanes.sweep(model)
+  solver = Lanes(model)
+  var outcomes = solver.sweep(model)
   verdict: Verdict = if choice.recommend(model, schedules, edit outcomes) is some(review) {
     :recommended(review)
-  } else if choice.nearest_miss(model, schedules, outcomes) is some(review) {
+  } else if choice.nearest_miss(model, schedules, solver.sharpen_misses(model, outcomes))
+      is some(review) {
     :nearest_miss(review)
   } else {
     :all_left_curves

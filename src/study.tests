@@ -12,15 +12,18 @@ test "the study agrees with the plain solver on every schedule, at every flow" {
 
   var margins = List<F64>()
   for i, schedule in study.schedules {
-    var is_harmless = true, margin = 1.0
+    var is_harmless = true, worst = Outcome {}
     for start in model.starts {
       traced = textbook.follow(model, start, :close(schedule))
       is_harmless = is_harmless and is_safe(model, traced)
-      margin = min(margin, Outcome.of_trace(model, start, traced).margin())
+      worst = worst.worst_with(Outcome.of_trace(model, start, traced))
     }
 
+    margin = worst.margin()
     expect study.outcomes[i].passes() == is_harmless
-    expect study.outcomes[i].margin().is_near(margin, 1e-4)
+    expect study.outcomes[i].tightest() == worst.tightest()
+    expect study.outcomes[i].margin() >= margin - 1e-4
+    if is_harmless { expect study.outcomes[i].margin().is_near(margin, 1e-4) }
     margins.push(margin)
   }
 

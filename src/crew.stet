@@ -1,0 +1,163 @@
+// Keeps track of which schedule each lane of a block is following, and ends each run as soon as
+// the rest of it can't matter.
+import ./block { Block }
+import ./course { Course }
+import ./forecast { Forecast }
+import ./limits { Limit, Outcome }
+import ./model { Model }
+import ./rows { Picks, bits_of, width }
+import ./schedule { Schedule }
+
+// A forecast costs about as much as ten steps do, so there's one after this many.
+const forecast_interval = 128
+
+// What has to be found out about a schedule.
+pub type Need =
+  | nothing
+  | margin       // its margin and its tightest limit
+  | verdict      // the same, except for how far a schedule that fails is past that limit
+  | past(Limit)  // A run ended early since this limit was the tightest, so it has to stay so.
+
+// Some neighboring schedules of a sweep, with each one's worst outcome so far.
+pub data Tally { first: Size, outcomes: List<Outcome>, needs: List<Need> }
+
+// One starting flow.
+pub data Setting { course: Course, forecast: Forecast }
+
+// The schedule that a lane is following, by its place in the tally.
+data Rider { at: Size, ticks_left: Int }
+
+pub type Crew { pub block: Block, riders: [Rider?; width] = [none; width] }
+
+pub fn Crew.new(course: Course) -> Crew { Crew { block: Block.steady(course) } }
+
+fn Crew.busy_lanes(self) -> u32 {
+  var lanes: u32 = 0
+  for lane in 0..width {
+    lanes |= if @riders[lane] is none { 0 } else { u32(1) << lane }
+  }
+
+  lanes
+}
+
+// Follows the second stages of the schedules at these places, from their knees until all have shut.
+pub fn Crew.close(
+  edit self,
+  model: Model,
+  setting: Setting,
+  knees: Block,
+  picks: Picks,
+  places: [Size],
+  edit tally: Tally,
+) {
+  @block.copy_lanes(setting.course, knees, picks)
+  for lane, at in places {
+    schedule = model.plant.sweep.schedule(tally.first + at)
+    @riders[lane] = Rider { at, ticks_left: schedule.second_ticks + model.grid.follow_ticks }
+    @block.close(lane, schedule.knee(), 0, schedule.second_ticks, tally.outcomes[at])
+  }
+
+  @end_finished(setting.course, edit tally)
+  while @block.any_open() { @advance(model, setting.course, Int.max_value(), edit tally) }
+  @end_settled(model, setting, edit tally)
+}
+
+// Moves another crew's riders, whose gates are shut, into free lanes. It makes room as it has to.
+pub fn Crew.take_over(
+  edit self,
+  model: Model,
+  setting: Setting,
+  edit other: Crew,
+  edit tally: Tally,
+) {
+  while other.busy_lanes() != 0 {
+    var picks = Picks {}
+    for lane in 0..width {
+      if @riders[lane] is not none { continue }
+      source = other.riders.find_where(rider => rider is not none) else break
+      @riders[lane] = other.riders[source].take()
+      picks.add(lane, source)
+    }
+
+    @block.copy_lanes(setting.course, other.block, picks)
+    for lane in bits_of(picks.lanes) { other.block.release(picks.sources[lane]) }
+    while @busy_lanes().count_ones() == width { @follow_on(model, setting, edit tally) }
+  }
+}
+
+// Follows every rider, whose gates have to be shut, as far as it needs.
+pub fn Crew.finish(edit self, model: Model, setting: Setting, edit tally: Tally) {
+  while @busy_lanes() != 0 { @follow_on(model, setting, edit tally) }
+}
+
+fn Crew.follow_on(edit self, model: Model, setting: Setting, edit tally: Tally) {
+  @advance(model, setting.course, forecast_interval.ceil_div(model.grid.steps_per_tick), edit tally)
+  @end_settled(model, setting, edit tally)
+}
+
+// Goes on for this many ticks, or until a run has ended or the last open gates have shut.
+fn Crew.advance(edit self, model: Model, course: Course, most_ticks: Int, edit tally: Tally) {
+  var ticks = most_ticks
+  for slot in @riders { ticks = min(ticks, slot?.ticks_left else ticks) }
+  taken = @block.advance(model, course, ticks)
+  for edit slot in @riders {
+    if edit slot is some(rider) { rider.ticks_left -= taken }
+  }
+
+  @end_finished(course, edit tally)
+}
+
+// Tallies each run so far, and ends those that are out of time or off the curves.
+fn Crew.end_finished(edit self, course: Course, edit tally: Tally) {
+  for lane in 0..width {
+    rider = @riders[lane] else continue
+    outcome = @block.outcome(course, lane)
+    tally.outcomes[rider.at] = tally.outcomes[rider.at].worst_with(outcome)
+    if rider.ticks_left == 0 or outcome.left_curves { @end(lane) }
+  }
+}
+
+// Ends the runs whose forecasts leave nothing more to find out. All the gates have to be shut.
+fn Crew.end_settled(edit self, model: Model, setting: Setting, edit tally: Tally) {
+  if @busy_lanes() == 0 { return }
+  var steps_left = [0; width]
+  for lane in 0..width {
+    steps_left[lane] = (@riders[lane]?.ticks_left else 0) * model.grid.steps_per_tick
+  }
+
+  ahead = @block.forecast(setting.course, setting.forecast, @busy_lanes(), steps_left)
+  for lane in 0..width {
+    at = @riders[lane]?.at else continue
+    worst = Outcome {
+      high_pressure: 1.0 - F64(ahead.high[lane]),
+      low_pressure: 1.0 - F64(ahead.low[lane]),
+    }
+
+    tally.needs[at] = settle(tally.needs[at], tally.outcomes[at], worst) else continue
+    @end(lane)
+  }
+}
+
+// Returns a schedule's new need if its run can end, or none if it has to go on. `so_far` is its
+// outcome, and the rest of the run can't have less margin to a pressure limit than `ahead`.
+fn settle(need: Need, so_far: Outcome, ahead: Outcome) -> Need? {
+  is_high_clear = ahead.high_pressure > so_far.margin()
+  is_low_clear = ahead.low_pressure > so_far.margin()
+  if is_high_clear and is_low_clear { return need }
+
+  // A schedule that has failed may go further past the same limit, and look no different.
+  tightest = so_far.tightest()
+  is_other_clear = match tightest {
+    :high_pressure => is_low_clear
+    :low_pressure => is_high_clear
+    :speed => false
+  }
+
+  may_cut_short = need == :verdict or need == :past(tightest)
+  if may_cut_short and so_far.margin() < 0.0 and is_other_clear { :past(tightest) } else { none }
+}
+
+fn Crew.end(edit self, lane: Int) {
+  @riders[lane] = none
+  @block.release(lane)
+}
