@@ -6,12 +6,14 @@
 import ./model { Model, Start }
 import ./waterway { Span, Waterway }
 
-// The run is kept at this many moments, and its extremes in this many equal periods.
+// The run is kept at this many moments, and its extremes in this many periods between them.
 pub const moment_count = 256
 pub const period_count = 8
 
-// The pipe's waves are kept as their means over about this many stretches.
-const stretches_wanted = 12
+// The pipe's waves are kept as their means over stretches. Those have about this many reaches, or
+// more if there would be too many of them.
+const stretch_reaches = 16
+const most_stretches = 40
 
 // The reaches from one node to another, in one pipe.
 pub data Stretch { pipe: Size, from: Size, to: Size }
@@ -30,8 +32,8 @@ pub type Calm {
   pub readonly stretches: List<Stretch>,
   pub readonly moments: List<Moment> = [],
   means: List<Mean> = [],
-  ramp: Int,      // the steps in which its flow was stopped, before its first moment
-  interval: Int,  // the steps between moments
+  ramp: Int,    // the steps in which its flow was stopped, before its first moment
+  length: Int,  // the steps from then on
   // The largest share of a flow that friction ever takes in one reach.
   pub readonly damping: F64 = 0.0,
 }
@@ -47,9 +49,9 @@ pub simd fn Calm.follow(model: Model, start: Start, end_period: fn(Extremes)) ->
   follow = model.grid.follow_ticks * steps
 
   // Any run would give a sound forecast. It's tightest if this one swings as the schedules do.
-  ramp = ((first.from + first.to + second.from + second.to) * steps / 3).clamp(1, follow)
+  ramp = ((first.from + first.to + second.from + second.to) * steps * 2 / 5).clamp(1, follow)
   length = follow + min((first.to + second.to) * steps, follow)
-  var calm = Calm { stretches: stretches_of(model), ramp, interval: length.ceil_div(moment_count) }
+  var calm = Calm { stretches: stretches_of(model), ramp, length }
   var water = Waterway.steady(model, start)
   for left in reverse 0..ramp { _ = water.step(start.flow * F64(left) / F64(ramp)) }
   water.still_penstock(model)
@@ -61,7 +63,10 @@ pub simd fn Calm.follow(model: Model, start: Start, end_period: fn(Extremes)) ->
     for _ in 0..moment_count / period_count {
       water.read_waves(model, edit downs, edit ups)
       calm.keep(model, start, water, downs, ups)
-      for _ in 0..calm.interval { damping = max(damping, water.step(0.0)) }
+      next = calm.moments.size
+      for _ in calm.step_of(next - 1)..calm.step_of(next) {
+        damping = max(damping, water.step(0.0))
+      }
     }
 
     end_period(Extremes { heads: water.heads(model), shaft_level: water.shaft_levels() })
@@ -71,11 +76,17 @@ pub simd fn Calm.follow(model: Model, start: Start, end_period: fn(Extremes)) ->
   calm
 }
 
+// The moments are closest together at first, when most forecasts are made.
+fn Calm.step_of(self, moment: Size) -> Int {
+  @length * moment * moment / (moment_count * moment_count)
+}
+
 fn stretches_of(model: Model) -> List<Stretch> {
+  wanted = max(stretch_reaches, model.grid.nodes.size / most_stretches)
   var stretches = List<Stretch>()
   for i, pipe in model.grid.pipes {
     reaches = pipe.last - pipe.first
-    count = min((stretches_wanted * reaches).ceil_div(model.grid.nodes.size), reaches)
+    count = reaches.ceil_div(wanted)
     for part in 0..count {
       from = pipe.first + reaches * part / count
       stretches.push(Stretch { pipe: i, from, to: pipe.first + reaches * (part + 1) / count })
@@ -136,6 +147,8 @@ pub inline fn Calm.mean(self, moment: Size, stretch: Size) -> Mean {
 // Returns the moment that's most like a run whose gates have held back this many steps of the
 // starting flow. It's early enough for the calm run to outlast the steps that the other has left.
 pub fn Calm.moment_like(self, held_back: F64, steps_left: Int) -> Size {
-  latest = moment_count - max(steps_left.ceil_div(@interval), 1)
-  ((held_back - F64(@ramp) / 2.0) / F64(@interval) + 0.5).to_int_clamped(0, latest)
+  length = F64(@length)
+  alike = F64(moment_count) * (max(held_back - F64(@ramp) / 2.0, 0.0) / length).sqrt() + 0.5
+  latest = F64(moment_count) * (F64(@length - steps_left) / length).sqrt()
+  min(alike, latest).to_int_clamped(0, moment_count - 1)
 }

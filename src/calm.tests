@@ -32,5 +32,5 @@ test "a moment always leaves enough of the run" (held_back: F64, steps_left: u16
   calm = calm_of(model)
   left = steps_left % (model.grid.follow_ticks * model.grid.steps_per_tick + 1)
   moment = calm.moment_like(held_back, left)
-  expect moment < moment_count and (moment_count - moment) * calm.interval >= left
+  expect moment < moment_count and calm.step_of(moment) + left <= calm.length
 }
