@@ -8,11 +8,11 @@ import ./model { Model }
 import ./rows { Picks, Row, bits_of, larger, width, zeros }
 import ./schedule { Position, Ticks }
 import ./turbines { Turbines }
-import ./waves { Usage, Waves }
+import ./waves { Shafts, Usage, Waves }
 
 // A lane that isn't in use has shut gates and no bar.
 pub type Block {
-  waves: Waves,
+  pub waves: Waves,
   turbines: Turbines,
   gates: Gates = Gates.shut(),
   // A pressure that uses less of its room than this doesn't need to be recorded.
@@ -46,8 +46,13 @@ pub fn Block.release(edit self, lane: Int) {
 pub fn Block.any_open(self) -> Bool { @gates.any_open() }
 
 // Copies lanes from another block. They come with their gates shut, until `close` is called.
-pub simd fn Block.copy_lanes(edit self, course: Course, from: Block, picks: Picks) {
-  @waves.copy_lanes(course, from.waves, picks)
+pub fn Block.copy_lanes(edit self, course: Course, from: Block, picks: Picks) {
+  @waves.copy_pipe(from.waves, course.node_scales.size, picks)
+  @copy_all_but_pipe(from, from.waves.shafts, picks)
+}
+
+pub simd fn Block.copy_all_but_pipe(edit self, from: Block, shafts: Shafts, picks: Picks) {
+  @waves.copy_all_but_pipe(shafts, from.waves.usage, picks)
   @turbines.copy_lanes(from.turbines, picks)
   picks.apply(from.bar, edit @bar)
   picks.apply(from.held_back, edit @held_back)
@@ -81,15 +86,35 @@ pub fn Block.forecast(
 }
 
 // Goes on for this many ticks, or until the last open gates have shut. Returns the ticks taken.
-pub simd fn Block.advance(edit self, model: Model, course: Course, ticks: Int) -> Int {
-  steps = model.grid.steps_per_tick
-  var taken = 0
+pub fn Block.advance(edit self, model: Model, course: Course, ticks: Int) -> Int {
   if not @gates.any_open() {
-    for _ in 0..ticks * steps { @step(course, zeros) }
-    taken = ticks
+    @stay_shut(course, ticks * model.grid.steps_per_tick)
+    return ticks
   }
 
-  var to = @gates.openings(course.opening)
+  @advance_open(model, course, ticks, (_, _) => {}) else panic("the block has the whole pipe")
+}
+
+simd fn Block.stay_shut(edit self, course: Course, steps: Int) {
+  for _ in 0..steps {
+    if @step(course, zeros) { @waves.catch_up(course, @bars(course)) }
+  }
+
+  @waves.catch_up(course, @bars(course))
+}
+
+// The same for a block that has open gates, and may be a branch. `feed` is given the number of
+// batches after each. It returns none if a lane leaves the curves while legs are being skipped,
+// since their pressures up to that moment aren't known.
+pub simd fn Block.advance_open(
+  edit self,
+  model: Model,
+  course: Course,
+  ticks: Int,
+  feed: fn(Size, edit Waves),
+) -> Int? {
+  steps = model.grid.steps_per_tick
+  var taken = 0, batches: Size = 0, to = @gates.openings(course.opening)
   while taken < ticks and @gates.any_open() {
     var from = copy to
     @gates.tick()
@@ -100,13 +125,18 @@ pub simd fn Block.advance(edit self, model: Model, course: Course, ticks: Int) -
       @turbines.spin(course.rotor_gain)
       lost = @turbines.meet(model, course, @waves.at_turbine(course))
       if lost != 0 {
+        if @waves.skipped_legs > 0 { return none }
         @lose(course, lost)
         for k in 0..width {
           if lost & (u32(1) << k) != 0 { (from[k], to[k]) = (0.0, 0.0) }
         }
       }
 
-      @step(course, @turbines.flow)
+      if @step(course, @turbines.flow) {
+        @waves.catch_up(course, @bars(course))
+        batches += 1
+        if @waves.skipped_legs > 0 { feed(batches, edit @waves) }
+      }
     }
 
     taken += 1
@@ -116,9 +146,10 @@ pub simd fn Block.advance(edit self, model: Model, course: Course, ticks: Int) -
   taken
 }
 
-inline fn Block.step(edit self, course: Course, flows: Row) {
+// Returns true at the end of a batch.
+inline fn Block.step(edit self, course: Course, flows: Row) -> Bool {
   for k in 0..width { @held_back[k] += course.flow - flows[k] }
-  if @waves.step(course, flows) { @waves.catch_up(course, @bars(course)) }
+  @waves.step(course, flows)
 }
 
 inline fn Block.bars(self, course: Course) -> Row {

@@ -30,7 +30,7 @@ pub const batch = 16
 
 // A plain leg is made of tiles of 8 and 12 waves, and has up to this many in all. A longer one is
 // cheaper to test for quiet, but less often passes.
-const plain_leg_size = 96
+const plain_leg_size = 48
 
 // A leg follows the downward waves that start a batch at these nodes, so it moves on by a node in
 // each step. It needs nothing from the legs above it. A joint stays in one leg for a whole batch.
@@ -92,7 +92,11 @@ pub fn Course.new(model: Model, start: Start) -> Course {
   course
 }
 
-pub fn Course.shaft(self) -> Shaft? { @joints.filter_map(joint => joint.shaft).first() }
+pub fn Course.shaft_joint(self) -> read Joint? {
+  @joints.first_where(joint => joint.shaft is not none)
+}
+
+pub fn Course.shaft(self) -> Shaft? { (try @shaft_joint()).shaft }
 
 // Covers as much of each run as it can with plain legs. What's between them makes up the others.
 fn legs_of(course: Course) -> List<Leg> {

@@ -6,7 +6,7 @@ import ./forecast { Forecast }
 import ./limits { Limit, Outcome }
 import ./model { Model }
 import ./rows { Picks, bits_of, width }
-import ./schedule { Schedule }
+import ./trunk { Trunk }
 
 // A forecast costs about as much as ten steps do, so there's one after this many.
 const forecast_interval = 128
@@ -41,25 +41,38 @@ fn Crew.busy_lanes(self) -> u32 {
 }
 
 // Follows the second stages of the schedules at these places, from their knees until all have shut.
+// Returns false, with nothing tallied, if a lane left the curves while it relied on the trunk.
 pub fn Crew.close(
   edit self,
   model: Model,
   setting: Setting,
-  knees: Block,
+  trunk: Trunk,
   picks: Picks,
   places: [Size],
   edit tally: Tally,
-) {
-  @block.copy_lanes(setting.course, knees, picks)
+) -> Bool {
+  course = setting.course
+  trunk.start_branch(course, picks, edit @block)
   for lane, at in places {
     schedule = model.plant.sweep.schedule(tally.first + at)
     @riders[lane] = Rider { at, ticks_left: schedule.second_ticks + model.grid.follow_ticks }
     @block.close(lane, schedule.knee(), 0, schedule.second_ticks, tally.outcomes[at])
   }
 
-  @end_finished(setting.course, edit tally)
-  while @block.any_open() { @advance(model, setting.course, Int.max_value(), edit tally) }
+  taken = @block.advance_open(model, course, @ticks_to_an_end(), (batches_done, edit waves) => {
+    trunk.feed(course, picks, batches_done, edit waves)
+  }) else {
+    self = Crew(course)
+    return false
+  }
+
+  @end_finished(course, taken, edit tally)
+  while @block.any_open() {
+    @end_finished(course, @block.advance(model, course, @ticks_to_an_end()), edit tally)
+  }
+
   @end_settled(model, setting, edit tally)
+  true
 }
 
 // Moves another crew's riders, whose gates are shut, into free lanes. It makes room as it has to.
@@ -91,26 +104,22 @@ pub fn Crew.finish(edit self, model: Model, setting: Setting, edit tally: Tally)
 }
 
 fn Crew.follow_on(edit self, model: Model, setting: Setting, edit tally: Tally) {
-  @advance(model, setting.course, forecast_interval.ceil_div(model.grid.steps_per_tick), edit tally)
+  ticks = min(forecast_interval.ceil_div(model.grid.steps_per_tick), @ticks_to_an_end())
+  @end_finished(setting.course, @block.advance(model, setting.course, ticks), edit tally)
   @end_settled(model, setting, edit tally)
 }
 
-// Goes on for this many ticks, or until a run has ended or the last open gates have shut.
-fn Crew.advance(edit self, model: Model, course: Course, most_ticks: Int, edit tally: Tally) {
-  var ticks = most_ticks
+fn Crew.ticks_to_an_end(self) -> Int {
+  var ticks = Int.max_value()
   for slot in @riders { ticks = min(ticks, slot?.ticks_left else ticks) }
-  taken = @block.advance(model, course, ticks)
-  for edit slot in @riders {
-    if edit slot is some(rider) { rider.ticks_left -= taken }
-  }
-
-  @end_finished(course, edit tally)
+  ticks
 }
 
-// Tallies each run so far, and ends those that are out of time or off the curves.
-fn Crew.end_finished(edit self, course: Course, edit tally: Tally) {
+// Tallies each run after these ticks, and ends those that are out of time or off the curves.
+fn Crew.end_finished(edit self, course: Course, ticks_taken: Int, edit tally: Tally) {
   for lane in 0..width {
-    rider = @riders[lane] else continue
+    edit rider = @riders[lane] else continue
+    rider.ticks_left -= ticks_taken
     outcome = @block.outcome(course, lane)
     tally.outcomes[rider.at] = tally.outcomes[rider.at].worst_with(outcome)
     if rider.ticks_left == 0 or outcome.left_curves { @end(lane) }

@@ -1,14 +1,13 @@
 // The fast solver. It follows every schedule of a sweep at every starting flow, one in each lane of
 // a block. Schedules with the same first stage share its work.
 import parallel
-import ./block { Block }
 import ./course { Course }
 import ./crew { Crew, Need, Setting, Tally }
 import ./forecast { Forecast }
 import ./limits { Outcome }
 import ./model { Model }
-import ./rows { Picks, bits_of, width }
-import ./schedule { Schedule, start_position }
+import ./rows { Picks, width }
+import ./trunk { Trunk }
 
 pub type Lanes { settings: List<Setting> }
 
@@ -90,66 +89,56 @@ fn follow_part(model: Model, setting: Setting, edit tally: Tally) {
   }
 
   if stages.is_empty() { return }
-  var knees = Block.steady(setting.course)
-  var closing = Crew(setting.course), shut = Crew(setting.course)
+  course = setting.course
+  var trunk = Trunk(course), closing = Crew(course), shut = Crew(course)
   for family in stages.chunks(width) {
     schedules = family.map(stage => sweep.schedule(stage * seconds))
-    reach_knees(model, setting.course, schedules, edit closing.block, edit knees)
-
-    // Lanes with the same second stage go together, so that they shut together.
-    var places = List<Size>(), picks = Picks {}
-    for second in 0..seconds {
-      for lane, stage in family {
-        at = stage * seconds + second - tally.first
-        if tally.needs.get(at) is some(need) and need is not :nothing {
-          picks.add(places.size, lane)
-          places.push(at)
-        }
-
-        is_last = second == seconds - 1 and lane == family.size - 1
-        if places.size == width or (is_last and places.size > 0) {
-          closing.close(model, setting, knees, picks, places, edit tally)
-          shut.take_over(model, setting, edit closing, edit tally)
-          (places, picks) = ([], Picks {})
-        }
+    trunk.reach_knees(model, course, schedules, edit closing.block)
+    var may_share = true
+    for places in second_stages(model, course, trunk, family, edit tally).chunks(width) {
+      var picks = Picks {}
+      for lane, at in places {
+        picks.add(lane, family.partition_point(stage => stage < (tally.first + at) / seconds))
       }
+
+      longest = sweep.schedule(tally.first + places[places.size - 1]).second_ticks
+      if may_share { trunk.grow(course, longest * model.grid.steps_per_tick) }
+      while not closing.close(model, setting, trunk, picks, places, edit tally) {
+        // A trunk that's still at the knees leaves each branch the whole pipe.
+        trunk.reach_knees(model, course, schedules, edit closing.block)
+        may_share = false
+      }
+
+      shut.take_over(model, setting, edit closing, edit tally)
     }
   }
 
   shut.finish(model, setting, edit tally)
 }
 
-// Follows these schedules' first stages in `block`, and leaves each in `knees` as it ends.
-fn reach_knees(
+// Lists the places of the schedules that go on from a trunk's knees, with the shortest second stage
+// first so that a block's lanes shut together. It tallies those that have already left the curves.
+fn second_stages(
   model: Model,
   course: Course,
-  stages: [Schedule],
-  edit block: Block,
-  edit knees: Block,
-) {
-  block = Block.steady(course)
-  for lane in 0..stages.size {
-    block.close(lane, start_position, start_position, 1, Outcome {})
-  }
-
-  _ = block.advance(model, course, model.plant.controller.delay_ticks)
-  for lane, stage in stages {
-    if block.outcome(course, lane).left_curves { continue }
-    block.close(lane, start_position, stage.knee(), stage.first_ticks, Outcome {})
-  }
-
-  var tick = 0
-  for end in stages.map(stage => stage.first_ticks).sorted() {
-    if end == tick { continue }
-    if block.any_open() { _ = block.advance(model, course, end - tick) }
-    tick = end
-
-    var picks = Picks {}
-    for lane, stage in stages {
-      if stage.first_ticks == end { picks.add(lane, lane) }
+  trunk: Trunk,
+  family: [Size],
+  edit tally: Tally,
+) -> List<Size> {
+  seconds = model.plant.sweep.second_ticks.count()
+  at_knees = List.filled_by(family.size, lane => trunk.knees.outcome(course, lane))
+  var places = List<Size>()
+  for second in 0..seconds {
+    for lane, stage in family {
+      at = stage * seconds + second - tally.first
+      if (tally.needs.get(at) else :nothing) is :nothing { continue }
+      if at_knees[lane].left_curves {
+        tally.outcomes[at] = tally.outcomes[at].worst_with(at_knees[lane])
+      } else {
+        places.push(at)
+      }
     }
-
-    knees.copy_lanes(course, block, picks)
-    for lane in bits_of(picks.lanes) { block.release(lane) }
   }
+
+  places
 }

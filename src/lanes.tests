@@ -172,3 +172,16 @@ test "limits of every tightness give the plain lanes' results" (
   plant.sweep.first_ticks.step = 80
   _ = expect_plain_results(plant)
 }
+
+test "lanes that leave the curves while they rely on a trunk are followed again without it" {
+  var plant = ideal_plant()
+  plant.accuracy.penstock_reaches = 100
+  plant.turbine.speed_factors = [0.152, 0.19]
+  plant.sweep = Sweep {
+    first_ticks: Range { from: 2, to: 202, step: 100 },
+    knee_percent: Range { from: 60, to: 100, step: 40 },
+    second_ticks: Range { from: 2, to: 82, step: 20 },
+  }
+
+  expect expect_plain_results(plant).count(outcome => outcome.left_curves) is 5..=25
+}

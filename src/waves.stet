@@ -7,7 +7,7 @@ import ./rows { Picks, Row, larger, smaller, width, zeros }
 // The largest share of its room that each limit has had used.
 pub data Usage { high: Row = zeros, low: Row = zeros }
 
-data Shafts { level: Row = zeros, flow: Row = zeros }
+pub data Shafts { level: Row = zeros, flow: Row = zeros }
 
 // A wave keeps its place in memory, and the nodes slide past it. They're moved back after this
 // many steps.
@@ -18,8 +18,9 @@ pub type Waves {
   downs: List<Row>,  // Node i's is at i + slack - age.
   ups: List<Row>,    // Node i's is at i + age.
   age: Size = 0,
-  lead: Size = 0,  // how many steps the turbine's leg is ahead of the others
-  shafts: Shafts = Shafts {},
+  lead: Size = 0,              // how many steps the turbine's leg is ahead of the others
+  pub skipped_legs: Size = 0,  // those nearest the intake, which a trunk is following instead
+  pub readonly shafts: Shafts = Shafts {},
   pub usage: Usage = Usage {},
 }
 
@@ -28,17 +29,30 @@ pub fn Waves.steady(course: Course) -> Waves {
   Waves { downs: List.filled(size, zeros), ups: List.filled(size, zeros) }
 }
 
-// Both have to have caught up.
-pub inline fn Waves.copy_lanes(edit self, course: Course, from: Waves, picks: Picks) {
-  require @lead == 0, from.lead == 0
+// The waves at some nodes.
+pub data Piece { first: Size, downs: List<Row>, ups: List<Row> }
 
-  nodes = course.node_scales.size
-  copy_rows(from.downs[slack - from.age..][..nodes], edit @downs[slack - @age..][..nodes], picks)
-  copy_rows(from.ups[from.age..][..nodes], edit @ups[@age..][..nodes], picks)
-  picks.apply(from.shafts.level, edit @shafts.level)
-  picks.apply(from.shafts.flow, edit @shafts.flow)
-  picks.apply(from.usage.high, edit @usage.high)
-  picks.apply(from.usage.low, edit @usage.low)
+// This and the copies below are for waves that have caught up.
+pub fn Waves.piece(self, first: Size, end: Size) -> Piece {
+  Piece { first, downs: @downs[slack - @age..][first..end], ups: @ups[@age..][first..end] }
+}
+
+pub simd fn Waves.copy_piece(edit self, piece: Piece, picks: Picks) {
+  copy_rows(piece.downs, edit @downs[slack - @age + piece.first..][..piece.downs.size], picks)
+  copy_rows(piece.ups, edit @ups[@age + piece.first..][..piece.ups.size], picks)
+}
+
+// Copies the waves at the nodes before `end`.
+pub simd fn Waves.copy_pipe(edit self, from: Waves, end: Size, picks: Picks) {
+  copy_rows(from.downs[slack - from.age..][..end], edit @downs[slack - @age..][..end], picks)
+  copy_rows(from.ups[from.age..][..end], edit @ups[@age..][..end], picks)
+}
+
+pub inline fn Waves.copy_all_but_pipe(edit self, shafts: Shafts, usage: Usage, picks: Picks) {
+  picks.apply(shafts.level, edit @shafts.level)
+  picks.apply(shafts.flow, edit @shafts.flow)
+  picks.apply(usage.high, edit @usage.high)
+  picks.apply(usage.low, edit @usage.low)
 }
 
 inline fn copy_rows(from: [Row], edit to: [Row], picks: Picks) {
@@ -66,12 +80,37 @@ pub inline fn Waves.step(edit self, course: Course, flows: Row) -> Bool {
 
 // Brings the other legs level with the turbine's. A lane's pressures go unrecorded wherever they
 // can't use as much of their room as its `bar`, or as another pressure already has.
-pub simd fn Waves.catch_up(edit self, course: Course, bar: Row) {
-  nodes = course.node_scales.size
-  steps = @lead
-  if steps == 0 { return }
+pub fn Waves.catch_up(edit self, course: Course, bar: Row) {
+  if @lead == 0 { return }
+  legs = course.legs[..course.legs.size - @skipped_legs]
+  @follow_legs(course, legs[1..], @lead, bar)
+  @slide(course, legs[legs.size - 1].from, @lead)
+  @lead = 0
+}
 
-  for leg in course.legs[1..] {
+// Takes a batch of steps in the legs from `first` up, and records only those from `first_recorded`.
+// The nodes that a wave can reach from the legs below are left meaning nothing.
+pub fn Waves.follow_upper_legs(edit self, course: Course, first: Size, first_recorded: Size) {
+  usage = copy @usage
+  @follow_legs(course, course.legs[first..first_recorded], batch, [F32.infinity(); width])
+  @usage = usage
+  @follow_legs(course, course.legs[first_recorded..], batch, zeros)
+  @slide(course, 0, batch)
+}
+
+// Moves the nodes on by these steps. Those before `first` don't have to keep their waves.
+fn Waves.slide(edit self, course: Course, first: Size, steps: Size) {
+  @age += steps
+  if @age + batch <= slack { return }
+  count = course.node_scales.size - first
+  @downs.copy_items(slack - @age + first, slack + first, count)
+  @ups.copy_items(@age + first, first, count)
+  @age = 0
+}
+
+simd fn Waves.follow_legs(edit self, course: Course, legs: [Leg], steps: Size, bar: Row) {
+  nodes = course.node_scales.size
+  for leg in legs {
     if leg.plain is some(largest) {
       edit downs = @downs[slack - @age..][leg.from..leg.to]
       edit ups = @ups[@age..][leg.from..leg.to + 2 * (steps - 1)]
@@ -90,13 +129,6 @@ pub simd fn Waves.catch_up(edit self, course: Course, bar: Row) {
       edit ups = @ups[@age + step..][..nodes]
       cross(course, leg, step, edit downs, edit ups, edit @shafts, edit @usage)
     }
-  }
-
-  (@age, @lead) = (@age + steps, 0)
-  if @age + batch > slack {
-    @downs.copy_items(slack - @age, slack, nodes)
-    @ups.copy_items(@age, 0, nodes)
-    @age = 0
   }
 }
 
