@@ -7,8 +7,9 @@ import ./limits { Outcome }
 import ./model { Model }
 import ./rows { Picks, Row, bits_of, larger, width, zeros }
 import ./schedule { Position, Ticks }
+import ./tiles { Usage }
 import ./turbines { Turbines }
-import ./waves { Shafts, Usage, Waves }
+import ./waves { Shafts, Waves }
 
 // A lane that isn't in use has shut gates and no bar.
 pub type Block {

@@ -26,11 +26,14 @@ pub data Shaft { impedance: F32, rise: F32, inertia: F32, throttle: F32 }
 
 // The lanes take this many steps in one leg of the pipe before they go on to the next, so that its
 // waves stay in the cache.
-pub const batch = 16
+pub const batch = 20
 
-// A plain leg is made of tiles of 8 and 12 waves, and has up to this many in all. A longer one is
-// cheaper to test for quiet, but less often passes.
-const plain_leg_size = 48
+// A plain leg is made of tiles. A wide one fills the registers, and a run may end in a narrow one.
+pub const wide_tile = 13
+pub const narrow_tile = 8
+
+// A longer leg is cheaper to test for quiet, but passes less often and shares less with a trunk.
+const plain_leg_size = 4 * wide_tile
 
 // A leg follows the downward waves that start a batch at these nodes, so it moves on by a node in
 // each step. It needs nothing from the legs above it. A joint stays in one leg for a whole batch.
@@ -102,13 +105,16 @@ pub fn Course.shaft(self) -> Shaft? { (try @shaft_joint()).shaft }
 fn legs_of(course: Course) -> List<Leg> {
   var legs = List<Leg>(), from: Size = 0, first_run: Size = 0
   for i, run in course.runs {
-    fours = (run.last - run.first - batch) / 4
-    if fours < 2 { continue }
+    room = run.last - run.first - batch
+    if room < narrow_tile { continue }
     legs.push(Leg { from, to: run.first + 1, first_run, last_run: i, plain: none })
     (from, first_run) = (run.first + 1, i)
-    count = (4 * fours).ceil_div(plain_leg_size)
-    for done in 1..=count {
-      to = run.first + 1 + 4 * (fours * done / count)
+    end = from
+      + room
+      - room % wide_tile
+      + if room % wide_tile < narrow_tile { 0 } else { narrow_tile }
+    while from < end {
+      to = if end - from < plain_leg_size + 2 * wide_tile { end } else { from + plain_leg_size }
       var largest = Scales {}
       for scales in course.node_scales[from..to + batch - 1] {
         largest = Scales { high: max(largest.high, scales.high), low: min(largest.low, scales.low) }

@@ -9,7 +9,8 @@ import ./ceiling { Ladder, Table }
 import ./course { Course }
 import ./model { Model, Start }
 import ./rows { Row, bits_of, larger, width }
-import ./waves { Usage, Waves }
+import ./tiles { Usage }
+import ./waves { Waves }
 
 // The argument leaves out rounding, and that a joint's friction is half a step out of time. Both
 // are far smaller than these allowances, which are on the distances and on a share of the room.

@@ -2,16 +2,14 @@
 // numbers mean, and how the pipe is divided into legs.
 import ./calm { Calm }
 import ./course { Course, Joint, Leg, Run, Scales, Shaft, batch }
-import ./rows { Picks, Row, larger, smaller, width, zeros }
-
-// The largest share of its room that each limit has had used.
-pub data Usage { high: Row = zeros, low: Row = zeros }
+import ./rows { Picks, Row, width, zeros }
+import ./tiles { Usage, leave, record }
 
 pub data Shafts { level: Row = zeros, flow: Row = zeros }
 
 // A wave keeps its place in memory, and the nodes slide past it. They're moved back after this
 // many steps.
-const slack = 128
+const slack = 6 * batch
 
 // Between steps, the waves have arrived at their nodes and not yet met the boundaries.
 pub type Waves {
@@ -114,13 +112,7 @@ simd fn Waves.follow_legs(edit self, course: Course, legs: [Leg], steps: Size, b
     if leg.plain is some(largest) {
       edit downs = @downs[slack - @age..][leg.from..leg.to]
       edit ups = @ups[@age..][leg.from..leg.to + 2 * (steps - 1)]
-      run = course.runs[leg.first_run]
-      if is_quiet(run, largest, downs, ups, @usage, bar) {
-        send_quietly(run, edit downs, edit ups)
-      } else {
-        send_recording(run, course.node_scales[leg.from..], edit downs, edit ups, edit @usage)
-      }
-
+      tiles.follow(course, leg, largest, bar, edit downs, edit ups, edit @usage)
       continue
     }
 
@@ -214,127 +206,6 @@ inline fn squares_in(
 
 inline fn squares(a: F32, b: F32) -> F32 { a.mul_add(a, b * b) }
 
-// Tests that however these waves meet in a batch of steps, every lane stays under its bar.
-inline fn is_quiet(
-  run: Run,
-  scales: Scales,
-  downs: [Row],
-  ups: [Row],
-  usage: Usage,
-  bar: Row,
-) -> Bool {
-  (down_low, down_high) = range_of(downs)
-  (up_low, up_high) = range_of(ups)
-  var loud: u32 = 0
-  for k in 0..width {
-    flow = run.steady_flow + larger(down_high[k] - up_low[k], up_high[k] - down_low[k])
-    size = larger(down_high[k], -down_low[k]) + larger(up_high[k], -up_low[k])
-
-    // Friction can't change a head by more than `drift`, as long as it's too weak to add a quarter
-    // to the flow. The last term is for rounding.
-    share = 2.0 * F32(batch) * run.friction * flow
-    drift = 2.6 * share * flow + 1e-5 * size
-    high = (down_high[k] + up_high[k] + drift) * scales.high
-    low = (down_low[k] + up_low[k] - drift) * scales.low
-    reached = larger(bar[k], larger(usage.high[k], usage.low[k]))
-    is_under = (share < 0.09) & (high < reached) & (low < reached)
-    loud |= if is_under { 0 } else { u32(1) << k }
-  }
-
-  loud == 0
-}
-
-inline fn range_of(rows: [Row]) -> (Row, Row) {
-  require rows.size % 2 == 0, rows.size > 0
-
-  var low = rows[0], high = rows[0]
-  for i in 0..rows.size / 2 {
-    (even, odd) = (rows[2 * i], rows[2 * i + 1])
-    for k in 0..width {
-      low[k] = smaller(low[k], smaller(even[k], odd[k]))
-      high[k] = larger(high[k], larger(even[k], odd[k]))
-    }
-  }
-
-  (low, high)
-}
-
-// Takes friction from the two waves at a node, and returns the heads there.
-inline fn leave(run: Run, edit down: Row, edit up: Row) -> Row {
-  var heads = zeros
-  for k in 0..width {
-    heads[k] = down[k] + up[k]
-    flow = down[k] - up[k] + run.steady_flow
-    drag = flow.mul_add(flow.abs(), -(run.steady_flow * run.steady_flow))
-    down[k] = drag.mul_add(-run.friction, down[k])
-    up[k] = drag.mul_add(run.friction, up[k])
-  }
-
-  heads
-}
-
-// Takes a batch of steps in a plain leg. In each, two more upward waves come into it.
-simd fn send_quietly(run: Run, edit downs: [Row], edit ups: [Row]) {
-  send_tiles(run, edit downs, edit ups, (_, _) => {})
-}
-
-simd fn send_recording(
-  run: Run,
-  scales: [Scales],
-  edit downs: [Row],
-  edit ups: [Row],
-  edit usage: Usage,
-) {
-  var high = usage.high, low = usage.low
-  send_tiles(
-    run,
-    edit downs,
-    edit ups,
-    (node, heads) => record(heads, scales[node], edit high, edit low),
-  )
-  usage = Usage { high, low }
-}
-
-inline fn send_tiles(run: Run, edit downs: [Row], edit ups: [Row], visit: fn(Size, Row)) {
-  steps = (ups.size - downs.size) / 2 + 1
-  var left = downs.size
-  while left > 0 {
-    if left == 12 or left >= 20 {
-      left -= 12
-      send_tile<12>(run, steps, left, edit downs, edit ups, visit)
-    } else {
-      left -= 8
-      send_tile<8>(run, steps, left, edit downs, edit ups, visit)
-    }
-  }
-}
-
-// The inner loop. A store costs as much as half of a node's arithmetic, so `size` downward waves
-// stay in registers, and so do the upward ones while they pass them.
-inline fn send_tile<size>(
-  run: Run,
-  steps: Size,
-  from: Size,
-  edit downs: [Row],
-  edit ups: [Row],
-  visit: fn(Size, Row),
-) {
-  require from + size <= downs.size, from + size + 2 * steps - 2 <= ups.size, steps > 0
-
-  var down = [zeros; size], up = [zeros; size]
-  for i in 0..size { down[i] = downs[from + i] }
-  for i in 2..size { up[i] = ups[from + i - 2] }
-  for step in 0..steps {
-    for i in 2..size { up[i - 2] = up[i] }
-    for i in size - 2..size { up[i] = ups[from + 2 * step + i] }
-    for i in 0..size { visit(from + step + i, leave(run, edit down[i], edit up[i])) }
-    for i in 0..2 { ups[from + 2 * step + i] = up[i] }
-  }
-
-  for i in 0..size { downs[from + i] = down[i] }
-  for i in 2..size { ups[from + 2 * steps - 2 + i] = up[i] }
-}
-
 // Takes one step in a leg, and records every pressure. `downs` and `ups` have a wave for each node.
 inline fn cross(
   course: Course,
@@ -370,13 +241,6 @@ inline fn cross(
   }
 
   usage = Usage { high, low }
-}
-
-inline fn record(changes: Row, scales: Scales, edit high: Row, edit low: Row) {
-  for k in 0..width {
-    high[k] = larger(high[k], changes[k] * scales.high)
-    low[k] = larger(low[k], changes[k] * scales.low)
-  }
 }
 
 // The reservoir's level doesn't change, so it sends each wave back upside down.
