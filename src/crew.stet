@@ -1,7 +1,7 @@
 // Keeps track of which schedule each lane of a block is following, and ends each run as soon as
 // the rest of it can't matter.
 import ./block { Block }
-import ./course { Course }
+import ./course { Course, batch }
 import ./forecast { Forecast }
 import ./limits { Limit, Outcome }
 import ./model { Model }
@@ -9,7 +9,7 @@ import ./rows { Picks, bits_of, width }
 import ./trunk { Trunk }
 
 // A forecast costs about as much as ten steps do, so there's one after this many.
-const forecast_interval = 128
+const forecast_interval = 10 * batch
 
 // What has to be found out about a schedule.
 pub type Need =

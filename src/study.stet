@@ -1,10 +1,11 @@
 // Tries every schedule at every starting flow, and comes to a verdict.
+import parallel
 import ./choice { Review }
 import ./lanes { Lanes }
 import ./limits { Gauge, Outcome, gauges }
 import ./model { Event, Model, Start }
 import ./schedule { Schedule }
-import ./trace { Trace, follow_each }
+import ./trace { follow }
 
 // With the gates held still, no pressure may stray by more than this share of the net head.
 const steady_tolerance = 1e-4
@@ -36,19 +37,15 @@ pub fn run(model: Model) -> Study {
   }
 
   if model.plant.sweep.count() > max_schedules { fail Refusal.too_many_schedules }
-  var drift = 0.0
-  for i, held in follow_each(model, :hold, 0) {
-    start = model.starts[i]
-    if gauges(model, start).first_where(gauge => not (gauge.room() > 0.0)) is some(gauge) {
-      fail Refusal.no_room(start.flow, gauge)
-    }
+  check_room(model)
+  (drifts, solver) = parallel.both_complete(
+    () => parallel.map(model.starts, start => drift_when_held(model, start)),
+    () => Lanes(model),
+  )
 
-    drift = max(drift, drift_of(model, start, held))
-  }
-
-  schedules = model.plant.sweep.schedules()
-  solver = Lanes(model)
+  drift = drifts.max() else panic("there's a starting flow")
   var outcomes = solver.sweep(model)
+  schedules = model.plant.sweep.schedules()
   verdict: Verdict = if choice.recommend(model, schedules, edit outcomes) is some(review) {
     :recommended(review)
   } else if choice.nearest_miss(model, schedules, solver.sharpen_misses(model, outcomes))
@@ -61,8 +58,18 @@ pub fn run(model: Model) -> Study {
   Study { schedules, outcomes, verdict, drift }
 }
 
+// Fails at the first starting flow that has no room, or for any before it that isn't steady.
+fn check_room(model: Model) {
+  for i, start in model.starts {
+    gauge = gauges(model, start).first_where(it => not (it.room() > 0.0)) else continue
+    for earlier in model.starts[..i] { _ = drift_when_held(model, earlier) }
+    fail Refusal.no_room(start.flow, gauge)
+  }
+}
+
 // Fails unless steady flow stays steady, since no other result could be trusted.
-fn drift_of(model: Model, start: Start, held: Trace) -> F64 {
+fn drift_when_held(model: Model, start: Start) -> F64 {
+  held = follow(model, start, :hold)
   var drift = 0.0
   for span in held.pressures { drift = max(drift, span.high - span.low) }
   is_steady = not held.left_curves and drift <= steady_tolerance * model.net_head(start)

@@ -63,7 +63,7 @@ test "a plant whose steady running is at a limit or past it has no margin to sha
 test "a start that isn't steady is caught" {
   model = Model(coarse_example())
   start = Start { ..model.starts[2], opening: model.starts[2].opening * 1.001 }
-  expect drift_of(model, start, trace.follow(model, start, :hold)) fails Refusal.unsteady(_)
+  expect drift_when_held(model, start) fails Refusal.unsteady(_)
 }
 
 test "a sweep that can't fit in memory is refused" {
