@@ -26,6 +26,13 @@ pub fn Block.steady(course: Course) -> Block {
   Block { waves: Waves.steady(course), turbines: Turbines.steady(course) }
 }
 
+// Goes back to steady running, with no lane in use.
+pub fn Block.reset(edit self, course: Course) {
+  @waves.reset()
+  (@turbines, @held_back, @losses) = (Turbines.steady(course), zeros, [none; width])
+  for lane in 0..width { @release(lane) }
+}
+
 // Sets a lane's gates closing. Its outcome only has to be right if it's worse than `known`.
 pub fn Block.close(
   edit self,

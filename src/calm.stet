@@ -52,6 +52,7 @@ pub simd fn Calm.follow(model: Model, start: Start, end_period: fn(Extremes)) ->
   ramp = ((first.from + first.to + second.from + second.to) * steps * 2 / 5).clamp(1, follow)
   length = follow + min((first.to + second.to) * steps, follow)
   var calm = Calm { stretches: stretches_of(model), ramp, length }
+  calm.means.reserve(moment_count * calm.stretches.size)
   var water = Waterway.steady(model, start)
   for left in reverse 0..ramp { _ = water.step(start.flow * F64(left) / F64(ramp)) }
   water.still_penstock(model)

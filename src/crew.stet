@@ -41,7 +41,8 @@ fn Crew.busy_lanes(self) -> u32 {
 }
 
 // Follows the second stages of the schedules at these places, from their knees until all have shut.
-// Returns false, with nothing tallied, if a lane left the curves while it relied on the trunk.
+// Returns false if a lane left the curves while it relied on the trunk. Then nothing has been
+// tallied, and the block has to be reset.
 pub fn Crew.close(
   edit self,
   model: Model,
@@ -62,7 +63,7 @@ pub fn Crew.close(
   taken = @block.advance_open(model, course, @ticks_to_an_end(), (batches_done, edit waves) => {
     trunk.feed(course, picks, batches_done, edit waves)
   }) else {
-    self = Crew(course)
+    @riders = [none; width]
     return false
   }
 

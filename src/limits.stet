@@ -17,6 +17,7 @@ pub data Gauge { limit: Limit, place: Place, steady: F64, bound: F64 }
 pub fn gauges(model: Model, start: Start) -> List<Gauge> {
   plant = model.plant
   var all = List<Gauge>()
+  all.reserve(2 * model.grid.nodes.size + 3)
   for i, node in model.grid.nodes {
     place = Place.node(i)
     steady = start.heads[i] - node.elevation

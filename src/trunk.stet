@@ -27,7 +27,7 @@ pub fn Trunk.reach_knees(
   stages: [Schedule],
   edit block: Block,
 ) {
-  block = Block.steady(course)
+  block.reset(course)
   for lane in 0..stages.size {
     block.close(lane, start_position, start_position, 1, Outcome {})
   }

@@ -9,7 +9,7 @@ pub data Shafts { level: Row = zeros, flow: Row = zeros }
 
 // A wave keeps its place in memory, and the nodes slide past it. They're moved back after this
 // many steps.
-const slack = 6 * batch
+const slack = 4 * batch
 
 // Between steps, the waves have arrived at their nodes and not yet met the boundaries.
 pub type Waves {
@@ -25,6 +25,13 @@ pub type Waves {
 pub fn Waves.steady(course: Course) -> Waves {
   size = course.node_scales.size + slack
   Waves { downs: List.filled(size, zeros), ups: List.filled(size, zeros) }
+}
+
+// Goes back to steady running, in the same memory.
+pub fn Waves.reset(edit self) {
+  @downs.fill(zeros)
+  @ups.fill(zeros)
+  (@age, @lead, @skipped_legs, @shafts, @usage) = (0, 0, 0, Shafts {}, Usage {})
 }
 
 // The waves at some nodes.
