@@ -1,5 +1,6 @@
-import ./plant { Plant }
+import ./plant { Limits, Plant, Section, SurgeShaft }
 import ./samples { Changes, ShortTicks, coarse_example, long_example, varied }
+import ./samples { Digit, ideal_section }
 import ./schedule { KneePercent, Schedule, start_position }
 
 fn expect_steady(model: Model, start: Int) {
@@ -63,5 +64,45 @@ test "after a gentle closing, the forecast is well inside the limits" {
   for (ahead, used) in forecasts(long_example(), gentle) {
     expect used.high[0] < ahead.high[0] < used.high[0] + 0.3
     expect used.low[0] < ahead.low[0] < used.low[0] + 0.4
+  }
+}
+
+data OddSection { reaches: Digit, width: Digit, friction: Digit }
+
+// Short, rough or narrow sections strain the forecast's allowances the most.
+test "nor does one in a pipe of very unlike sections" (
+  odd: (OddSection, OddSection, OddSection, OddSection),
+  shaft: (Digit, Digit, Digit)?,
+  first_ticks: ShortTicks,
+  knee_percent: KneePercent,
+  second_ticks: ShortTicks,
+) {
+  var plant = coarse_example()
+  plant.starting_flows_m3_s = [3.0]
+  plant.accuracy.penstock_reaches = 1
+  plant.limits = Limits { max_pressure_m: 270.0, min_pressure_m: -10.0, max_speed_rpm: 900.0 }
+  plant.surge_shaft = none
+  var sections = List<Section>()
+  for i, section in [odd.0, odd.1, odd.2, odd.3] {
+    sections.push(Section {
+      ..ideal_section("{i}"),
+      length_m: 100.0 * F64(1 + section.reaches * section.reaches / 9),
+      diameter_m: 1.2 + 0.05 * F64(section.width * section.width),
+      friction_factor: 0.005 * F64(section.friction),
+      end_elevation_m: 330.0,
+    })
+  }
+
+  plant.sections = sections
+  plant.surge_shaft = shaft.map(((joint, area, throttle)) => SurgeShaft {
+    after: "{joint % 3}",
+    area_m2: 0.2 + 0.2 * F64(area * area),
+    throttle_s2_m5: 0.05 * F64(throttle * throttle),
+    floor_m: 360.0,
+    top_m: 445.0,
+  })
+
+  for (ahead, used) in forecasts(plant, Schedule { first_ticks, knee_percent, second_ticks }) {
+    expect used.high[0] < ahead.high[0] and used.low[0] < ahead.low[0]
   }
 }
