@@ -44,29 +44,51 @@ and straight lines between the curves' points. It leaves out the draft tube, vel
 losses and column separation.
 
 There are two solvers. src/lanes.stet runs a schedule in each of 16 single-precision SIMD lanes, on
-every core. src/trace.stet is the textbook version in double precision, and reviews the winner over
-a run that's ten times as long.
+every core. src/trace.stet works in double precision, and reviews the winner at every node and step
+of a run that's ten times as long.
 
-On four cores with AVX-512 the example takes 0.9 s, and 98,000 schedules take 23 s. With a 9 km
-tunnel it takes 16 s. Halving the time step takes four times as long, and a very short section
+The lanes leave out work that can't change the report:
+- Schedules with the same first stage share it, and share the far end of the tunnel until their
+  second stage's waves get there (src/trunk.stet).
+- Pressures aren't recorded where they can't be a schedule's worst (src/tiles.stet).
+- Once the gates have shut, the water's energy limits every later pressure (src/forecast.stet). A run
+  ends as soon as that can't change the schedule's mark, which for most is at once.
+
+These times are for five starting flows, on four cores with AVX-512:
+
+| Plant | Reaches | 19,565 schedules | 363 around the winner | Memory |
+|-|-|-|-|-|
+| The example's, with a 1.2 km tunnel | 158 | 0.17 s | 0.01 s | 5 MB |
+| [examples/long_tunnel.json](examples/long_tunnel.json), 9 km | 810 | 0.35 s | 0.09 s | 7 MB |
+| A 2 km tunnel and a 12 m inlet pipe | 545 | 1.1 s | 0.09 s | 6 MB |
+
+It's several times slower if the tunnel or the shaft comes close to a limit, since runs then have to
+go on for longer. Halving the time step takes at least four times as long, and a very short section
 forces a short step, so merge it with its neighbor.
 
 ## What's proved, and what isn't
 **Proved**
 - At every tick, a schedule's gate position is no higher than at any earlier one. It's at the knee
   when the first stage ends, and shut from the end of the second. Times are whole ticks by their type.
+  The review uses those positions. That the lanes go through the same ones is only tested.
 - Going by the margins that the solvers worked out, no passing schedule has more than the
   recommended one, and there's a recommendation whenever one passes. Those margins are only tested.
 
 **Checked on every run**
 - The recommended schedule is simulated again at every starting flow, and has to stay on the curves
-  and within every limit at every node. It's proved that the study can't recommend one without that.
-- With the gates held still, the textbook solver has to keep every pressure within 0.01% of the net
-  head, at every starting flow.
+  and within every limit at every node. It's proved that the study can't recommend one without a
+  safe result for each flow. That each result is that flow's whole run is only tested.
+- With the gates held still, the double-precision solver has to keep every pressure within 0.01% of
+  the net head, at every starting flow.
 
 **Only tested**
 - The physics, against Joukowsky's rise, Allievi's equations, a wave at a joint, a shaft's swing
   with and without a throttle, and the rotor's momentum. Nothing was compared with a real plant.
-- That the lanes agree with the textbook solver to 0.01 points of margin, hold steady flow, stop at
-  the edge of the curves, and don't affect each other.
+- That both solvers agree with the textbook one in src/textbook.tests: the review to 10⁻⁸ m at every
+  node, and the lanes to 0.01 points of margin. Also that the lanes hold steady flow, stop at the
+  edge of the curves, and don't affect each other.
+- That the lanes' shortcuts give the same marks, nearest miss and passing margins, to the bit, as
+  src/plain_lanes.tests, which takes none. The limit on later pressures is argued in comments, with
+  an allowance of 2% for what the argument leaves out, and tested on generated plants. The review
+  doesn't use it.
 - Reading the plant, cutting it into nodes, the gates' motion between ticks, and all that's printed.

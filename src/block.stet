@@ -1,5 +1,4 @@
 // A plant in each SIMD lane, which follows the same equations as trace.stet in single precision.
-import arrays
 import ./course { Course }
 import ./forecast { Forecast }
 import ./gates { Gates }
@@ -53,7 +52,7 @@ pub fn Block.release(edit self, lane: Int) {
 
 pub fn Block.any_open(self) -> Bool { @gates.any_open() }
 
-// Copies lanes from another block. They come with their gates shut, until `close` is called.
+// Copies lanes from another block into ones that aren't in use, whose gates stay shut.
 pub fn Block.copy_lanes(edit self, course: Course, from: Block, picks: Picks) {
   @waves.copy_pipe(from.waves, course.node_scales.size, picks)
   @copy_all_but_pipe(from, from.waves.shafts, picks)
@@ -84,13 +83,9 @@ pub fn Block.forecast(
   lanes: u32,
   steps_left: [Int; width],
 ) -> Usage {
-  forecast.usage(
-    course,
-    edit @waves,
-    lanes,
-    arrays.map(@held_back, sum => sum / course.flow),
-    steps_left,
-  )
+  var held_steps = zeros
+  for k in 0..width { held_steps[k] = @held_back[k] / course.flow }
+  forecast.usage(course, edit @waves, lanes, held_steps, steps_left)
 }
 
 // Goes on for this many ticks, or until the last open gates have shut. Returns the ticks taken.

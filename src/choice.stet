@@ -1,4 +1,4 @@
-// Picks a schedule. The lanes propose it, and the plain solver has the last word.
+// Picks a schedule. The lanes propose it, and trace.stet has the last word.
 import ./limits { Outcome, is_safe }
 import ./model { Model }
 import ./schedule { Schedule }
@@ -51,7 +51,7 @@ fn traces_of(model: Model, schedule: Schedule) -> List<Trace> {
 
 fn are_safe(model: Model, traces: [Trace]) -> Bool { traces.all(trace => is_safe(model, trace)) }
 
-// What a recommendation promises: no passing schedule has more margin, and the plain solver found
+// What a recommendation promises: no passing schedule has more margin, and trace.stet found
 // this one within every limit at every starting flow, with the margin that it was chosen for.
 pub spec fn is_sound(
   model: Model,

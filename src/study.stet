@@ -10,7 +10,7 @@ import ./trace { follow }
 // With the gates held still, no pressure may stray by more than this share of the net head.
 const steady_tolerance = 1e-4
 
-// The results of more would take over 10 GB.
+// The results of more would take over 5 GB.
 pub const max_schedules = 100_000_000
 
 pub type Refusal =
@@ -22,7 +22,7 @@ pub type Verdict = recommended(Review) | nearest_miss(Review) | all_left_curves
 
 pub data Study {
   schedules: List<Schedule>,
-  outcomes: List<Outcome>,  // each schedule's worst, over the starting flows
+  outcomes: List<Outcome>,  // each schedule's worst, as exact as `Lanes.sweep` says
   verdict: Verdict,
   drift: F64,  // the furthest that a pressure strayed with the gates held still
 }

@@ -30,7 +30,7 @@ pub fn follow(model: Model, start: Start, event: Event, extra_ticks: Int = 0) ->
 
 // Follows the event from each of the model's starts, on several cores.
 pub fn follow_each(model: Model, event: Event, extra_ticks: Int) -> List<Trace> {
-  tested claim result.size == model.starts.size
+  claim result.size == model.starts.size
   tested claim every i in 0..result.size {
     if follow(model, model.starts[i], event, extra_ticks) returns trace {
       identical(result[i], trace)

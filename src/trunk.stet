@@ -3,10 +3,10 @@
 // second stage then branches off it, and only follows the legs that its own waves have reached.
 import ./block { Block }
 import ./course { Course, batch }
+import ./limits { Outcome }
 import ./model { Model }
 import ./rows { Picks, bits_of }
 import ./schedule { Schedule, start_position }
-import ./limits { Outcome }
 import ./waves { Piece, Shafts, Waves }
 
 pub type Trunk {
@@ -78,8 +78,7 @@ fn first_kept_node(course: Course, batches_done: Int) -> Size {
   }
 }
 
-// Goes on as far as it can be of use to a branch of this many steps. No later branch can be
-// shorter.
+// Goes on as far as is of use to a branch of this many steps. No later branch may be shorter.
 pub fn Trunk.grow(edit self, course: Course, steps: Int) {
   while (@edges.size + 1) * batch <= steps and first_own_node(course, @edges.size) > 0 {
     done = @edges.size
