@@ -84,9 +84,9 @@ forces a short step, so merge it with its neighbor.
 **Only tested**
 - The physics, against Joukowsky's rise, Allievi's equations, a wave at a joint, a shaft's swing
   with and without a throttle, and the rotor's momentum. Nothing was compared with a real plant.
-- That both solvers agree with the textbook one in src/textbook.tests: the review to 10⁻⁸ m at every
-  node, and the lanes to 0.01 points of margin. Also that the lanes hold steady flow, stop at the
-  edge of the curves, and don't affect each other.
+- That both solvers agree with the textbook one in src/textbook.tests: the review to 10⁻⁸ m at
+  every node, and the lanes to 0.01 points of margin. Also that the lanes hold steady flow, stop at
+  the edge of the curves, and don't affect each other.
 - That the lanes' shortcuts give the same marks, nearest miss and passing margins, to the bit, as
   src/plain_lanes.tests, which takes none. The limit on later pressures is argued in comments, with
   an allowance of 2% for what the argument leaves out, and tested on generated plants. The review

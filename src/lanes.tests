@@ -185,3 +185,31 @@ test "lanes that leave the curves while they rely on a trunk are followed again 
 
   expect expect_plain_results(plant).count(outcome => outcome.left_curves) is 5..=25
 }
+
+test "a failure that was cut short is followed again if another limit overtakes it" {
+  // The small flow overflows the shaft by the most of its room, but only long after it has shut.
+  var plant = long_example()
+  plant.starting_flows_m3_s = [3.0, 10.0]
+  plant.limits.max_speed_rpm = 615.0
+  if edit plant.surge_shaft is some(shaft) { shaft.top_m = 420.0 }
+  model = Model(plant)
+  smallest_first = Lanes { settings: Lanes(model).settings.reversed() }
+  expect smallest_first.sweep(model).map(outcome => outcome.verdict())
+    == plain_sweep(model).map(outcome => outcome.verdict())
+}
+
+test "a lane's run can end while its neighbors' gates are still closing" {
+  var plant = ideal_plant()
+  seconds = Range { from: 10, to: 1000, step: 330 }
+  plant.sweep = Sweep { first_ticks: only(20), knee_percent: only(10), second_ticks: seconds }
+  _ = expect_plain_results(plant)
+}
+
+test "runs that have to go on take the lanes that others leave" {
+  var plant = coarse_example()
+  plant.starting_flows_m3_s = [10.0]
+  plant.limits.min_pressure_m = 14.0
+  plant.sweep.first_ticks.step = 10
+  plant.sweep.second_ticks.step = 5
+  _ = expect_plain_results(plant)
+}
