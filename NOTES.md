@@ -9,7 +9,7 @@
   and starting flow, and a schedule's margin is the least of its three.
 - **What is the tolerance for steady flow?** Here it's 0.01% of the net head, with the generator
   still on the grid. Without its load, a turbine speeds up even though its gates are still.
-- **For how long must the limits hold?** Here the sweep follows the shut gates for one swing of the
+- **For how long must the limits hold?** Here the sweep covers the shut gates for one swing of the
   shaft or ten periods of the pipe, whichever is longer, and the winner for ten times that. So the
   chart may show another schedule as passing that a late echo would fail.
 - **Which files does the laboratory supply?** None came with SPEC.md. The format is this program's
