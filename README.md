@@ -77,7 +77,7 @@ forces a short step, so merge it with its neighbor.
 **Checked on every run**
 - The recommended schedule is simulated again at every starting flow, and has to stay on the curves
   and within every limit at every node. It's proved that the study can't recommend one without a
-  safe result for each flow. That each result is that flow's whole run is only tested.
+  safe result for each flow, and that each result is that flow's whole run.
 - With the gates held still, the double-precision solver has to keep every pressure within 0.01% of
   the net head, at every starting flow.
 

@@ -46,10 +46,23 @@ fn best_passing(outcomes: [Outcome]) -> Size? {
 fn extra_ticks(model: Model) -> Int { (review_factor - 1) * model.grid.follow_ticks }
 
 fn traces_of(model: Model, schedule: Schedule) -> List<Trace> {
+  claim are_whole_runs(model, schedule, result)
+
   follow_each(model, :close(schedule), extra_ticks(model))
 }
 
 fn are_safe(model: Model, traces: [Trace]) -> Bool { traces.all(trace => is_safe(model, trace)) }
+
+// From each starting flow, the trace covers the delay, both stages and a review's time after them.
+spec fn are_whole_runs(model: Model, schedule: Schedule, traces: [Trace]) -> Bool {
+  flows = model.plant.starting_flows_m3_s
+  closing = model.plant.controller.delay_ticks + schedule.first_ticks + schedule.second_ticks
+  end = closing + review_factor * model.grid.follow_ticks
+  traces.size == flows.size and every i in 0..flows.size {
+    identical(model.starts[i].flow, flows[i])
+      and traces[i].is_whole_run(model, model.starts[i], :close(schedule), end)
+  }
+}
 
 // What a recommendation promises: no passing schedule has more margin, and trace.stet found
 // this one within every limit at every starting flow, with the margin that it was chosen for.
@@ -61,7 +74,7 @@ pub spec fn is_sound(
 ) -> Bool {
   is_best(outcomes, review.at)
     and review.at < schedules.size
-    and identical(review.traces, traces_of(model, schedules[review.at]))
+    and are_whole_runs(model, schedules[review.at], review.traces)
     and are_safe(model, review.traces)
     and outcome_of(model, review.traces).margin() >= outcomes[review.at].margin() - rounding
 }

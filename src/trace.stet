@@ -22,7 +22,33 @@ data Run {
   left_curves: Bool = false,
 }
 
+// The run after this many ticks from time zero, taken one after another.
+spec fn run_after(model: Model, start: Start, event: Event, ticks: Int) -> Run? {
+  if ticks <= 0 { return started(model, start) }
+  ticked(try run_after(model, start, event, ticks - 1), model, start, event)
+}
+
+// These two are optional so that a proof can use them. To it, a call that panics gives none.
+fn started(model: Model, start: Start) -> Run? { Run(model, start) }
+
+fn ticked(take run: Run, model: Model, start: Start, event: Event) -> Run? {
+  run.take_tick(model, start, event)
+  run
+}
+
+// The run has taken every tick up to its present one, and nothing else has changed it.
+spec fn Run.is_unbroken(self, model: Model, start: Start, event: Event) -> Bool {
+  @tick >= 0 and run_after(model, start, event, @tick) is some(run) and identical(self, run)
+}
+
+// The trace is that of one run, from steady running until this tick.
+pub spec fn Trace.is_whole_run(self, model: Model, start: Start, event: Event, end: Int) -> Bool {
+  run_after(model, start, event, end) is some(run) and identical(self, run.trace(model))
+}
+
 pub fn follow(model: Model, start: Start, event: Event, extra_ticks: Int = 0) -> Trace {
+  claim result.is_whole_run(model, start, event, model.ticks_for(event) + extra_ticks)
+
   var run = Run(model, start)
   run.advance(model, start, event, model.ticks_for(event) + extra_ticks)
   run.trace(model)
@@ -31,7 +57,11 @@ pub fn follow(model: Model, start: Start, event: Event, extra_ticks: Int = 0) ->
 // Follows the event from each of the model's starts, on several cores.
 pub fn follow_each(model: Model, event: Event, extra_ticks: Int) -> List<Trace> {
   claim result.size == model.starts.size
-  tested claim every i in 0..result.size {
+  claim every i in 0..result.size {
+    result[i].is_whole_run(model, model.starts[i], event, model.ticks_for(event) + extra_ticks)
+  }
+
+  claim every i in 0..result.size {
     if follow(model, model.starts[i], event, extra_ticks) returns trace {
       identical(result[i], trace)
     }
@@ -42,18 +72,50 @@ pub fn follow_each(model: Model, event: Event, extra_ticks: Int) -> List<Trace> 
   count = model.starts.size
   at_once = if count > 4 { count - count % 4 } else { count }
   rounds = if at_once < count { count } else { 1 }
-  end = model.ticks_for(event) + extra_ticks
+  end: Size = model.ticks_for(event) + extra_ticks
   ticks_in_round = if at_once < count { end.ceil_div(at_once) } else { end }
-  var runs = model.starts.map(start => Run(model, start))
+  var runs = List<Run>()
+  for i, start in model.starts {
+    invariant runs.size == i
+    invariant every k in 0..i {
+      runs[k].tick == 0 and runs[k].is_unbroken(model, model.starts[k], event)
+    }
+
+    runs.push(Run(model, start))
+  }
+
   for round in 0..rounds {
+    invariant runs.size == count
+    invariant every k in 0..count { runs[k].is_unbroken(model, model.starts[k], event) }
+    invariant every k in 0..count {
+      runs[k].tick == min(turns(k, round, count, at_once) * ticks_in_round, end)
+    }
+
     runs.parallel_each((i, edit run) => {
+      invariant runs.size == count
+      invariant every k in 0..count { runs[k].is_unbroken(model, model.starts[k], event) }
+      invariant every k in 0..count {
+        runs[k].tick == min(
+          turns(k, if k < i { round + 1 } else { round }, count, at_once) * ticks_in_round,
+          end,
+        )
+      }
+
+      prove turns(i, round + 1, count, at_once)
+        == turns(i, round, count, at_once) + if (i + round) % count < at_once { 1 } else { 0 }
       if (i + round) % count < at_once {
         run.advance(model, model.starts[i], event, min(run.tick + ticks_in_round, end))
       }
     })
   }
 
+  prove every k in 0..count { runs[k].tick == end }
   runs.map(run => run.trace(model))
+}
+
+// How many of the first rounds a run takes part in.
+spec fn turns(run: Int, rounds: Int, count: Int, at_once: Int) -> Int {
+  min(run + rounds, at_once) - min(run, at_once) + max(run + rounds - count, 0).clamp(0, at_once)
 }
 
 fn Run.new(model: Model, start: Start) -> Run {
@@ -61,37 +123,51 @@ fn Run.new(model: Model, start: Start) -> Run {
   Run { water: Waterway.steady(model, start), rpm, peak_rpm: rpm, torque: start.torque }
 }
 
-// Goes on until this tick, unless the turbine leaves its curves.
+// Goes on until this tick.
 simd fn Run.advance(edit self, model: Model, start: Start, event: Event, end: Int) {
+  proved require @is_unbroken(model, start, event)
+  claim @is_unbroken(model, start, event) and @tick == max(end, old @tick)
+
+  while @tick < end {
+    invariant old @tick <= @tick <= max(end, old @tick)
+    invariant @is_unbroken(model, start, event)
+
+    @take_tick(model, start, event)
+  }
+}
+
+// Once the turbine has left its curves, only the time goes on.
+inline fn Run.take_tick(edit self, model: Model, start: Start, event: Event) {
+  claim @tick == old @tick + 1
+
+  @tick += 1
+  if @left_curves { return }
   steps = model.grid.steps_per_tick
-  gain = if event is :hold { 0.0 } else { model.rotor_gain() }
-  gross_head = model.plant.reservoir_level_m - model.plant.tailwater_level_m
-  while @tick < end and not @left_curves {
-    from = F64(model.position_at(event, @tick)) / F64(start_position)
-    if from == 0.0 { break }
-    to = F64(model.position_at(event, @tick + 1)) / F64(start_position)
-    for step in 1..=steps {
-      @rpm += gain * @torque
-      @peak_rpm = max(@peak_rpm, @rpm)
+  from = F64(model.position_at(event, @tick - 1)) / F64(start_position)
 
-      opening = start.opening * between(from, to, F64(step) / F64(steps))
-      supply = Supply { shut_head: gross_head + @water.shut_head(), impedance: @water.impedance }
-      point = @operating_point(model, opening, supply) else {
-        @left_curves = true
-        return
-      }
-
-      @torque = point.torque
-      _ = @water.step(point.flow)
-    }
-
-    @tick += 1
+  // Shut gates stay shut, and give the rotor no torque.
+  if from == 0.0 {
+    for _ in 0..steps { _ = @water.step(0.0) }
+    return
   }
 
-  // The gates are shut from here on, so the rotor has no torque.
-  if @left_curves { return }
-  for _ in @tick * steps..end * steps { _ = @water.step(0.0) }
-  @tick = end
+  gain = if event is :hold { 0.0 } else { model.rotor_gain() }
+  gross_head = model.plant.reservoir_level_m - model.plant.tailwater_level_m
+  to = F64(model.position_at(event, @tick)) / F64(start_position)
+  for step in 1..=steps {
+    @rpm += gain * @torque
+    @peak_rpm = max(@peak_rpm, @rpm)
+
+    opening = start.opening * between(from, to, F64(step) / F64(steps))
+    supply = Supply { shut_head: gross_head + @water.shut_head(), impedance: @water.impedance }
+    point = @operating_point(model, opening, supply) else {
+      @left_curves = true
+      return
+    }
+
+    @torque = point.torque
+    _ = @water.step(point.flow)
+  }
 }
 
 inline fn Run.operating_point(

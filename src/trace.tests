@@ -153,3 +153,14 @@ test "runs that take turns on the cores give what each does alone" {
   closing = straight_closing(40)
   expect follow_each(model, closing, 13) == model.starts.map(at => follow(model, at, closing, 13))
 }
+
+// The rotor speeds up in every tick here, so a run that's one tick short has another peak.
+test "they all take their last tick, however the ticks divide into rounds" {
+  var plant = ideal_plant()
+  plant.starting_flows_m3_s = List.filled_by(each(5, 6, 9), i => 1.0 - 0.1 * F64(i))
+  model = Model(plant)
+  closing = straight_closing(40)
+  extra_ticks = each(40..48) - model.ticks_for(closing)
+  expect follow_each(model, closing, extra_ticks)
+    == model.starts.map(start => follow(model, start, closing, extra_ticks))
+}
