@@ -70,7 +70,7 @@ forces a short step, so merge it with its neighbor.
 **Proved**
 - At every tick, a schedule's gate position is no higher than at any earlier one. It's at the knee
   when the first stage ends, and shut from the end of the second. Times are whole ticks by their type.
-  The review uses those positions. That the lanes go through the same ones is only tested.
+  The review uses those positions, and the lanes' gates go through the same ones in each stage.
 - Going by the margins that the solvers worked out, no passing schedule has more than the
   recommended one, and there's a recommendation whenever one passes. Those margins are only tested.
 

@@ -4,8 +4,8 @@ import ./forecast { Forecast }
 import ./gates { Gates }
 import ./limits { Outcome }
 import ./model { Model }
-import ./rows { Picks, Row, bits_of, larger, width, zeros }
-import ./schedule { Position, Ticks }
+import ./rows { Lane, Picks, Row, bits_of, larger, width, zeros }
+import ./schedule { Schedule }
 import ./tiles { Usage }
 import ./turbines { Turbines }
 import ./waves { Shafts, Waves }
@@ -14,7 +14,7 @@ import ./waves { Shafts, Waves }
 pub type Block {
   pub waves: Waves,
   turbines: Turbines,
-  gates: Gates = Gates.shut(),
+  gates: Gates = Gates.held_open(0),
   // A pressure that uses less of its room than this doesn't need to be recorded.
   bar: Row = [F32.infinity(); width],
   held_back: Row = zeros,  // the sum over the steps of how far the flow was below the starting one
@@ -25,23 +25,23 @@ pub fn Block.steady(course: Course) -> Block {
   Block { waves: Waves.steady(course), turbines: Turbines.steady(course) }
 }
 
-// Goes back to steady running, with no lane in use.
-pub fn Block.reset(edit self, course: Course) {
+// Goes back to steady running, with the gates held open in this many lanes.
+pub fn Block.reset(edit self, course: Course, lanes: Size) {
   @waves.reset()
-  (@turbines, @held_back, @losses) = (Turbines.steady(course), zeros, [none; width])
-  for lane in 0..width { @release(lane) }
+  (@turbines, @gates) = (Turbines.steady(course), Gates.held_open(lanes))
+  (@held_back, @losses) = (zeros, [none; width])
+  for k in 0..width {
+    @bar[k] = if k < lanes { 0.0 } else { F32.infinity() }
+  }
 }
 
-// Sets a lane's gates closing. Its outcome only has to be right if it's worse than `known`.
-pub fn Block.close(
-  edit self,
-  lane: Int,
-  from: Position,
-  to: Position,
-  ticks: Ticks,
-  known: Outcome,
-) {
-  @gates.start(lane, from, to, ticks)
+pub fn Block.start_first_stage(edit self, lane: Lane, schedule: Schedule) {
+  @gates.start_first_stage(lane, schedule)
+}
+
+// The lane has to be at its knee. Its outcome only has to be right if it's worse than `known`.
+pub fn Block.start_second_stage(edit self, lane: Lane, schedule: Schedule, known: Outcome) {
+  @gates.start_second_stage(lane, schedule)
   @bar[lane] = F32(1.0 - known.margin())
 }
 
@@ -52,7 +52,7 @@ pub fn Block.release(edit self, lane: Int) {
 
 pub fn Block.any_open(self) -> Bool { @gates.any_open() }
 
-// Copies lanes from another block into ones that aren't in use, whose gates stay shut.
+// Copies lanes from another block into ones that aren't in use.
 pub fn Block.copy_lanes(edit self, course: Course, from: Block, picks: Picks) {
   @waves.copy_pipe(from.waves, course.node_scales.size, picks)
   @copy_all_but_pipe(from, from.waves.shafts, picks)
@@ -61,6 +61,7 @@ pub fn Block.copy_lanes(edit self, course: Course, from: Block, picks: Picks) {
 pub simd fn Block.copy_all_but_pipe(edit self, from: Block, shafts: Shafts, picks: Picks) {
   @waves.copy_all_but_pipe(shafts, from.waves.usage, picks)
   @turbines.copy_lanes(from.turbines, picks)
+  @gates.copy_lanes(from.gates, picks)
   picks.apply(from.bar, edit @bar)
   picks.apply(from.held_back, edit @held_back)
   for lane in bits_of(picks.lanes) { @losses[lane] = from.losses[picks.sources[lane]] }

@@ -1,12 +1,12 @@
 import ./plant { Limits, Plant, Section, SurgeShaft }
 import ./samples { Changes, ShortTicks, coarse_example, long_example, varied }
 import ./samples { Digit, ideal_section }
-import ./schedule { KneePercent, Schedule, start_position }
+import ./schedule { KneePercent }
 
 fn expect_steady(model: Model, start: Int) {
   course = Course { ..Course(model, model.starts[start]), rotor_gain: 0.0 }
   var block = Block.steady(course)
-  block.close(5, start_position, start_position, 1, Outcome {})
+  block.reset(course, 6)
   expect block.advance(model, course, model.grid.follow_ticks) == model.grid.follow_ticks
   outcome = block.outcome(course, 5)
   expect outcome.margin() > 1.0 - 1e-4 and outcome.speed == 1.0 and not outcome.left_curves
@@ -28,9 +28,10 @@ fn forecasts(plant: Plant, schedule: Schedule) -> List<(Usage, Usage)> {
   course = Course(model, start)
   forecast = Forecast(model, start, course)
   var block = Block.steady(course), found = List<(Usage, Usage)>()
-  block.close(0, start_position, schedule.knee(), schedule.first_ticks, Outcome {})
+  block.reset(course, 1)
+  block.start_first_stage(0, schedule)
   _ = block.advance(model, course, schedule.first_ticks)
-  block.close(0, schedule.knee(), 0, schedule.second_ticks, Outcome {})
+  block.start_second_stage(0, schedule, Outcome {})
   _ = block.advance(model, course, schedule.second_ticks)
   follow = model.grid.follow_ticks
   for left in [follow, follow * 2 / 3, follow / 3] {

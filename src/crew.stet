@@ -57,7 +57,7 @@ pub fn Crew.close(
   for lane, at in places {
     schedule = model.plant.sweep.schedule(tally.first + at)
     @riders[lane] = Rider { at, ticks_left: schedule.second_ticks + model.grid.follow_ticks }
-    @block.close(lane, schedule.knee(), 0, schedule.second_ticks, tally.outcomes[at])
+    @block.start_second_stage(lane, schedule, tally.outcomes[at])
   }
 
   taken = @block.advance_open(model, course, @ticks_to_an_end(), (batches_done, edit waves) => {

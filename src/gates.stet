@@ -1,41 +1,149 @@
 // The gates in each lane, which close at a steady rate. They go through the same positions as
 // `Schedule.position`, but carry a remainder from tick to tick instead of dividing.
-import ./rows { Row, width, zeros }
-import ./schedule { Position, Ticks, start_position }
+import ./rows { Lane, Picks, Row, width, zeros }
+import ./schedule { Position, Schedule, Ticks, start_position }
 
 type Counts = [i32; width]
 
 pub type Gates {
-  position: Counts = [0; width],
+  pub readonly position: Counts = [0; width],
   // They drop by `whole + part / ticks` in each tick, and `owed / ticks` is still to be dropped.
   whole: Counts = [0; width],
   part: Counts = [0; width],
   ticks: Counts = [1; width],
   owed: Counts = [0; width],
 }
+  claim every k in 0..width {
+    0 <= @position[k] <= start_position
+      and @whole[k] >= 0
+      and 0 <= @part[k] < @ticks[k]
+      and 0 <= @owed[k] < @ticks[k]
+  }
 
-pub fn Gates.shut() -> Gates { Gates {} }
+  // They never reopen, though a lane may be replaced by a copy of another.
+  claim every method except [copy_lanes] {
+    every k in 0..width { @position[k] <= old @position[k] }
+  }
 
-// Sets a lane's gates closing from one position, at the rate that reaches another in this time.
-pub fn Gates.start(edit self, lane: Int, from: Position, to: Position, ticks: Ticks) {
-  require to <= from
+// Where a lane's gates will be after this many more ticks, if they're left alone.
+pub spec fn Gates.position_after(self, lane: Lane, ticks: Int) -> Int {
+  dropped = ticks * @whole[lane] + (@owed[lane] + ticks * @part[lane]) / @ticks[lane]
+  max(@position[lane] - dropped, 0)
+}
 
-  @position[lane] = i32(from)
-  @whole[lane] = i32((from - to) / ticks)
-  @part[lane] = i32((from - to) % ticks)
+// Every other lane's gates will do just what they would have done before.
+pub spec fn Gates.changes_only(self, before: Gates, lane: Lane) -> Bool {
+  every k in 0..width {
+    every n: Size {
+      k == lane or @position_after(k, n) == before.position_after(k, n)
+    }
+  }
+}
+
+// The gates are held still, at their starting position in this many lanes and shut in the rest.
+pub fn Gates.held_open(lanes: Size) -> Gates {
+  claim every k in 0..width {
+    every n: Size {
+      result.position_after(k, n) == if k < lanes { start_position } else { 0 }
+    }
+  }
+
+  var position: Counts = [0; width]
+  for k in 0..width {
+    position[k] = if k < lanes { start_position } else { 0 }
+  }
+
+  Gates { position }
+}
+
+// The gates would go on past the knee, so the lane has to be stopped there.
+pub fn Gates.start_first_stage(edit self, lane: Lane, schedule: Schedule) {
+  require @position[lane] == start_position
+
+  claim every n in 0..=schedule.first_ticks { @position_after(lane, n) == schedule.position(n) }
+  claim @changes_only(old self, lane)
+
+  @close_to(lane, schedule.knee(), schedule.first_ticks)
+}
+
+pub fn Gates.start_second_stage(edit self, lane: Lane, schedule: Schedule) {
+  require @position[lane] == schedule.knee()
+
+  claim every n: Size {
+    @position_after(lane, n) == schedule.position(schedule.first_ticks + n)
+  }
+
+  claim @changes_only(old self, lane)
+
+  @close_to(lane, 0, schedule.second_ticks)
+}
+
+// Sets a lane's gates closing from where they are, at the rate that gets there in this time.
+fn Gates.close_to(edit self, lane: Lane, to: Position, ticks: Ticks) {
+  require to <= @position[lane]
+
+  claim @position == old @position and @changes_only(old self, lane)
+  claim every n: Size {
+    @position_after(lane, n) == max(@position[lane] - (@position[lane] - to) * n / ticks, 0)
+  }
+
+  drop = @position[lane] - to
+  @whole[lane] = i32(drop / ticks)
+  @part[lane] = i32(drop % ticks)
   @ticks[lane] = i32(ticks)
   @owed[lane] = 0
 }
 
-pub fn Gates.slam(edit self, lane: Int) { @position[lane] = 0 }
+pub fn Gates.slam(edit self, lane: Lane) {
+  claim @position[lane] == 0 and @changes_only(old self, lane)
+
+  @position[lane] = 0
+}
 
 pub inline fn Gates.tick(edit self) {
+  claim every k in 0..width { @position[k] == (old self).position_after(k, 1) }
+  claim every k in 0..width {
+    every n: Size { @position_after(k, n) == (old self).position_after(k, n + 1) }
+  }
+
+  proof carrying_is_dividing(self)
+
   for k in 0..width {
     short = @ticks[k] - @part[k]
     carries = @owed[k] >= short
     @owed[k] += if carries { -short } else { @part[k] }
     @position[k] = max(@position[k] - @whole[k] - if carries { 1 } else { 0 }, 0)
   }
+}
+
+proof fn carrying_is_dividing(gates: Gates) {
+  claim every k in 0..width {
+    every n: Size {
+      (gates.owed[k] + (n + 1) * gates.part[k]) / gates.ticks[k]
+        == if gates.owed[k] + gates.part[k] >= gates.ticks[k] {
+          1 + (gates.owed[k] + gates.part[k] - gates.ticks[k] + n * gates.part[k]) / gates.ticks[k]
+        } else {
+          (gates.owed[k] + gates.part[k] + n * gates.part[k]) / gates.ticks[k]
+        }
+    }
+  }
+}
+
+pub inline fn Gates.copy_lanes(edit self, from: Gates, picks: Picks) {
+  claim every k in 0..width {
+    every n: Size {
+      @position_after(k, n) == match picks.source(k) {
+        some(lane) => from.position_after(lane, n)
+        none => (old self).position_after(k, n)
+      }
+    }
+  }
+
+  picks.apply(from.position, edit @position)
+  picks.apply(from.whole, edit @whole)
+  picks.apply(from.part, edit @part)
+  picks.apply(from.ticks, edit @ticks)
+  picks.apply(from.owed, edit @owed)
 }
 
 pub inline fn Gates.any_open(self) -> Bool {

@@ -36,9 +36,18 @@ pub fn Picks.add(edit self, lane: Lane, source: Lane) {
   @sources[lane] = u32(source)
 }
 
-pub inline fn Picks.apply(self, from: Row, edit to: Row) {
+// The lane that replaces this one, if any does.
+pub spec fn Picks.source(self, lane: Lane) -> Int? {
+  if @lanes & (u32(1) << lane) != 0 { Int(@sources[lane] % width) } else { none }
+}
+
+pub inline fn Picks.apply<T: Plain>(self, from: [T; width], edit to: [T; width]) {
+  claim every k in 0..width {
+    identical(to[k], if @source(k) is some(lane) { from[lane] } else { (old to)[k] })
+  }
+
   source = copy from
-  var picked = zeros, kept = to
+  var picked = copy source, kept = to
   for k in 0..width { picked[k] = source[@sources[k] % width] }
   for k in 0..width {
     kept[k] = if @lanes & (u32(1) << k) != 0 { picked[k] } else { kept[k] }

@@ -3,10 +3,9 @@
 // second stage then branches off it, and only follows the legs that its own waves have reached.
 import ./block { Block }
 import ./course { Course, batch }
-import ./limits { Outcome }
 import ./model { Model }
 import ./rows { Picks, bits_of }
-import ./schedule { Schedule, start_position }
+import ./schedule { Schedule }
 import ./waves { Piece, Shafts, Waves }
 
 pub type Trunk {
@@ -27,15 +26,10 @@ pub fn Trunk.reach_knees(
   stages: [Schedule],
   edit block: Block,
 ) {
-  block.reset(course)
-  for lane in 0..stages.size {
-    block.close(lane, start_position, start_position, 1, Outcome {})
-  }
-
+  block.reset(course, stages.size)
   _ = block.advance(model, course, model.plant.controller.delay_ticks)
   for lane, stage in stages {
-    if block.outcome(course, lane).left_curves { continue }
-    block.close(lane, start_position, stage.knee(), stage.first_ticks, Outcome {})
+    if not block.outcome(course, lane).left_curves { block.start_first_stage(lane, stage) }
   }
 
   var tick = 0

@@ -1,3 +1,4 @@
+import ./limits { Outcome }
 import ./plant { Section }
 import ./rows { width }
 import ./samples { Digit, long_example }
@@ -15,7 +16,11 @@ fn end_of(model: Model, ticks: Int, is_shared: Bool) -> (Piece, List<F64>) {
   for lane in 0..width { picks.add(lane, 1 - lane % 2) }
   trunk.start_branch(course, picks, edit block)
   for lane in 0..width {
-    block.close(lane, stages[1 - lane % 2].knee(), 0, ticks, Outcome {})
+    block.start_second_stage(
+      lane,
+      Schedule { ..stages[1 - lane % 2], second_ticks: ticks },
+      Outcome {},
+    )
   }
 
   taken = block.advance_open(model, course, ticks, (batches_done, edit waves) => {
