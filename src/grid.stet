@@ -8,6 +8,8 @@ import ./units { gravity }
 const max_reaches = 1_000_000
 const max_steps = 1_000_000_000
 
+pub type Steps = Int where 1 <= it <= max_steps
+
 // The plant needs a time step that's too short to simulate.
 pub data TooFine {}
 
@@ -22,7 +24,7 @@ pub data Pipe {
 pub data Node { distance: F64, elevation: F64, max_pressure: F64 }
 
 pub data Grid {
-  steps_per_tick: Int,
+  steps_per_tick: Steps,
   time_step: F64,
   follow_ticks: Int,      // how long a run goes on after the gates have shut
   wave_speed_error: F64,  // the largest share by which a wave speed was changed to fit

@@ -2,8 +2,9 @@
 // flow. Both solvers start from here.
 import math { tau }
 import ./grid { Grid }
+import ./openings { Opening }
 import ./plant { Plant }
-import ./schedule { Schedule }
+import ./schedule { Position, Schedule, gates_never_reopen, start_position }
 import ./turbine { Curves }
 import ./units { gravity }
 
@@ -11,7 +12,7 @@ import ./units { gravity }
 pub data UnreachableFlow { flow: F64 }
 
 // Steady running, at the instant when the load is lost. A head is a level, like the reservoir's.
-pub data Start { flow: F64, opening: F64, torque: F64, heads: List<F64> }
+pub data Start { flow: F64, opening: Opening, torque: F64, heads: List<F64> }
 
 // What happens at time zero. In `:hold`, the gates stay still and the generator keeps the speed.
 pub type Event = close(Schedule) | hold
@@ -96,10 +97,55 @@ pub fn Model.ticks_for(self, event: Event) -> Int {
   }
 }
 
-// The gates' position at this many ticks after time zero. They move steadily between ticks.
-pub fn Model.position_at(self, event: Event, tick: Int) -> schedule.Position {
+// The gates' position at this many ticks after time zero.
+pub fn Model.position_at(self, event: Event, tick: Int) -> Position {
   match event {
     :close(closing) => closing.position(tick - @plant.controller.delay_ticks)
-    :hold => schedule.start_position
+    :hold => start_position
   }
+}
+
+// The gates' opening after some of the steps that follow a tick. They move steadily between ticks.
+pub inline fn Model.opening_at(self, start: Start, event: Event, tick: Int, step: Int) -> F64 {
+  (from, to) = (@position_at(event, tick), @position_at(event, tick + 1))
+  openings.between_ticks(start.opening, from, to, step, @grid.steps_per_tick)
+}
+
+proof fn positions_never_rise(model: Model, event: Event, earlier: Int, later: Int) {
+  require 0 <= earlier <= later
+  claim model.position_at(event, later) <= model.position_at(event, earlier)
+
+  delay = model.plant.controller.delay_ticks
+  if event is :close(schedule) { gates_never_reopen(schedule, earlier - delay, later - delay) }
+}
+
+// A time is a tick and the steps taken since.
+pub proof fn openings_never_rise(
+  model: Model,
+  start: Start,
+  event: Event,
+  earlier: (Size, Size),
+  later: (Size, Size),
+) {
+  require earlier.1 <= model.grid.steps_per_tick, later.1 <= model.grid.steps_per_tick
+  require earlier <= later
+  claim model.opening_at(start, event, later.0, later.1)
+    <= model.opening_at(start, event, earlier.0, earlier.1)
+
+  positions_never_rise(model, event, earlier.0, earlier.0 + 1)
+  positions_never_rise(model, event, later.0, later.0 + 1)
+  (from, to) = (model.position_at(event, earlier.0), model.position_at(event, earlier.0 + 1))
+  if earlier.0 == later.0 {
+    openings.falls_with_steps(
+      start.opening, from, to, earlier.1, later.1, model.grid.steps_per_tick,
+    )
+  } else {
+    positions_never_rise(model, event, earlier.0 + 1, later.0)
+    openings.falls_with_position(start.opening, to, model.position_at(event, later.0))
+  }
+}
+
+pub proof fn gates_shut_on_time(model: Model, start: Start, schedule: Schedule) {
+  spec last_tick = model.plant.controller.delay_ticks + schedule.total_ticks() - 1
+  claim model.opening_at(start, :close(schedule), last_tick, model.grid.steps_per_tick) == 0.0
 }

@@ -13,7 +13,8 @@ pub data Surface {
 }
 
 pub data Patch {
-  lowest_opening: F64,  // The gates never reopen, so they can only leave by this side.
+  lowest_opening: F64,
+  highest_opening: F64,
   lowest_speed: F64,
   highest_speed: F64,
   flow: Surface,
@@ -29,6 +30,7 @@ pub fn find(curves: Curves, opening: F64, rpm: F64, supply: Supply) -> Patch? {
   column = try find_column(curves, row, up, rpm, supply)
   Patch {
     lowest_opening,
+    highest_opening: curves.openings[row + 1],
     lowest_speed: curves.speeds[column],
     highest_speed: curves.speeds[column + 1],
     flow: fit(curves.flows[row], curves.flows[row + 1], height, curves.speeds, column),
@@ -50,7 +52,9 @@ pub inline fn Patch.solve(self, opening: F64, rpm: F64, supply: Supply) -> (Oper
 
   c = @torque.fixed_base + @torque.fixed_slope * above
   d = (@torque.per_speed_base + @torque.per_speed_slope * above) * rpm
-  is_inside = above >= 0.0 and rpm > 0.0 and @lowest_speed * root <= rpm <= @highest_speed * root
+  is_inside = @lowest_opening <= opening <= @highest_opening
+    and rpm > 0.0
+    and @lowest_speed * root <= rpm <= @highest_speed * root
   (OperatingPoint { flow: a * root + b, torque: (c * root + d) * root }, is_inside)
 }
 

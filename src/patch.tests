@@ -31,3 +31,11 @@ test "a patch holds the operating point that bisection finds" {
     }
   }
 }
+
+test "a patch says when the point has left it, by any of its four sides" {
+  supply = Supply { shut_head: 225.0, impedance: 1.0 }
+  patch = find(Curves(example().turbine), 0.33, 600.0, supply) else panic("it's on the curves")
+  expect [0.25, 0.33, 0.4].all(opening => patch.solve(opening, 600.0, supply).1)
+  (opening, rpm) = each((0.249, 600.0), (0.401, 600.0), (0.33, 450.0), (0.33, 750.0))
+  expect not patch.solve(opening, rpm, supply).1
+}

@@ -1,8 +1,7 @@
 // Follows one event in double precision, and keeps the extremes at every node.
 import ./model { Event, Model, Start }
 import ./patch { Patch }
-import ./schedule { start_position }
-import ./turbine { OperatingPoint, Supply, between }
+import ./turbine { OperatingPoint, Supply }
 import ./waterway { Span, Waterway }
 
 pub data Trace {
@@ -140,25 +139,24 @@ simd fn Run.advance(edit self, model: Model, start: Start, event: Event, end: In
 inline fn Run.take_tick(edit self, model: Model, start: Start, event: Event) {
   claim @tick == old @tick + 1
 
+  tick = @tick
   @tick += 1
   if @left_curves { return }
   steps = model.grid.steps_per_tick
-  from = F64(model.position_at(event, @tick - 1)) / F64(start_position)
 
   // Shut gates stay shut, and give the rotor no torque.
-  if from == 0.0 {
+  if model.position_at(event, tick) == 0 {
     for _ in 0..steps { _ = @water.step(0.0) }
     return
   }
 
   gain = if event is :hold { 0.0 } else { model.rotor_gain() }
   gross_head = model.plant.reservoir_level_m - model.plant.tailwater_level_m
-  to = F64(model.position_at(event, @tick)) / F64(start_position)
   for step in 1..=steps {
     @rpm += gain * @torque
     @peak_rpm = max(@peak_rpm, @rpm)
 
-    opening = start.opening * between(from, to, F64(step) / F64(steps))
+    opening = model.opening_at(start, event, tick, step)
     supply = Supply { shut_head: gross_head + @water.shut_head(), impedance: @water.impedance }
     point = @operating_point(model, opening, supply) else {
       @left_curves = true

@@ -1,5 +1,6 @@
 // The laboratory's turbine curves, and how to read between their points.
 import json { Json }
+import ./openings { Opening }
 import ./units { NotNegative, Positive, Signed, gravity, water_density }
 
 type OpeningPercent = F64
@@ -106,7 +107,7 @@ pub fn Curves.unit_torque(self, opening: F64, unit_speed: F64) -> F64 {
 }
 
 // Returns the smallest opening that passes `flow`, or none if that's beyond the curves.
-pub fn Curves.opening_for(self, flow: F64, head: F64, rpm: F64) -> F64? {
+pub fn Curves.opening_for(self, flow: F64, head: F64, rpm: F64) -> Opening? {
   require flow > 0.0, head > 0.0
 
   unit_speed = rpm / head.sqrt()
@@ -114,7 +115,9 @@ pub fn Curves.opening_for(self, flow: F64, head: F64, rpm: F64) -> F64? {
   flows = @openings.map(opening => @unit_flow(opening, unit_speed) * head.sqrt())
   above = try flows.find_where(passed => passed >= flow)
   share = (flow - flows[above - 1]) / (flows[above] - flows[above - 1])
-  between(@openings[above - 1], @openings[above], share)
+
+  // Rounding mustn't take it past the last curve.
+  min(between(@openings[above - 1], @openings[above], share), @openings[above])
 }
 
 // What the pipe offers the turbine at one instant: a net head of `shut_head - impedance * flow`.
