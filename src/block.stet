@@ -14,21 +14,27 @@ import ./waves { Shafts, Waves }
 pub type Block {
   pub waves: Waves,
   turbines: Turbines,
-  gates: Gates = Gates.held_open(0),
+  gates: Gates,
   // A pressure that uses less of its room than this doesn't need to be recorded.
   bar: Row = [F32.infinity(); width],
   held_back: Row = zeros,  // the sum over the steps of how far the flow was below the starting one
   losses: [Outcome?; width] = [none; width],  // how each lane stood when it left the curves
 }
+  // No lane's gates are more open than when its turbine last met them.
+  claim every k in 0..width { @gates.strokes.opening(k) <= @turbines.opening[k] }
 
 pub fn Block.steady(course: Course) -> Block {
-  Block { waves: Waves.steady(course), turbines: Turbines.steady(course) }
+  Block {
+    waves: Waves.steady(course),
+    turbines: Turbines.steady(course),
+    gates: Gates.held_open(course.opening, 0),
+  }
 }
 
 // Goes back to steady running, with the gates held open in this many lanes.
 pub fn Block.reset(edit self, course: Course, lanes: Size) {
   @waves.reset()
-  (@turbines, @gates) = (Turbines.steady(course), Gates.held_open(lanes))
+  (@turbines, @gates) = (Turbines.steady(course), Gates.held_open(course.opening, lanes))
   (@held_back, @losses) = (zeros, [none; width])
   for k in 0..width {
     @bar[k] = if k < lanes { 0.0 } else { F32.infinity() }
@@ -118,22 +124,21 @@ pub simd fn Block.advance_open(
   feed: fn(Size, edit Waves),
 ) -> Int? {
   steps = model.grid.steps_per_tick
-  var taken = 0, batches: Size = 0, to = @gates.openings(course.opening)
+  var taken = 0, batches: Size = 0
   while taken < ticks and @gates.any_open() {
-    var from = copy to
     @gates.tick()
-    to = @gates.openings(course.opening)
     for step in 1..=steps {
-      share = F32(step) / F32(steps)
-      for k in 0..width { @turbines.opening[k] = from[k] + (to[k] - from[k]) * share }
+      invariant @gates.strokes.part <= F32(step - 1) / F32(steps)
+      invariant every k in 0..width { @gates.strokes.opening(k) <= @turbines.opening[k] }
+
+      prove F32(step - 1) / F32(steps) <= F32(step) / F32(steps) <= 1.0
+
+      openings = @gates.move_on(F32(step) / F32(steps))
       @turbines.spin(course.rotor_gain)
-      lost = @turbines.meet(model, course, @waves.at_turbine(course))
+      lost = @turbines.meet(model, course, openings, @waves.at_turbine(course))
       if lost != 0 {
         if @waves.skipped_legs > 0 { return none }
         @lose(course, lost)
-        for k in 0..width {
-          if lost & (u32(1) << k) != 0 { (from[k], to[k]) = (0.0, 0.0) }
-        }
       }
 
       if @step(course, @turbines.flow) {

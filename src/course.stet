@@ -6,6 +6,7 @@
 // sum is the change in head, and their difference is the change in flow times the impedance.
 import ./limits { Gauge, gauges }
 import ./model { Model, Start }
+import ./strokes { Opening }
 
 // Multiplying a change by one of these gives the share of the room that it uses.
 pub data Scales { high: F32 = 0.0, low: F32 = 0.0 }
@@ -52,7 +53,7 @@ pub data Course {
   node_scales: List<Scales>,
   shaft_scales: Scales = Scales {},
   speed_scale: F32 = 0.0,
-  opening: F32,
+  opening: Opening,
   flow: F32,
   torque: F32,
   impedance: F32,  // at the turbine

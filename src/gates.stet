@@ -2,6 +2,7 @@
 // `Schedule.position`, but carry a remainder from tick to tick instead of dividing.
 import ./rows { Lane, Picks, Row, width, zeros }
 import ./schedule { Position, Schedule, Ticks, start_position }
+import ./strokes { Opening, Strokes }
 
 type Counts = [i32; width]
 
@@ -12,6 +13,8 @@ pub type Gates {
   part: Counts = [0; width],
   ticks: Counts = [1; width],
   owed: Counts = [0; width],
+  starting: Row,  // the opening at `start_position`
+  pub readonly strokes: Strokes,
 }
   claim every k in 0..width {
     0 <= @position[k] <= start_position
@@ -20,10 +23,29 @@ pub type Gates {
       and 0 <= @owed[k] < @ticks[k]
   }
 
+  // Each tick's stroke ends at the opening that its position stands for.
+  claim every k in 0..width {
+    0.0 <= @starting[k] <= 1.0 and @strokes.to[k] == opening_at(@starting[k], @position[k])
+  }
+
   // They never reopen, though a lane may be replaced by a copy of another.
   claim every method except [copy_lanes] {
-    every k in 0..width { @position[k] <= old @position[k] }
+    every k in 0..width {
+      @position[k] <= old @position[k] and @strokes.opening(k) <= (old @strokes).opening(k)
+    }
   }
+
+inline fn opening_at(starting: F32, position: i32) -> F32 {
+  claim if 0.0 <= starting <= 1.0 and 0 <= position <= start_position { 0.0 <= result <= starting }
+  claim if 0.0 <= starting <= 1.0 and position == 0 { result == 0.0 }
+
+  starting * (F32(position) / F32(start_position))
+}
+
+proof fn falls_with_position(starting: F32, from: i32, to: i32) {
+  require 0.0 <= starting <= 1.0, 0 <= to <= from <= start_position
+  claim opening_at(starting, to) <= opening_at(starting, from)
+}
 
 // Where a lane's gates will be after this many more ticks, if they're left alone.
 pub spec fn Gates.position_after(self, lane: Lane, ticks: Int) -> Int {
@@ -41,7 +63,8 @@ pub spec fn Gates.changes_only(self, before: Gates, lane: Lane) -> Bool {
 }
 
 // The gates are held still, at their starting position in this many lanes and shut in the rest.
-pub fn Gates.held_open(lanes: Size) -> Gates {
+pub fn Gates.held_open(starting: Opening, lanes: Size) -> Gates {
+  claim every k in 0..width { result.strokes.opening(k) <= starting }
   claim every k in 0..width {
     every n: Size {
       result.position_after(k, n) == if k < lanes { start_position } else { 0 }
@@ -53,7 +76,11 @@ pub fn Gates.held_open(lanes: Size) -> Gates {
     position[k] = if k < lanes { start_position } else { 0 }
   }
 
-  Gates { position }
+  Gates {
+    position,
+    starting: [starting; width],
+    strokes: Strokes.at_rest(openings_at([starting; width], position)),
+  }
 }
 
 // The gates would go on past the knee, so the lane has to be stopped there.
@@ -98,9 +125,12 @@ pub fn Gates.slam(edit self, lane: Lane) {
   claim @position[lane] == 0 and @changes_only(old self, lane)
 
   @position[lane] = 0
+  @strokes.slam(lane)
 }
 
+// Starts a tick, which `move_on` then goes through.
 pub inline fn Gates.tick(edit self) {
+  claim @strokes.part == 0.0
   claim every k in 0..width { @position[k] == (old self).position_after(k, 1) }
   claim every k in 0..width {
     every n: Size { @position_after(k, n) == (old self).position_after(k, n + 1) }
@@ -114,6 +144,29 @@ pub inline fn Gates.tick(edit self) {
     @owed[k] += if carries { -short } else { @part[k] }
     @position[k] = max(@position[k] - @whole[k] - if carries { 1 } else { 0 }, 0)
   }
+
+  prove every k in 0..width {
+    opening_at(@starting[k], @position[k]) <= opening_at(@starting[k], (old @position)[k])
+  } by {
+    falls_with_position(@starting[k], (old @position)[k], @position[k])
+  }
+
+  @strokes.head_for(openings_at(@starting, @position))
+}
+
+// Returns the openings once this part of the tick has gone by.
+pub inline fn Gates.move_on(edit self, part: F32) -> Row {
+  proved require @strokes.part <= part <= 1.0
+  claim identical(@strokes.part, part)
+  claim every k in 0..width { result[k] == @strokes.opening(k) }
+  claim every k in 0..width {
+    if @position[k] == 0 and part == 1.0 { result[k] == 0.0 }
+  }
+
+  @strokes.move_on(part)
+  var openings = zeros
+  for k in 0..width { openings[k] = @strokes.opening(k) }
+  openings
 }
 
 proof fn carrying_is_dividing(gates: Gates) {
@@ -139,11 +192,22 @@ pub inline fn Gates.copy_lanes(edit self, from: Gates, picks: Picks) {
     }
   }
 
+  claim every k in 0..width {
+    @strokes.opening(k)
+      <= if picks.source(k) is some(lane) {
+        from.strokes.opening(lane)
+      } else {
+        (old @strokes).opening(k)
+      }
+  }
+
   picks.apply(from.position, edit @position)
   picks.apply(from.whole, edit @whole)
   picks.apply(from.part, edit @part)
   picks.apply(from.ticks, edit @ticks)
   picks.apply(from.owed, edit @owed)
+  picks.apply(from.starting, edit @starting)
+  @strokes.copy_lanes(from.strokes, picks)
 }
 
 pub inline fn Gates.any_open(self) -> Bool {
@@ -155,11 +219,10 @@ pub inline fn Gates.any_open(self) -> Bool {
   open != 0
 }
 
-pub inline fn Gates.openings(self, starting: F32) -> Row {
-  var openings = zeros
-  for k in 0..width {
-    openings[k] = starting * (F32(@position[k]) / F32(start_position))
-  }
+inline fn openings_at(starting: Row, position: Counts) -> Row {
+  claim every k in 0..width { identical(result[k], opening_at(starting[k], position[k])) }
 
+  var openings = zeros
+  for k in 0..width { openings[k] = opening_at(starting[k], position[k]) }
   openings
 }

@@ -85,7 +85,10 @@ simd fn follow_block(model: Model, start: Start, course: Course, events: [Event]
 
     for step in 1..=steps {
       share = F32(step) / F32(steps)
-      for k in 0..width { turbines.opening[k] = from[k] + (to[k] - from[k]) * share }
+      for k in 0..width {
+        turbines.opening[k] = max(from[k] + (to[k] - from[k]) * share, to[k])
+      }
+
       turbines.spin(rotor_gain)
       lost = turbines.meet(model, course, edit waves[waves.size - 1])
       for lane in bits_of(lost) {

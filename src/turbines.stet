@@ -13,13 +13,14 @@ pub data Surfaces {
   per_speed_slope: Row = zeros,
 }
 
-pub data Turbines {
-  opening: Row = zeros,
-  flow: Row = zeros,
+pub type Turbines {
+  pub readonly opening: Row,
+  pub readonly flow: Row = zeros,
   torque: Row,
   rpm_rise: Row = zeros,
-  peak_rpm_rise: Row = zeros,
+  pub peak_rpm_rise: Row = zeros,
   // Each lane's patch of the curves. No opening is in the first one, so the first step finds it.
+  // It needs no upper side, since `meet` is never given a larger opening than the one before.
   lowest_opening: Row = [F32.infinity(); width],
   lowest_speed: Row = zeros,
   highest_speed: Row = zeros,
@@ -27,10 +28,13 @@ pub data Turbines {
   torques: Surfaces = Surfaces {},
 }
 
-pub fn Turbines.steady(course: Course) -> Turbines { Turbines { torque: [course.torque; width] } }
+pub fn Turbines.steady(course: Course) -> Turbines {
+  Turbines { opening: [course.opening; width], torque: [course.torque; width] }
+}
 
-// The opening and the flow aren't copied, since each step works them out afresh.
+// The flow isn't copied, since each step works it out afresh.
 pub inline fn Turbines.copy_lanes(edit self, from: Turbines, picks: Picks) {
+  picks.apply(from.opening, edit @opening)
   picks.apply(from.torque, edit @torque)
   picks.apply(from.rpm_rise, edit @rpm_rise)
   picks.apply(from.peak_rpm_rise, edit @peak_rpm_rise)
@@ -56,27 +60,40 @@ pub inline fn Turbines.spin(edit self, gain: F32) {
 }
 
 // Answers the waves that arrive at the turbines. Returns a bit for each that has left its curves.
-pub inline fn Turbines.meet(edit self, model: Model, course: Course, arriving: Row) -> u32 {
-  strayed = @solve(course, arriving)
+pub inline fn Turbines.meet(
+  edit self,
+  model: Model,
+  course: Course,
+  openings: Row,
+  arriving: Row,
+) -> u32 {
+  proved require every k in 0..width { openings[k] <= @opening[k] }
+  claim identical(@opening, openings)
+
+  @opening = openings
+  strayed = @solve(course, openings, arriving)
   var lost: u32 = 0
   if strayed != 0 {
+    var kept = copy openings
     for lane in bits_of(strayed) {
-      if not @find_patch(model, course, lane, arriving[lane]) { lost |= u32(1) << lane }
+      if @find_patch(model, course, lane, arriving[lane]) { continue }
+      lost |= u32(1) << lane
+      kept[lane] = 0.0
     }
 
     // On a patch's edge, rounding may still put a lane just outside, where the answer is as good.
-    _ = @solve(course, arriving)
+    _ = @solve(course, kept, arriving)
   }
 
   lost
 }
 
 // Works out each flow and torque. Returns a bit for each lane whose answer isn't in its patch.
-inline fn Turbines.solve(edit self, course: Course, arriving: Row) -> u32 {
+inline fn Turbines.solve(edit self, course: Course, openings: Row, arriving: Row) -> u32 {
   var strayed: u32 = 0
   for k in 0..width {
     rpm = course.rpm + @rpm_rise[k]
-    above = @opening[k] - @lowest_opening[k]
+    above = openings[k] - @lowest_opening[k]
 
     // With r as the root of the head, flow = a r + b, and r² = shut_head - impedance * flow.
     a = @flows.fixed_base[k] + @flows.fixed_slope[k] * above
@@ -87,7 +104,7 @@ inline fn Turbines.solve(edit self, course: Course, arriving: Row) -> u32 {
 
     c = @torques.fixed_base[k] + @torques.fixed_slope[k] * above
     d = (@torques.per_speed_base[k] + @torques.per_speed_slope[k] * above) * rpm
-    is_open = @opening[k] > 0.0
+    is_open = openings[k] > 0.0
     @flow[k] = if is_open { a * root + b } else { 0.0 }
     @torque[k] = if is_open { (c * root + d) * root } else { 0.0 }
 
@@ -100,7 +117,7 @@ inline fn Turbines.solve(edit self, course: Course, arriving: Row) -> u32 {
   strayed
 }
 
-// Returns false, and shuts the lane's gates, if it has left the curves.
+// Returns false if the lane has left the curves.
 fn Turbines.find_patch(edit self, model: Model, course: Course, lane: Int, arriving: F32) -> Bool {
   supply = Supply {
     shut_head: F64(course.shut_head + 2.0 * arriving),
@@ -108,11 +125,7 @@ fn Turbines.find_patch(edit self, model: Model, course: Course, lane: Int, arriv
   }
 
   rpm = F64(course.rpm + @rpm_rise[lane])
-  found = patch.find(model.curves, F64(@opening[lane]), rpm, supply) else {
-    @opening[lane] = 0.0
-    return false
-  }
-
+  found = patch.find(model.curves, F64(@opening[lane]), rpm, supply) else return false
   @lowest_opening[lane] = F32(found.lowest_opening)
   @lowest_speed[lane] = F32(found.lowest_speed)
   @highest_speed[lane] = F32(found.highest_speed)
