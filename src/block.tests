@@ -1,6 +1,5 @@
-import ./plant { Limits, Plant, Section, SurgeShaft }
-import ./samples { Changes, ShortTicks, coarse_example, long_example, varied }
-import ./samples { Digit, ideal_section }
+import ./plant { Plant }
+import ./samples { Changes, Oddities, ShortTicks, coarse_example, long_example, odd_plant, varied }
 import ./schedule { KneePercent }
 
 fn expect_steady(model: Model, start: Int) {
@@ -31,7 +30,9 @@ fn forecasts(plant: Plant, schedule: Schedule) -> List<(Usage, Usage)> {
   block.reset(course, 1)
   block.start_first_stage(0, schedule)
   _ = block.advance(model, course, schedule.first_ticks)
-  block.start_second_stage(0, schedule, Outcome {})
+
+  // A lane that leaves the curves is shut at once, and has no second stage.
+  if block.any_open() { block.start_second_stage(0, schedule, Outcome {}) }
   _ = block.advance(model, course, schedule.second_ticks)
   follow = model.grid.follow_ticks
   for left in [follow, follow * 2 / 3, follow / 3] {
@@ -68,42 +69,14 @@ test "after a gentle closing, the forecast is well inside the limits" {
   }
 }
 
-data OddSection { reaches: Digit, width: Digit, friction: Digit }
-
-// Short, rough or narrow sections strain the forecast's allowances the most.
 test "nor does one in a pipe of very unlike sections" (
-  odd: (OddSection, OddSection, OddSection, OddSection),
-  shaft: (Digit, Digit, Digit)?,
+  odd: Oddities,
   first_ticks: ShortTicks,
   knee_percent: KneePercent,
   second_ticks: ShortTicks,
 ) {
-  var plant = coarse_example()
-  plant.starting_flows_m3_s = [3.0]
-  plant.accuracy.penstock_reaches = 1
-  plant.limits = Limits { max_pressure_m: 270.0, min_pressure_m: -10.0, max_speed_rpm: 900.0 }
-  plant.surge_shaft = none
-  var sections = List<Section>()
-  for i, section in [odd.0, odd.1, odd.2, odd.3] {
-    sections.push(Section {
-      ..ideal_section("{i}"),
-      length_m: 100.0 * F64(1 + section.reaches * section.reaches / 9),
-      diameter_m: 1.2 + 0.05 * F64(section.width * section.width),
-      friction_factor: 0.005 * F64(section.friction),
-      end_elevation_m: 330.0,
-    })
-  }
-
-  plant.sections = sections
-  plant.surge_shaft = shaft.map(((joint, area, throttle)) => SurgeShaft {
-    after: "{joint % 3}",
-    area_m2: 0.2 + 0.2 * F64(area * area),
-    throttle_s2_m5: 0.05 * F64(throttle * throttle),
-    floor_m: 360.0,
-    top_m: 445.0,
-  })
-
-  for (ahead, used) in forecasts(plant, Schedule { first_ticks, knee_percent, second_ticks }) {
+  schedule = Schedule { first_ticks, knee_percent, second_ticks }
+  for (ahead, used) in forecasts(odd_plant(odd), schedule) {
     expect used.high[0] < ahead.high[0] and used.low[0] < ahead.low[0]
   }
 }

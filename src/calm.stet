@@ -32,8 +32,8 @@ pub type Calm {
   pub readonly stretches: List<Stretch>,
   pub readonly moments: List<Moment> = [],
   means: List<Mean> = [],
-  ramp: Int,    // the steps in which its flow was stopped, before its first moment
-  length: Int,  // the steps from then on
+  pub readonly ramp: Int,  // the steps in which its flow was stopped, before its first moment
+  length: Int,             // the steps from then on
   // The largest share of a flow that friction ever takes in one reach.
   pub readonly damping: F64 = 0.0,
 }
@@ -78,7 +78,7 @@ pub simd fn Calm.follow(model: Model, start: Start, end_period: fn(Extremes)) ->
 }
 
 // The moments are closest together at first, when most forecasts are made.
-fn Calm.step_of(self, moment: Size) -> Int {
+pub fn Calm.step_of(self, moment: Size) -> Int {
   @length * moment * moment / (moment_count * moment_count)
 }
 

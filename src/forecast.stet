@@ -47,10 +47,10 @@ pub fn Forecast.new(model: Model, start: Start, course: Course) -> Forecast {
     periods.push(period)
   })
 
+  // A distance makes the most flow at a pipe's end, where one wave is reflected to make two.
   var damping_per_distance: F32 = 0.0
   for run in course.runs {
-    damping_per_distance =
-      max(damping_per_distance, 2.0 * run.friction * (2.0 * run.impedance).sqrt())
+    damping_per_distance = max(damping_per_distance, 4.0 * run.friction * run.impedance.sqrt())
   }
 
   level_per_distance =
@@ -83,14 +83,7 @@ pub simd fn Forecast.usage(
 
   var usage = Usage {}
   for lane in bits_of(lanes) {
-    moment = @calm.moments[moments[lane]]
-    distance = (apart[lane].sqrt() + moment.roughness) * distance_allowance
-
-    // The heads' slope is what changes the flow in a step, plus what friction takes.
-    damping = F32(@calm.damping)
-    friction = damping * moment.size + (2.0 * damping + @damping_per_distance * distance) * distance
-    slope = (change[lane].sqrt() + friction) * distance_allowance
-
+    (distance, slope) = @bounds(moments[lane], apart[lane], change[lane])
     period = @periods[moments[lane] * period_count / moment_count]
     (high, low) = @ladder.ceilings(period.pipe, @slopes, distance, slope)
     level = @level_per_distance * distance
@@ -100,4 +93,21 @@ pub simd fn Forecast.usage(
   }
 
   usage
+}
+
+// Takes a lane's two energies, and returns the most that its distance from the calm run and the
+// slope of its heads can ever be.
+inline fn Forecast.bounds(self, moment: Size, apart: F32, change: F32) -> (F32, F32) {
+  distance = (apart.sqrt() + @calm.moments[moment].roughness) * distance_allowance
+
+  // The heads' slope is what changes the flow in a step, plus what friction takes.
+  (distance, (change.sqrt() + @friction(moment, distance)) * distance_allowance)
+}
+
+// The most that friction takes in a step. It goes by the square of the flow, which is the calm
+// run's plus a difference.
+inline fn Forecast.friction(self, moment: Size, distance: F32) -> F32 {
+  damping = F32(@calm.damping)
+  size = @calm.moments[moment].size
+  damping * size + (2.0 * damping + @damping_per_distance * distance) * distance
 }

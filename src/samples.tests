@@ -1,6 +1,6 @@
 // Plants that several modules' tests share.
 import ./model { Event }
-import ./plant { Accuracy, Controller, Limits, Plant, Section }
+import ./plant { Accuracy, Controller, Limits, Plant, Section, SurgeShaft }
 import ./schedule { Range, Schedule, Sweep, Ticks }
 import ./turbine { GateCurve, Turbine }
 
@@ -110,6 +110,39 @@ pub fn varied(changes: Changes) -> Plant {
   } else {
     plant.surge_shaft = none
   }
+
+  plant
+}
+
+pub data OddSection { reaches: Digit, width: Digit, friction: Digit }
+pub data Oddities { sections: [OddSection; 4], shaft: (Digit, Digit, Digit)? }
+
+// Short, rough or narrow sections strain the forecast's allowances the most.
+pub fn odd_plant(odd: Oddities) -> Plant {
+  var plant = coarse_example()
+  plant.starting_flows_m3_s = [3.0]
+  plant.accuracy.penstock_reaches = 1
+  plant.limits = Limits { max_pressure_m: 270.0, min_pressure_m: -10.0, max_speed_rpm: 900.0 }
+  plant.surge_shaft = none
+  var sections = List<Section>()
+  for i, section in odd.sections {
+    sections.push(Section {
+      ..ideal_section("{i}"),
+      length_m: 100.0 * F64(1 + section.reaches * section.reaches / 9),
+      diameter_m: 1.2 + 0.05 * F64(section.width * section.width),
+      friction_factor: 0.005 * F64(section.friction),
+      end_elevation_m: 330.0,
+    })
+  }
+
+  plant.sections = sections
+  plant.surge_shaft = odd.shaft.map(((joint, area, throttle)) => SurgeShaft {
+    after: "{joint % 3}",
+    area_m2: 0.2 + 0.2 * F64(area * area),
+    throttle_s2_m5: 0.05 * F64(throttle * throttle),
+    floor_m: 360.0,
+    top_m: 445.0,
+  })
 
   plant
 }

@@ -37,6 +37,7 @@ pub fn follow(model: Model, start: Start, event: Event, extra_ticks: Int = 0) ->
       trace.peak_rpm = max(trace.peak_rpm, state.rpm)
 
       state.send_waves(model)
+      state.meet_inside(model)
       state.meet_boundaries(model, start)
       if not state.meet_turbine(model, start.opening * between(from, to, F64(step) / F64(steps))) {
         trace.left_curves = true
@@ -48,6 +49,31 @@ pub fn follow(model: Model, start: Start, event: Event, extra_ticks: Int = 0) ->
   }
 
   trace
+}
+
+// The water between two steps. Its waves have arrived at their nodes, where a pair's sum is the
+// head. That and the shaft's level are heights above the reservoir's level.
+pub data Water { downs: List<F64>, ups: List<F64>, shaft_level: F64, shaft_flow: F64 }
+
+// Takes a step with the gates shut, and returns the head and the flow at each node.
+pub fn Water.step(edit self, model: Model, start: Start) -> (List<F64>, List<F64>) {
+  datum = model.plant.reservoir_level_m
+  var state = State {
+    ..State.steady(model, start),
+    from_upstream: @downs.map(wave => datum + 2.0 * wave),
+    from_downstream: @ups.map(wave => datum + 2.0 * wave),
+    shaft_level: datum + @shaft_level,
+    shaft_flow: @shaft_flow,
+  }
+
+  state.meet_inside(model)
+  state.meet_boundaries(model, start)
+  _ = state.meet_turbine(model, 0.0)
+  state.send_waves(model)
+  @downs = state.from_upstream.map(arriving => (arriving - datum) / 2.0)
+  @ups = state.from_downstream.map(arriving => (arriving - datum) / 2.0)
+  (@shaft_level, @shaft_flow) = (state.shaft_level - datum, state.shaft_flow)
+  (state.heads.map(head => head - datum), state.flows)
 }
 
 fn Trace.record(edit self, model: Model, state: State) {
@@ -76,7 +102,7 @@ fn State.pressure(self, model: Model, node: Int) -> F64 {
   @heads[node] - model.grid.nodes[node].elevation
 }
 
-// Moves every wave one reach, and works out the nodes inside each section.
+// Moves every wave one reach.
 fn State.send_waves(edit self, model: Model) {
   for pipe in model.grid.pipes {
     for i in pipe.first..=pipe.last {
@@ -84,7 +110,12 @@ fn State.send_waves(edit self, model: Model) {
       if i < pipe.last { @from_upstream[i + 1] = @heads[i] + carried }
       if i > pipe.first { @from_downstream[i - 1] = @heads[i] - carried }
     }
+  }
+}
 
+// Works out the nodes inside each section.
+fn State.meet_inside(edit self, model: Model) {
+  for pipe in model.grid.pipes {
     for i in pipe.first + 1..pipe.last {
       @heads[i] = (@from_upstream[i] + @from_downstream[i]) / 2.0
       @flows[i] = (@from_upstream[i] - @from_downstream[i]) / (2.0 * pipe.impedance)
