@@ -148,9 +148,35 @@ fn Crew.end_settled(edit self, model: Model, setting: Setting, edit tally: Tally
   }
 }
 
+// The rest of a run keeps to its forecast. Behind shut gates, the turbine can't do any worse.
+spec fn is_foreseen(rest: Outcome, so_far: Outcome, ahead: Outcome) -> Bool {
+  rest.high_pressure >= ahead.high_pressure
+    and rest.low_pressure >= ahead.low_pressure
+    and rest.speed >= so_far.speed
+    and not rest.left_curves
+}
+
 // Returns a schedule's new need if its run can end, or none if it has to go on. `so_far` is its
 // outcome, and the rest of the run can't have less margin to a pressure limit than `ahead`.
 fn settle(need: Need, so_far: Outcome, ahead: Outcome) -> Need? {
+  // Whatever the rest of the run holds, leaving it out doesn't get a failure charted as passing.
+  claim every rest: Outcome {
+    if result is not none and is_foreseen(rest, so_far, ahead) {
+      so_far.worst_with(rest).passes() == so_far.passes()
+    }
+  }
+
+  // Nor does it change the tightest limit, or any margin but a failure's that's marked as cut
+  // short.
+  claim every rest: Outcome {
+    if result is some(next) and is_foreseen(rest, so_far, ahead) {
+      whole = so_far.worst_with(rest)
+      whole.tightest() == so_far.tightest()
+        and (whole.margin() == so_far.margin()
+          or (next == :past(so_far.tightest()) and so_far.margin() < 0.0 and need != :margin))
+    }
+  }
+
   is_high_clear = ahead.high_pressure > so_far.margin()
   is_low_clear = ahead.low_pressure > so_far.margin()
   if is_high_clear and is_low_clear { return need }

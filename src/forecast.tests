@@ -20,7 +20,10 @@ data Scene {
   forecast: Forecast,
   held_back: F32,
   moment: Size,
+  steps_left: Int,
 }
+
+fn follow_steps(model: Model) -> Int { model.grid.follow_ticks * model.grid.steps_per_tick }
 
 fn Scene.new(plant: Plant, near: Size) -> Scene {
   model = Model(plant)
@@ -29,7 +32,8 @@ fn Scene.new(plant: Plant, near: Size) -> Scene {
   forecast = Forecast(model, start, course)
   held_back = F32(forecast.calm.step_of(near)) + F32(forecast.calm.ramp) / 2.0
   moment = forecast.calm.moment_like(F64(held_back), 0)
-  Scene { model, start, course, forecast, held_back, moment }
+  steps_left = max(follow_steps(model) - forecast.calm.step_of(moment + 1), 0)
+  Scene { model, start, course, forecast, held_back, moment, steps_left }
 }
 
 // What the shaft's level gains in half a step from 1 m³/s.
@@ -158,12 +162,6 @@ data Reach {
   low: F64 = 0.0,
 }
 
-// The most steps that a lane can have left at this moment.
-fn Scene.steps_left(self) -> Int {
-  follow = @model.grid.follow_ticks * @model.grid.steps_per_tick
-  max(follow - @forecast.calm.step_of(@moment + 1), 0)
-}
-
 fn Scene.forecast_for(self, water: Water) -> Reach {
   steady = @steady()
   piece = Piece {
@@ -183,11 +181,10 @@ fn Scene.forecast_for(self, water: Water) -> Reach {
   waves.copy_piece(piece, picks)
   waves.copy_all_but_pipe(shafts, Usage {}, picks)
 
-  expect @forecast.calm.moment_like(F64(@held_back), @steps_left()) == @moment
+  expect @forecast.calm.moment_like(F64(@held_back), @steps_left) == @moment
   (apart, change) = waves.energies(@course, @forecast.calm, [@moment; width])
   (distance, slope) = @forecast.bounds(@moment, apart[lane], change[lane])
-  ahead =
-    @forecast.usage(@course, edit waves, 1 << lane, [@held_back; width], [@steps_left(); width])
+  ahead = @forecast.usage(@course, edit waves, 1 << lane, [@held_back; width], [@steps_left; width])
   Reach {
     distance: F64(distance),
     slope: F64(slope),
@@ -201,7 +198,7 @@ fn Scene.follow(self, take water: Water) -> Reach {
   var calm = @calm(), reach = Reach {}
   var heads = @start.heads.map(Span.at), levels = Span.at(@model.steady_shaft_level(@start))
   datum = @model.plant.reservoir_level_m
-  for _ in 0..@steps_left() {
+  for _ in 0..@steps_left {
     reach.distance = max(reach.distance, @distance(water, calm))
     _ = calm.step(@model, @start)
     (now, flows) = water.step(@model, @start)
@@ -310,4 +307,24 @@ test "most of it is needed by a faster flow than the calm run's" {
 test "the bounds hold for a steady flow down a rough tunnel into a wide shaft" {
   scene = Scene(short_tunnel(500.0, 0.08), 0)
   _ = scene.expect_bounds_hold(scene.filling(each(1.0, 2.0)))
+}
+
+// Here the tunnel has less room than the shaft, at both ends of a swing that nothing damps.
+fn tight_tunnel() -> Plant {
+  var plant = short_tunnel(50.0, 0.0)
+  plant.sections[0].max_pressure_m = 1.5
+  plant.limits.min_pressure_m = 0.5
+  plant
+}
+
+test "a forecast covers the calm run's later peaks and troughs" {
+  scene = Scene(tight_tunnel(), each(0, 100, 170))
+  _ = scene.expect_bounds_hold(scene.calm())
+}
+
+test "a lane that shuts late is forecast for all of the time that it has left" {
+  late = Scene(tight_tunnel(), each(200, 228, 255))
+  steps_left = follow_steps(late.model)
+  moment = late.forecast.calm.moment_like(F64(late.held_back), steps_left)
+  _ = Scene { ..late, moment, steps_left }.expect_bounds_hold(late.calm())
 }

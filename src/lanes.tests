@@ -1,11 +1,12 @@
-import ./limits { Limit }
+import ./limits { Limit, gauges, is_safe }
 import ./model { Event }
 import ./plain_lanes
-import ./plant { Plant }
+import ./plant { Limits, Plant }
 import ./samples { Changes, ShortTicks, coarse_example, ideal_plant, long_example, varied }
-import ./samples { Digit }
+import ./samples { Digit, Oddities, odd_plant }
 import ./schedule { KneePercent, Range, Sweep, Ticks }
 import ./textbook
+import ./trace { Trace }
 
 fn swept(plant: Plant) -> List<Event> {
   plant.sweep.schedules().map(schedule => Event.close(schedule))
@@ -212,4 +213,66 @@ test "runs that have to go on take the lanes that others leave" {
   plant.sweep.first_ticks.step = 10
   plant.sweep.second_ticks.step = 5
   _ = expect_plain_results(plant)
+}
+
+type Bound = section(Digit) | low_pressure | shaft_top | shaft_floor | speed
+
+// Moves one limit to this far beyond the furthest that the run went, and the others out of its way.
+fn with_limit_at(take plant: Plant, model: Model, run: Trace, bound: Bound, gap: F64) -> Plant {
+  plant.limits = Limits { max_pressure_m: 1e4, min_pressure_m: -10.0, max_speed_rpm: 1e4 }
+  for edit section in plant.sections { section.max_pressure_m = none }
+  if edit plant.surge_shaft is some(shaft) {
+    levels = run.shaft_level else panic("its level is traced")
+    shaft.top_m = if bound is :shaft_top { levels.high + gap } else { 1e4 }
+    if bound is :shaft_floor { shaft.floor_m = max(shaft.floor_m, levels.low - gap) }
+  }
+
+  match bound {
+    :section(digit) => {
+      at = digit % plant.sections.size
+      pipe = model.grid.pipes[at]
+      highest = run.pressures[pipe.first..=pipe.last].map(span => span.high).max()
+      plant.sections[at].max_pressure_m = highest.map(high => high + gap)
+    }
+    :low_pressure => {
+      lowest = run.pressures.map(span => span.low).min() else panic("a pipe has nodes")
+      plant.limits.min_pressure_m = max(lowest - gap, -10.0)
+    }
+    :speed => plant.limits.max_speed_rpm = run.peak_rpm + gap
+    :shaft_top | :shaft_floor => {}
+  }
+
+  plant
+}
+
+type Base = varied(Changes) | odd(Oddities)
+
+// A second stage may be longer than the time that's followed after it.
+test "a schedule is charted as passing only if the textbook keeps it within a limit it grazes" (
+  base: Base,
+  bound: Bound,
+  first_ticks: ShortTicks,
+  knee_percent: KneePercent,
+  second: (ShortTicks, Digit),
+) {
+  var plant = match base {
+    :varied(changes) => varied(changes)
+    :odd(odd) => odd_plant(odd)
+  }
+
+  plant.sweep = Sweep {
+    first_ticks: only(first_ticks),
+    knee_percent: only(knee_percent),
+    second_ticks: only(second.0 * (1 + second.1)),
+  }
+
+  loose = Model(plant)
+  run = textbook.follow(loose, loose.starts[0], swept(plant)[0])
+  for gap in [-0.02, 0.02] {
+    model = Model(with_limit_at(plant, loose, run, bound, gap))
+
+    // The study refuses a plant with no room before it sweeps.
+    if gauges(model, model.starts[0]).any(gauge => gauge.room() <= 0.0) { continue }
+    expect Lanes(model).sweep(model)[0].passes() == is_safe(model, run)
+  }
 }
