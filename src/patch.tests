@@ -8,13 +8,14 @@ fn Surface.at(self, above_lowest: F64, unit_speed: F64) -> F64 {
 }
 
 test "a patch holds the operating point that bisection finds" {
-  curves = Curves(example().turbine)
+  turbine = example().turbine
+  curves = Curves(turbine)
   for opening in [0.001, 0.1, 0.33, 0.85, 1.0] {
     for rpm in [-600.0, 300.0, 600.0, 850.0, 1200.0] {
       for shut_head in [-10.0, 60.0, 210.0, 500.0, 900.0] {
         supply = Supply { shut_head, impedance: 57.0 }
         found = find(curves, opening, rpm, supply)
-        expected = operating_point(curves, opening, rpm, supply)
+        expected = operating_point(turbine, opening, rpm, supply)
         expect (found is none) == (expected is none)
         (some(patch), some(point)) = (found, expected) else continue
 

@@ -4,7 +4,7 @@ import ./model { Event, Model, Start }
 import ./plant { SurgeShaft }
 import ./schedule { start_position }
 import ./trace { Trace }
-import ./turbine { Curves, OperatingPoint, Supply, between }
+import ./turbine { OperatingPoint, Supply, Turbine }
 import ./waterway { Span }
 
 data State {
@@ -17,11 +17,14 @@ data State {
   shaft_level: F64,
   shaft_flow: F64 = 0.0,  // upward
   rpm: F64,
-  torque: F64,
+  torque: F64 = 0.0,
 }
 
 pub fn follow(model: Model, start: Start, event: Event, extra_ticks: Int = 0) -> Trace {
   var state = State.steady(model, start)
+  held_head = Supply { shut_head: model.net_head(start), impedance: 0.0 }
+  state.torque = operating_point(model.plant.turbine, start.opening, state.rpm, held_head)?.torque
+    else panic("a start is on the curves")
   var trace = Trace {
     pressures: List.filled_by(start.heads.size, i => Span.at(state.pressure(model, i))),
     shaft_level: model.plant.surge_shaft.map(_ => Span.at(state.shaft_level)),
@@ -39,7 +42,8 @@ pub fn follow(model: Model, start: Start, event: Event, extra_ticks: Int = 0) ->
       state.send_waves(model)
       state.meet_inside(model)
       state.meet_boundaries(model, start)
-      if not state.meet_turbine(model, start.opening * between(from, to, F64(step) / F64(steps))) {
+      share = F64(step) / F64(steps)
+      if not state.meet_turbine(model, start.opening * ((1.0 - share) * from + share * to)) {
         trace.left_curves = true
         return trace
       }
@@ -94,7 +98,6 @@ fn State.steady(model: Model, start: Start) -> State {
       start.heads[model.shaft_node()]
     },
     rpm: model.plant.turbine.speed_rpm,
-    torque: start.torque,
   }
 }
 
@@ -162,32 +165,83 @@ fn State.meet_turbine(edit self, model: Model, opening: F64) -> Bool {
   pipe = model.grid.pipes[model.grid.pipes.size - 1]
   arriving = @from_upstream[pipe.last]
   supply = Supply { shut_head: arriving - model.plant.tailwater_level_m, impedance: pipe.impedance }
-  point = operating_point(model.curves, opening, @rpm, supply) else return false
+  point = operating_point(model.plant.turbine, opening, @rpm, supply) else return false
   @heads[pipe.last] = arriving - pipe.impedance * point.flow
   @flows[pipe.last] = point.flow
   @torque = point.torque
   true
 }
 
-// Finds where the turbine and the pipe agree, by bisection. Returns none if it's beyond the curves.
-pub fn operating_point(curves: Curves, opening: F64, rpm: F64, supply: Supply) -> OperatingPoint? {
-  if opening == 0.0 { return OperatingPoint { flow: 0.0, torque: 0.0 } }
+// Reads between the two nearest points. `at` has to be among the knots.
+fn read_between(knots: [F64], values: [F64], at: F64) -> F64 {
+  var i = 1
+  while i < knots.size - 1 and knots[i] < at { i += 1 }
+  share = (at - knots[i - 1]) / (knots[i] - knots[i - 1])
+  (1.0 - share) * values[i - 1] + share * values[i]
+}
 
-  var low = curves.lowest_speed(), high = curves.highest_speed()
-  is_bracketed = rpm > 0.0
-    and supply.shortfall(rpm, low, curves.unit_flow(opening, low)) >= 0.0
-    and supply.shortfall(rpm, high, curves.unit_flow(opening, high)) <= 0.0
-  if not is_bracketed { return none }
+// The flow and torque factors at each speed factor, for one opening.
+fn curve_at(turbine: Turbine, opening: F64) -> (List<F64>, List<F64>) {
+  var openings: List<F64> = [0.0], flows = List<F64>(), torques = List<F64>()
+  for curve in turbine.curves { openings.push(curve.opening_percent / 100.0) }
+  for i in 0..turbine.speed_factors.size {
+    var flow_column: List<F64> = [0.0], torque_column: List<F64> = [0.0]
+    for curve in turbine.curves {
+      flow_column.push(curve.flow_factors[i])
+      torque_column.push(curve.torque_factors[i])
+    }
 
-  for _ in 0..50 {
-    middle = (low + high) / 2.0
-    is_short = supply.shortfall(rpm, middle, curves.unit_flow(opening, middle)) > 0.0
-    if is_short { low = middle } else { high = middle }
+    flows.push(read_between(openings, flow_column, opening))
+    torques.push(read_between(openings, torque_column, opening))
   }
 
-  root_head = rpm / high
+  (flows, torques)
+}
+
+// IEC 60193 defines n_ED = n D / √E, Q_ED = Q / (D² √E) and T_ED = T / (ρ D³ E), where E = g H.
+fn root_energy(turbine: Turbine, rpm: F64, speed_factor: F64) -> F64 {
+  rpm / 60.0 * turbine.diameter_m / speed_factor
+}
+
+// How much more head the turbine would take at this speed factor than the pipe offers it.
+fn excess_head(turbine: Turbine, flows: [F64], rpm: F64, supply: Supply, speed_factor: F64) -> F64 {
+  if speed_factor == 0.0 { return F64.infinity() }
+  root = root_energy(turbine, rpm, speed_factor)
+  flow =
+    read_between(turbine.speed_factors, flows, speed_factor) * turbine.diameter_m.powi(2) * root
+  root * root / 9.81 - (supply.shut_head - supply.impedance * flow)
+}
+
+// Finds where the turbine and the pipe agree, by bisection on the laboratory's own numbers. Returns
+// none if it's beyond the curves.
+pub fn operating_point(
+  turbine: Turbine,
+  opening: F64,
+  rpm: F64,
+  supply: Supply,
+) -> OperatingPoint? {
+  if opening == 0.0 { return OperatingPoint { flow: 0.0, torque: 0.0 } }
+
+  speeds = turbine.speed_factors
+  (flows, torques) = curve_at(turbine, opening)
+  var low: F64 = speeds[0], high: F64 = speeds[speeds.size - 1]
+  is_bracketed = rpm > 0.0
+    and excess_head(turbine, flows, rpm, supply, low) >= 0.0
+    and excess_head(turbine, flows, rpm, supply, high) <= 0.0
+  if not is_bracketed { return none }
+
+  for _ in 0..55 {
+    middle = (low + high) / 2.0
+    if excess_head(turbine, flows, rpm, supply, middle) > 0.0 {
+      low = middle
+    } else {
+      high = middle
+    }
+  }
+
+  root = root_energy(turbine, rpm, high)
   OperatingPoint {
-    flow: curves.unit_flow(opening, high) * root_head,
-    torque: curves.unit_torque(opening, high) * root_head * root_head,
+    flow: read_between(speeds, flows, high) * turbine.diameter_m.powi(2) * root,
+    torque: read_between(speeds, torques, high) * 1000.0 * turbine.diameter_m.powi(3) * root * root,
   }
 }

@@ -8,7 +8,8 @@ const sample = """
   ]}
   """
 
-fn sample_curves() -> Curves { Curves(json.decode<Turbine>(sample)) }
+fn sample_turbine() -> Turbine { json.decode<Turbine>(sample) }
+fn sample_curves() -> Curves { Curves(sample_turbine()) }
 
 // A runner of 2 m at 300 rpm has n_ED = 10 / √(gH).
 fn head_at(speed_factor: F64) -> F64 { (10.0 / speed_factor).powi(2) / 9.81 }
@@ -16,7 +17,7 @@ fn head_at(speed_factor: F64) -> F64 { (10.0 / speed_factor).powi(2) / 9.81 }
 test "a measured point gives the flow and torque that IEC 60193 defines" {
   // At n_ED = 0.4, gH is 625, so Q = 0.1 × 2² × 25 and T = 0.04 × 1000 × 2³ × 625.
   supply = Supply { shut_head: head_at(0.4) + 7.0 * 10.0, impedance: 7.0 }
-  point = operating_point(sample_curves(), 0.5, 300.0, supply) else panic("it's on the curves")
+  point = operating_point(sample_turbine(), 0.5, 300.0, supply) else panic("it's on the curves")
   expect point.flow.is_near(10.0, 1e-9) and point.torque.is_near(200_000.0, 1e-5)
 }
 
@@ -33,13 +34,15 @@ test "nothing is read beyond the curves" {
   head = head_at(each(0.19, 0.61))
   expect curves.opening_for(18.1, head_at(0.4), 300.0) is none
   expect curves.opening_for(1.0, head, 300.0) is none
-  expect operating_point(curves, 0.5, 300.0, Supply { shut_head: head, impedance: 0.0 }) is none
-  expect operating_point(curves, 0.5, 300.0, Supply { shut_head: -5.0, impedance: 7.0 }) is none
+  expect operating_point(sample_turbine(), 0.5, 300.0, Supply { shut_head: head, impedance: 0.0 })
+    is none
+  expect operating_point(sample_turbine(), 0.5, 300.0, Supply { shut_head: -5.0, impedance: 7.0 })
+    is none
 }
 
 test "shut gates pass nothing at any head" {
   supply = Supply { shut_head: each(-5.0, 1e4), impedance: 7.0 }
-  expect operating_point(sample_curves(), 0.0, 300.0, supply)
+  expect operating_point(sample_turbine(), 0.0, 300.0, supply)
     == OperatingPoint { flow: 0.0, torque: 0.0 }
 }
 
