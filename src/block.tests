@@ -1,5 +1,6 @@
 import ./plant { Plant }
 import ./samples { Changes, Oddities, ShortTicks, coarse_example, long_example, odd_plant, varied }
+import ./samples { Hill, with_curves }
 import ./schedule { KneePercent }
 
 fn expect_steady(model: Model, start: Int) {
@@ -17,6 +18,10 @@ test "with the gates held still, steady flow stays steady" {
 
 test "it stays steady in other plants" (changes: Changes) {
   expect_steady(Model(varied(changes)), 0)
+}
+
+test "it stays steady on any turbine's curves" (changes: Changes, hill: Hill) {
+  expect_steady(Model(with_curves(changes, hill)), 0)
 }
 
 // Shuts the gates by a schedule, and then returns the forecast at a few times, each with the room

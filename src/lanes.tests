@@ -3,7 +3,7 @@ import ./model { Event }
 import ./plain_lanes
 import ./plant { Limits, Plant }
 import ./samples { Changes, ShortTicks, coarse_example, ideal_plant, long_example, varied }
-import ./samples { Digit, Oddities, odd_plant }
+import ./samples { Digit, Hill, Oddities, odd_plant, with_curves }
 import ./schedule { KneePercent, Range, Sweep, Ticks }
 import ./textbook
 import ./trace { Trace }
@@ -95,6 +95,24 @@ test "they agree on other plants" (
     first_ticks: only(first_ticks),
     knee_percent: only(knee_percent),
     second_ticks: only(second_ticks),
+  }
+
+  _ = expect_agreement(plant)
+}
+
+// Four schedules share two knees, so each lane's patch is copied from another's.
+test "they agree on any turbine's curves" (
+  changes: Changes,
+  hill: Hill,
+  first_ticks: ShortTicks,
+  knee_percent: KneePercent,
+  second_ticks: ShortTicks,
+) {
+  var plant = with_curves(changes, hill)
+  plant.sweep = Sweep {
+    first_ticks: Range { from: first_ticks, to: first_ticks + 7, step: 7 },
+    knee_percent: only(knee_percent),
+    second_ticks: Range { from: second_ticks, to: second_ticks + 20, step: 20 },
   }
 
   _ = expect_agreement(plant)

@@ -1,4 +1,6 @@
-import ./samples { example }
+import ./samples { Changes, Hill, example, with_curves }
+import ./textbook
+import ./turbine { Supply }
 
 test "steady heads fall by Darcy and Weisbach's loss" {
   model = Model(example())
@@ -8,6 +10,21 @@ test "steady heads fall by Darcy and Weisbach's loss" {
   expect start.heads.size == model.grid.nodes.size and start.heads[0] == 420.0
   expect start.heads[model.shaft_node()].is_near(420.0 - 1.224, 0.001)
   expect model.net_head(start).is_near(202.0 - 1.224 - 2.403 - 0.958, 0.002)
+}
+
+test "a start has the smallest opening that passes its flow" (changes: Changes, hill: Hill) {
+  model = Model(with_curves(changes, hill))
+  (turbine, start) = (model.plant.turbine, model.starts[0])
+  supply = Supply { shut_head: model.net_head(start), impedance: 0.0 }
+  point = textbook.operating_point(turbine, start.opening, 600.0, supply)
+  expect point is some(it)
+    and it.flow.is_near(start.flow, 1e-9)
+    and it.torque.is_near(start.torque, 1e-5)
+  for opening in turbine.curves.map(curve => curve.opening_percent / 100.0) {
+    if opening >= start.opening { break }
+    expect textbook.operating_point(turbine, opening, 600.0, supply) is some(it)
+      and it.flow < start.flow
+  }
 }
 
 fn unreachable_flow(plant: Plant) -> F64? {

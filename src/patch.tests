@@ -1,5 +1,6 @@
-import ./samples { example }
+import ./samples { Changes, Hill, example, with_curves }
 import ./textbook { operating_point }
+import ./turbine { Turbine }
 
 fn Surface.at(self, above_lowest: F64, unit_speed: F64) -> F64 {
   @fixed_base
@@ -7,10 +8,9 @@ fn Surface.at(self, above_lowest: F64, unit_speed: F64) -> F64 {
     + (@per_speed_base + @per_speed_slope * above_lowest) * unit_speed
 }
 
-test "a patch holds the operating point that bisection finds" {
-  turbine = example().turbine
+fn expect_textbook_points(turbine: Turbine, openings: [F64]) {
   curves = Curves(turbine)
-  for opening in [0.001, 0.1, 0.33, 0.85, 1.0] {
+  for opening in openings {
     for rpm in [-600.0, 300.0, 600.0, 850.0, 1200.0] {
       for shut_head in [-10.0, 60.0, 210.0, 500.0, 900.0] {
         supply = Supply { shut_head, impedance: 57.0 }
@@ -31,6 +31,16 @@ test "a patch holds the operating point that bisection finds" {
       }
     }
   }
+}
+
+test "a patch holds the operating point that bisection finds" {
+  expect_textbook_points(example().turbine, [0.001, 0.1, 0.33, 0.85, 1.0])
+}
+
+test "it does on any curves, both on them and between them" (changes: Changes, hill: Hill) {
+  turbine = with_curves(changes, hill).turbine
+  on_curves = turbine.curves.map(curve => curve.opening_percent / 100.0)
+  expect_textbook_points(turbine, on_curves + on_curves.map(opening => 0.8 * opening))
 }
 
 test "a patch says when the point has left it, by any of its four sides" {

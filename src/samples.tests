@@ -1,8 +1,10 @@
 // Plants that several modules' tests share.
+import random
 import ./model { Event }
 import ./plant { Accuracy, Controller, Limits, Plant, Section, SurgeShaft }
 import ./schedule { Range, Schedule, Sweep, Ticks }
 import ./turbine { GateCurve, Turbine }
+import ./units { Signed }
 
 pub const example_file: Str = embed "../examples/francis.json"
 
@@ -144,5 +146,49 @@ pub fn odd_plant(odd: Oddities) -> Plant {
     top_m: 445.0,
   })
 
+  plant
+}
+
+// A turbine's curves, with up to this many speeds and openings.
+pub data Hill { seed: u16, speeds: Digit, openings: Digit }
+
+fn uniform(edit rng: random.Rng, low: F64, high: F64) -> F64 { low + (high - low) * rng.float() }
+
+// Returns this many rising numbers, unevenly spaced, which are above `low` and end at `high`.
+fn knots(edit rng: random.Rng, count: Size, low: F64, high: F64) -> List<F64> {
+  gaps = List.filled_by(count, _ => uniform(edit rng, 0.2, 1.0).powi(3))
+  List.filled_by(count, i => high - (high - low) * gaps[i + 1..].sum() / gaps.sum())
+}
+
+// The coarse example runs at a speed factor of about 0.24. Above that, flows may rise, or fall
+// until they turn back. A wider opening may pass less water, and torques go up and down.
+fn any_curve(edit rng: random.Rng, speeds: [F64], opening_percent: F64, flow: F64) -> GateCurve {
+  var flows: List<Signed> = [flow]
+  for i in 1..speeds.size {
+    steepest = if speeds[i - 1] < 0.25 { -1.2 } else { -9.0 }
+    wanted = flows[i - 1] + flow * uniform(edit rng, steepest, 3.0) * (speeds[i] - speeds[i - 1])
+    allowed = if speeds[i - 1] > 0.0 { flows[i - 1] * speeds[i] / speeds[i - 1] } else { wanted }
+    flows.push(min(wanted, allowed - 1e-6))
+  }
+
+  torque_factors: List<Signed> =
+    speeds.map(speed => flow * (uniform(edit rng, 0.5, 1.0) - 1.6 * speed))
+  GateCurve { opening_percent, flow_factors: flows, torque_factors }
+}
+
+// A variation of the coarse example with other curves, of which the last passes every flow.
+pub fn with_curves(changes: Changes, hill: Hill) -> Plant {
+  var plant = varied(changes), rng = random.new(hill.seed)
+  lowest = max(uniform(edit rng, -0.1, 0.22), 0.0)
+  highest = 0.25 + uniform(edit rng, 0.0, 0.6).powi(2)
+  speeds = [lowest] + knots(edit rng, 1 + hill.speeds, lowest, highest)
+  widest = min(uniform(edit rng, 40.0, 130.0), 100.0)
+  var curves = List<GateCurve>()
+  for opening in knots(edit rng, 1 + hill.openings, 0.0, widest) {
+    flow = if opening == widest { 0.85 } else { uniform(edit rng, 0.5, 1.4) * opening / widest }
+    curves.push(any_curve(edit rng, speeds, opening, 0.4 * flow))
+  }
+
+  plant.turbine = Turbine { ..plant.turbine, speed_factors: speeds.map(speed => speed), curves }
   plant
 }

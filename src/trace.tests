@@ -2,7 +2,7 @@
 import math { tau }
 import ./plant { Plant, Section, SurgeShaft }
 import ./samples { Changes, ShortTicks, coarse_example, ideal_plant, ideal_section }
-import ./samples { straight_closing, varied }
+import ./samples { Hill, straight_closing, varied, with_curves }
 import ./schedule { KneePercent, Schedule }
 import ./textbook
 
@@ -135,6 +135,34 @@ test "it agrees with the textbook at every node" (
 ) {
   closing = Event.close(Schedule { first_ticks, knee_percent, second_ticks })
   expect_textbook_trace(varied(changes), closing)
+}
+
+test "it agrees on any turbine's curves" (
+  changes: Changes,
+  hill: Hill,
+  first_ticks: ShortTicks,
+  knee_percent: KneePercent,
+  second_ticks: ShortTicks,
+) {
+  closing = Event.close(Schedule { first_ticks, knee_percent, second_ticks })
+  expect_textbook_trace(with_curves(changes, hill), closing)
+}
+
+test "steady flow stays steady on any turbine's curves" (changes: Changes, hill: Hill) {
+  trace = run(with_curves(changes, hill), :hold)
+  expect trace.pressures.all(span => span.high - span.low < 1e-9) and not trace.left_curves
+}
+
+test "some generated curves are left during a closing, and most aren't" {
+  changes = Changes { flow: 9, inertia: 0, friction: 1, width: 0, tick: 0, delay: 0, shaft: none }
+  traces = List.filled_by(100, i => {
+    run(
+      with_curves(changes, Hill { seed: u16(i), speeds: i % 10, openings: i / 10 }),
+      straight_closing(30),
+    )
+  })
+
+  expect traces.count(trace => trace.left_curves) is 10..=50
 }
 
 test "it agrees however the nodes fill the strands, and off either end of the curves" {
