@@ -25,6 +25,7 @@ pub type Model {
 }
   claim @starts.size == @plant.starting_flows_m3_s.size
   claim every i in 0..@starts.size { identical(@starts[i].flow, @plant.starting_flows_m3_s[i]) }
+  claim every start in @starts { @curves.covers(start.opening) }
 
 pub fn Model.new(take plant: Plant) -> Model {
   claim if succeeds { identical(result.plant, old plant) }
@@ -48,7 +49,9 @@ fn rotor_time(plant: Plant, curves: Curves) -> F64 {
 }
 
 fn steady_start(plant: Plant, curves: Curves, grid: Grid, flow: F64) -> Start {
-  claim if succeeds { identical(result.flow, flow) }
+  claim if succeeds {
+    identical(result.flow, flow) and curves.covers(result.opening)
+  }
 
   var heads = List<F64>(), head: F64 = plant.reservoir_level_m
   for pipe in grid.pipes {

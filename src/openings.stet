@@ -25,6 +25,7 @@ pub fn between_ticks(
     starting * share_of(to) <= result <= starting * share_of(from)
   }
 
+  claim if to <= from { result <= starting }
   claim if to == 0 and step == steps { result == 0.0 }
 
   prove if to <= from { share_of(to) <= share_of(from) }

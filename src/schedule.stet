@@ -46,7 +46,15 @@ pub Range is Json
 
 pub fn Range.count(self) -> Int { (@to - @from) / @step + 1 }
 
-fn Range.value(self, i: Int) -> Ticks { @from + i * @step }
+pub spec fn Range.has(self, value: Int) -> Bool {
+  @from <= value <= @to and (value - @from) % @step == 0
+}
+
+fn Range.value(self, i: Int) -> Ticks {
+  claim if 0 <= i < @count() { @has(result) }
+
+  @from + i * @step
+}
 
 pub fn Range.values(self) -> List<Ticks> { List.filled_by(@count(), i => @value(i)) }
 
@@ -60,9 +68,27 @@ pub fn Sweep.count(self) -> i128 {
   i128(@knee_percent.count()) * @first_ticks.count() * @second_ticks.count()
 }
 
+pub spec fn Sweep.has(self, schedule: Schedule) -> Bool {
+  @first_ticks.has(schedule.first_ticks)
+    and @knee_percent.has(schedule.knee_percent)
+    and @second_ticks.has(schedule.second_ticks)
+}
+
+spec fn Range.place_of(self, value: Int) -> Int { (value - @from) / @step }
+
+pub spec fn Sweep.place_of(self, schedule: Schedule) -> Int {
+  knee = @knee_percent.place_of(schedule.knee_percent)
+  first_stage = knee * @first_ticks.count() + @first_ticks.place_of(schedule.first_ticks)
+  first_stage * @second_ticks.count() + @second_ticks.place_of(schedule.second_ticks)
+}
+
 // The schedules are numbered by knee, then by first stage, then by second stage.
 pub fn Sweep.schedule(self, at: Size) -> Schedule {
+  claim if at < @count() { @has(result) }
+
   first_stage = at / @second_ticks.count()
+  prove if at < @count() { first_stage < @knee_percent.count() * @first_ticks.count() }
+  prove if at < @count() { first_stage / @first_ticks.count() < @knee_percent.count() }
   Schedule {
     first_ticks: @first_ticks.value(first_stage % @first_ticks.count()),
     knee_percent: @knee_percent.value(first_stage / @first_ticks.count()),
@@ -71,5 +97,46 @@ pub fn Sweep.schedule(self, at: Size) -> Schedule {
 }
 
 pub fn Sweep.schedules(self) -> List<Schedule> {
+  claim every schedule in result { @has(schedule) }
+  claim every schedule: Schedule {
+    if @has(schedule) { result.get(@place_of(schedule)) == schedule }
+  }
+
+  prove every schedule: Schedule {
+    if @has(schedule) and @count() <= 1 << 56 {
+      0 <= @place_of(schedule) < @count() and @schedule(@place_of(schedule)) == schedule
+    }
+  } by {
+    has_its_place(self, schedule)
+  }
+
   List.filled_by(Int(@count()), at => @schedule(at))
+}
+
+proof fn has_its_place(sweep: Sweep, schedule: Schedule) {
+  require sweep.has(schedule), sweep.count() <= 1 << 56
+  claim 0 <= sweep.place_of(schedule) < sweep.count()
+  claim sweep.schedule(sweep.place_of(schedule)) == schedule
+
+  knee = sweep.knee_percent.place_of(schedule.knee_percent)
+  first = sweep.first_ticks.place_of(schedule.first_ticks)
+  second = sweep.second_ticks.place_of(schedule.second_ticks)
+  (knees, firsts, seconds) =
+    (sweep.knee_percent.count(), sweep.first_ticks.count(), sweep.second_ticks.count())
+  is_in_range(sweep.knee_percent, schedule.knee_percent)
+  is_in_range(sweep.first_ticks, schedule.first_ticks)
+  is_in_range(sweep.second_ticks, schedule.second_ticks)
+  splits_again(knee, knees, first, firsts)
+  splits_again(knee * firsts + first, knees * firsts, second, seconds)
+}
+
+proof fn is_in_range(range: Range, value: Int) {
+  require range.has(value)
+  claim 0 <= range.place_of(value) < range.count() and range.value(range.place_of(value)) == value
+}
+
+proof fn splits_again(row: Int, rows: Int, column: Int, columns: Int) {
+  require 0 <= row < rows, 0 <= column < columns
+  claim 0 <= row * columns + column < rows * columns
+  claim (row * columns + column) / columns == row and (row * columns + column) % columns == column
 }

@@ -5,7 +5,7 @@ import ./lanes { Lanes }
 import ./limits { Gauge, Outcome, gauges }
 import ./model { Event, Model, Start }
 import ./schedule { Schedule }
-import ./trace { follow }
+import ./trace { Trace, follow }
 
 // With the gates held still, no pressure may stray by more than this share of the net head.
 const steady_tolerance = 1e-4
@@ -27,7 +27,27 @@ pub data Study {
   drift: F64,  // the furthest that a pressure strayed with the gates held still
 }
 
+// With the gates held still, the whole run stays on the curves, and no pressure strays.
+spec fn stays_steady(model: Model, start: Start, held: Trace) -> Bool {
+  held.is_whole_run(model, start, :hold, model.grid.follow_ticks)
+    and not held.left_curves
+    and every span in held.pressures { span.high - span.low <= 1e-4 * model.net_head(start) }
+}
+
 pub fn run(model: Model) -> Study {
+  claim if succeeds {
+    every start in model.starts {
+      if follow(model, start, :hold) returns held { stays_steady(model, start, held) }
+    }
+  }
+
+  // Each of the plant's schedules has an outcome, and no other does.
+  claim if succeeds {
+    result.outcomes.size == result.schedules.size and every schedule: Schedule {
+      result.schedules.has(schedule) == model.plant.sweep.has(schedule)
+    }
+  }
+
   claim if succeeds and result.verdict is :recommended(review) {
     choice.is_sound(model, result.schedules, result.outcomes, review)
   }
@@ -69,6 +89,10 @@ fn check_room(model: Model) {
 
 // Fails unless steady flow stays steady, since no other result could be trusted.
 fn drift_when_held(model: Model, start: Start) -> F64 {
+  claim if succeeds and follow(model, start, :hold) returns held {
+    stays_steady(model, start, held)
+  }
+
   held = follow(model, start, :hold)
   var drift = 0.0
   for span in held.pressures { drift = max(drift, span.high - span.low) }

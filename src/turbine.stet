@@ -106,9 +106,16 @@ pub fn Curves.unit_torque(self, opening: F64, unit_speed: F64) -> F64 {
   @interpolate(@torques, opening, unit_speed)
 }
 
+// There's a curve at this opening or a wider one.
+pub spec fn Curves.covers(self, opening: F64) -> Bool {
+  any knot in @openings { opening <= knot }
+}
+
 // Returns the smallest opening that passes `flow`, or none if that's beyond the curves.
 pub fn Curves.opening_for(self, flow: F64, head: F64, rpm: F64) -> Opening? {
   require flow > 0.0, head > 0.0
+
+  claim if result is some(opening) { @covers(opening) }
 
   unit_speed = rpm / head.sqrt()
   if not (@lowest_speed() <= unit_speed <= @highest_speed()) { return none }
