@@ -35,6 +35,8 @@ pub fn draw(sweep: Sweep, outcomes: [Outcome], recommended: Size?) -> Text {
 // A schedule that breaks several limits is marked by the one that it's furthest past. One that left
 // the curves is only a question mark if it had broken none by then.
 fn mark(outcome: Outcome, best_margin: F64) -> Char {
+  claim (result is '░' | '▒' | '▓' | '█') == outcome.passes()
+
   margin = outcome.margin()
   if outcome.passes() {
     shades: [Char; 4] = ['░', '▒', '▓', '█']

@@ -76,7 +76,7 @@ pub spec fn is_sound(
     and review.at < schedules.size
     and are_whole_runs(model, schedules[review.at], review.traces)
     and are_safe(model, review.traces)
-    and outcome_of(model, review.traces).margin() >= outcomes[review.at].margin() - rounding
+    and outcome_of(model, review.traces).margin() >= outcomes[review.at].margin() - 1e-4
 }
 
 // Returns the passing schedule with the most margin. If a review finds less margin than the lanes

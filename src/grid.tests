@@ -28,6 +28,10 @@ test "every wave speed is kept within the tolerance" (extra_length: u8, tick_ms:
     section = plant.sections[i]
     speed = section.length_m / F64(pipe.last - pipe.first) / grid.time_step
     expect (speed / section.wave_speed_m_s - 1.0).abs() <= 0.02 + 1e-12
+
+    // The water's inertia is still that of the section's true length.
+    inertia = pipe.impedance * grid.time_step * F64(pipe.last - pipe.first)
+    expect inertia.is_near(section.length_m / (9.81 * section.area()), 1e-9)
   }
 }
 

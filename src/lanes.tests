@@ -3,10 +3,11 @@ import ./model { Event }
 import ./plain_lanes
 import ./plant { Limits, Plant }
 import ./samples { Changes, ShortTicks, coarse_example, ideal_plant, long_example, varied }
-import ./samples { Digit, Hill, Oddities, odd_plant, with_curves }
+import ./samples { Digit, Hill, Oddities, odd_plant, overflowing_plant, with_curves }
 import ./schedule { KneePercent, Range, Sweep, Ticks }
 import ./textbook
 import ./trace { Trace }
+import ./turbine { GateCurve, Turbine }
 
 fn swept(plant: Plant) -> List<Event> {
   plant.sweep.schedules().map(schedule => Event.close(schedule))
@@ -162,13 +163,6 @@ test "a sweep of any shape is shared out among blocks and cores" {
   _ = expect_plain_results(plant)
 }
 
-// Here the shaft goes on rising long after it has overflowed.
-fn overflowing_plant() -> Plant {
-  var plant = long_example()
-  if edit plant.surge_shaft is some(shaft) { shaft.top_m = 421.0 }
-  plant
-}
-
 test "the nearest miss is found by exact margins, though the sweep cut its failures short" {
   model = Model(overflowing_plant())
   plain = expect_plain_results(model.plant)
@@ -293,4 +287,35 @@ test "a schedule is charted as passing only if the textbook keeps it within a li
     if gauges(model, model.starts[0]).any(gauge => gauge.room() <= 0.0) { continue }
     expect Lanes(model).sweep(model)[0].passes() == is_safe(model, run)
   }
+}
+
+test "a flow that's only a little worse than the ones before it still sets the margin" {
+  var plant = long_example()
+  plant.sections[0].length_m = 6000.0
+  plant.sections[0].max_pressure_m = 270.0
+  plant.surge_shaft = none
+  plant.starting_flows_m3_s = [1.0, 1.01]
+  plant.sweep.first_ticks.step = 40
+  model = Model(plant)
+  smallest_first = Lanes { settings: Lanes(model).settings.reversed() }
+  expect smallest_first.sweep(model).map(outcome => outcome.verdict())
+    == plain_sweep(model).map(outcome => outcome.verdict())
+}
+
+test "they agree on a runner that pumps water back up the pipe as it races" {
+  var plant = ideal_plant()
+  curve = GateCurve {
+    opening_percent: 100.0,
+    flow_factors: [0.02, 0.02, -0.005, -0.02],
+    torque_factors: [0.003, 0.003, 0.001, -0.006],
+  }
+
+  plant.turbine = Turbine {
+    ..plant.turbine,
+    speed_factors: [0.1, 0.165, 0.18, 0.3],
+    curves: [curve],
+  }
+
+  plant.sweep = Sweep { first_ticks: only(400), knee_percent: only(90), second_ticks: only(20) }
+  expect not expect_agreement(plant)[0].left_curves
 }

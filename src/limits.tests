@@ -40,3 +40,32 @@ test "a run that left the curves fails, whatever its margins" {
   trace = Trace { ..follow(model, model.starts[0], :hold), left_curves: true }
   expect not is_safe(model, trace) and not Outcome.of_trace(model, model.starts[0], trace).passes()
 }
+
+test "every node is held to its own section's limits, be they above or below the plant's" {
+  var plant = coarse_example()
+  plant.sections[2].max_pressure_m = 300.0
+  model = Model(plant)
+  held = follow(model, model.starts[0], :hold)
+  excess = each(0.0, 1e-9)
+  for section, limit in [75.0, 270.0, 300.0] {
+    pipe = model.grid.pipes[section]
+    for node in pipe.first..=pipe.last {
+      for span in [
+        Span { low: 2.0 - excess, high: limit },
+        Span { low: 2.0, high: limit + excess },
+      ] {
+        var trace = copy held
+        trace.pressures[node] = span
+        expect is_safe(model, trace) == (excess == 0.0)
+        expect Outcome.of_trace(model, model.starts[0], trace).passes() == (excess == 0.0)
+      }
+    }
+  }
+}
+
+test "a trace that leaves out a node isn't safe" {
+  model = Model(coarse_example())
+  var trace = follow(model, model.starts[0], :hold)
+  _ = trace.pressures.pop()
+  expect not is_safe(model, trace)
+}

@@ -1,6 +1,6 @@
 // These tests run the real main on a simulated machine.
 import server/scenarios { CommandResult, run_command, start_command }
-import ./samples { coarse_example }
+import ./samples { coarse_example, with_narrow_curves }
 
 fn with_plant(plant: Plant, scene: fn()) {
   scenarios.run(main, autostart: false, files: [("plant.json", json.encode(plant))], scene)
@@ -31,6 +31,14 @@ test "when nothing passes, it shows the nearest miss and recommends nothing" wit
     expect result.stdout.contains("Do not use. The nearest miss, with a margin of -")
     expect not result.stdout.contains("Recommended")
     expect result.stdout.count("@") == 1  // It's only in the chart's legend.
+  })
+}
+
+test "when every schedule leaves the curves, it says so and exits with 1" with scenarios {
+  with_plant(with_narrow_curves(coarse_example()), () => {
+    result = run_command("plant.json")
+    expect result.exit_code == 1 and result.stdout.contains(": 0 of 40.")
+    expect result.stdout.ends_with("Every schedule takes the turbine beyond its curves.\n")
   })
 }
 

@@ -192,3 +192,21 @@ pub fn with_curves(changes: Changes, hill: Hill) -> Plant {
   plant.turbine = Turbine { ..plant.turbine, speed_factors: speeds.map(speed => speed), curves }
   plant
 }
+
+// Here the shaft goes on rising long after it has overflowed.
+pub fn overflowing_plant() -> Plant {
+  var plant = long_example()
+  if edit plant.surge_shaft is some(shaft) { shaft.top_m = 421.0 }
+  plant
+}
+
+// These curves only cover speeds near the steady one, and the torque doesn't fall along them.
+pub fn with_narrow_curves(take plant: Plant) -> Plant {
+  plant.turbine.speed_factors = plant.turbine.speed_factors.map(factor => 0.22 + factor / 20.0)
+  for edit curve in plant.turbine.curves {
+    curve.flow_factors.fill(curve.flow_factors[3])
+    curve.torque_factors.fill(curve.torque_factors[3])
+  }
+
+  plant
+}

@@ -1,5 +1,5 @@
 import ./limits { is_safe }
-import ./samples { coarse_example }
+import ./samples { coarse_example, overflowing_plant, with_narrow_curves }
 import ./schedule { Range }
 import ./textbook
 
@@ -36,15 +36,20 @@ test "when nothing passes, the verdict says how" {
   var plant = coarse_example()
   plant.limits.max_speed_rpm = 610.0
   expect run(Model(plant)).verdict is :nearest_miss(_)
+  expect run(Model(with_narrow_curves(plant))).verdict is :all_left_curves
+}
 
-  // These curves only cover speeds near the steady one, and the torque doesn't fall along them.
-  plant.turbine.speed_factors = plant.turbine.speed_factors.map(factor => 0.22 + factor / 20.0)
-  for edit curve in plant.turbine.curves {
-    curve.flow_factors.fill(curve.flow_factors[3])
-    curve.torque_factors.fill(curve.torque_factors[3])
-  }
+test "the nearest miss has the most margin by the textbook, though the sweep cut its runs short" {
+  model = Model(overflowing_plant())
+  study = run(model)
+  :nearest_miss(review) = study.verdict else panic("the shaft overflows")
+  outcomes = study.schedules.map(schedule => {
+    traces = model.starts.map(start => textbook.follow(model, start, :close(schedule)))
+    choice.outcome_of(model, traces)
+  })
 
-  expect run(Model(plant)).verdict is :all_left_curves
+  on_curves = outcomes.filter(outcome => not outcome.left_curves)
+  expect outcomes[review.at] == on_curves.max_by(outcome => outcome.margin())
 }
 
 test "a plant whose steady running is at a limit or past it has no margin to share out" {
