@@ -40,7 +40,6 @@ fn along(from: F64, to: F64, part: F64) -> F64 {
   claim if 0.0 <= to <= from <= 1.0 and 0.0 <= part <= 1.0 { to <= result <= from }
   claim if 0.0 <= from <= 1.0 and identical(to, 0.0) and part == 1.0 { result == 0.0 }
 
-  prove if part == 1.0 { identical(part, 1.0) }
   prove if 0.0 <= from <= 1.0 { from + (0.0 - from) * 1.0 == 0.0 }
   max(from + (to - from) * part, to)
 }

@@ -87,8 +87,6 @@ pub fn Sweep.schedule(self, at: Size) -> Schedule {
   claim if at < @count() { @has(result) }
 
   first_stage = at / @second_ticks.count()
-  prove if at < @count() { first_stage < @knee_percent.count() * @first_ticks.count() }
-  prove if at < @count() { first_stage / @first_ticks.count() < @knee_percent.count() }
   Schedule {
     first_ticks: @first_ticks.value(first_stage % @first_ticks.count()),
     knee_percent: @knee_percent.value(first_stage / @first_ticks.count()),
@@ -123,6 +121,8 @@ proof fn has_its_place(sweep: Sweep, schedule: Schedule) {
   second = sweep.second_ticks.place_of(schedule.second_ticks)
   (knees, firsts, seconds) =
     (sweep.knee_percent.count(), sweep.first_ticks.count(), sweep.second_ticks.count())
+
+  // Each value is at its place in its range, and dividing gives those three places back.
   is_in_range(sweep.knee_percent, schedule.knee_percent)
   is_in_range(sweep.first_ticks, schedule.first_ticks)
   is_in_range(sweep.second_ticks, schedule.second_ticks)

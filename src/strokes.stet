@@ -39,10 +39,7 @@ inline fn along(from: F32, to: F32, part: F32) -> F32 {
   claim if 0.0 <= to <= from <= 1.0 and 0.0 <= part <= 1.0 { to <= result <= from }
   claim if 0.0 <= from <= 1.0 and to == 0.0 and part == 1.0 { result == 0.0 }
 
-  prove if part == 1.0 { identical(part, F32(1.0)) }
-  prove if to == 0.0 { identical(to, F32(0.0)) or identical(to, F32(-0.0)) }
   prove if 0.0 <= from <= 1.0 { from + (0.0 - from) * 1.0 == 0.0 }
-  prove if 0.0 <= from <= 1.0 { from + (-0.0 - from) * 1.0 == 0.0 }
   larger(from + (to - from) * part, to)
 }
 

@@ -86,13 +86,13 @@ pub fn follow_each(model: Model, event: Event, extra_ticks: Int) -> List<Trace> 
   for round in 0..rounds {
     invariant runs.size == count
     invariant every k in 0..count { runs[k].is_unbroken(model, model.starts[k], event) }
+
+    // By the last round each run has had `at_once` turns, which is enough to reach the end.
     invariant every k in 0..count {
       runs[k].tick == min(turns(k, round, count, at_once) * ticks_in_round, end)
     }
 
     runs.parallel_each((i, edit run) => {
-      invariant runs.size == count
-      invariant every k in 0..count { runs[k].is_unbroken(model, model.starts[k], event) }
       invariant every k in 0..count {
         runs[k].tick == min(
           turns(k, if k < i { round + 1 } else { round }, count, at_once) * ticks_in_round,
@@ -100,8 +100,6 @@ pub fn follow_each(model: Model, event: Event, extra_ticks: Int) -> List<Trace> 
         )
       }
 
-      prove turns(i, round + 1, count, at_once)
-        == turns(i, round, count, at_once) + if (i + round) % count < at_once { 1 } else { 0 }
       if (i + round) % count < at_once {
         run.advance(model, model.starts[i], event, min(run.tick + ticks_in_round, end))
       }
