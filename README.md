@@ -67,28 +67,46 @@ go on for longer. Halving the time step takes at least four times as long, and a
 forces a short step, so merge it with its neighbor.
 
 ## What's proved, and what isn't
+The proofs are about runs that come to an answer. That a sound plant isn't refused is only tested.
+
 **Proved**
 - At every tick, a schedule's gate position is no higher than at any earlier one. It's at the knee
-  when the first stage ends, and shut from the end of the second. Times are whole ticks by their type.
-  The review uses those positions, and the lanes' gates go through the same ones in each stage.
+  when the first stage ends, and shut from the end of the second. Times are whole ticks by their
+  type. The lanes' gates go through those same positions in each stage, however long it is.
+- The gates don't reopen between ticks either, even by a rounding, and shut gates have an opening of
+  exactly zero. For the lanes, that's proved of every opening that a turbine is given, even after
+  its lane is copied. For the review, it's proved of the opening at each tick and step.
+  That the solvers take each step and stage at the right time is only tested.
+- No starting flow's opening is past the last curve.
+- A study has an outcome for every schedule in the plant's sweep, and for no other.
 - Going by the margins that the solvers worked out, no passing schedule has more than the
   recommended one, and there's a recommendation whenever one passes. Those margins are only tested.
+- The review of a recommendation has a whole run for each starting flow. It takes every tick in
+  order, from steady running until ten times the sweep's time after the gates shut, however the
+  cores share the work. What happens within a tick is only tested.
+- The chart shades a schedule only if its outcome passes, and the rule for ending a run early can't
+  change whether it does, provided that the forecast holds. The forecast is only tested.
 
 **Checked on every run**
 - The recommended schedule is simulated again at every starting flow, and has to stay on the curves
-  and within every limit at every node. It's proved that the study can't recommend one without a
-  safe result for each flow, and that each result is that flow's whole run.
+  and within every limit at every node. It's proved that the study can't recommend one that fails
+  this check. The check itself is only tested, at every node.
 - With the gates held still, the double-precision solver has to keep every pressure within 0.01% of
-  the net head, at every starting flow.
+  the net head. It's proved that there's no report unless that held at every starting flow.
+- Each lane's gates have to be at its schedule's knee when its second stage starts.
 
 **Only tested**
 - The physics, against Joukowsky's rise, Allievi's equations, a wave at a joint, a shaft's swing
   with and without a throttle, and the rotor's momentum. Nothing was compared with a real plant.
-- That both solvers agree with the textbook one in src/textbook.tests: the review to 10⁻⁸ m at
-  every node, and the lanes to 0.01 points of margin. Also that the lanes hold steady flow, stop at
-  the edge of the curves, and don't affect each other.
+- That both solvers agree with the textbook one in src/textbook.tests, on generated plants and
+  turbine curves: the review to 10⁻⁸ m at every node, and the lanes to 0.01 points of margin. The
+  textbook reads the curves by itself, but shares the grid and the steady start. Also that both
+  solvers stop at the edge of the curves, and that the lanes hold steady flow and don't affect each
+  other.
 - That the lanes' shortcuts give the same marks, nearest miss and passing margins, to the bit, as
-  src/plain_lanes.tests, which takes none. The limit on later pressures is argued in comments, with
-  an allowance of 2% for what the argument leaves out, and tested on generated plants. The review
-  doesn't use it.
-- Reading the plant, cutting it into nodes, the gates' motion between ticks, and all that's printed.
+  src/plain_lanes.tests, which takes none, and that a limit 2 cm to either side of a run's extreme
+  gets the right verdict.
+- The forecast of later pressures, which the review doesn't use. It's argued in comments, with an
+  allowance of 2% for what the argument leaves out. Each bound in the argument is measured, from
+  generated states and from ones that come close to it (src/forecast.tests and src/ceiling.tests).
+- Reading the plant, cutting it into nodes, and the rest of what's printed.
