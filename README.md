@@ -84,8 +84,9 @@ The proofs are about runs that come to an answer. That a sound plant isn't refus
 - The review of a recommendation has a whole run for each starting flow. It takes every tick in
   order, from steady running until ten times the sweep's time after the gates shut, however the
   cores share the work. What happens within a tick is only tested.
-- The chart shades a schedule only if its outcome passes, and the rule for ending a run early can't
-  change whether it does, provided that the forecast holds. The forecast is only tested.
+- An outcome's mark is a shade only if it passes, and the rule for ending a run early can't change
+  whether it does, provided that the forecast holds. The forecast, and where each mark goes on the
+  chart, are only tested.
 
 **Checked on every run**
 - The recommended schedule is simulated again at every starting flow, and has to stay on the curves

@@ -158,6 +158,7 @@ pub inline fn Gates.tick(edit self) {
 pub inline fn Gates.move_on(edit self, part: F32) -> Row {
   proved require @strokes.part <= part <= 1.0
   claim identical(@strokes.part, part)
+  claim identical(self, Gates { ..old self, strokes: @strokes })
   claim every k in 0..width { result[k] == @strokes.opening(k) }
   claim every k in 0..width {
     if @position[k] == 0 and part == 1.0 { result[k] == 0.0 }
