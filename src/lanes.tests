@@ -1,7 +1,7 @@
 import ./limits { Limit, gauges, is_safe }
 import ./model { Event }
 import ./plain_lanes
-import ./plant { Limits, Plant }
+import ./plant { Accuracy, Limits, Plant, Section, SurgeShaft }
 import ./samples { Changes, ShortTicks, coarse_example, ideal_plant, long_example, varied }
 import ./samples { Digit, Hill, Oddities, odd_plant, overflowing_plant, with_curves }
 import ./schedule { KneePercent, Range, Sweep, Ticks }
@@ -318,4 +318,43 @@ test "they agree on a runner that pumps water back up the pipe as it races" {
 
   plant.sweep = Sweep { first_ticks: only(400), knee_percent: only(90), second_ticks: only(20) }
   expect not expect_agreement(plant)[0].left_curves
+}
+
+// A fine grid makes friction's share of a step tiny, and here a smooth pipe does so on a coarse
+// one. Each step may round a ripple by half of its own last bit, but the far larger wave that
+// stopped the flow mustn't come into it.
+test "rounding stays a small share of the ripples, however little friction takes in a step" (
+  flow: Digit,
+  friction: Digit,
+  half_ticks: ShortTicks,
+  shaft_area: Digit?,
+) {
+  var plant = ideal_plant()
+  plant.starting_flows_m3_s = [1.256 / F64(2 + flow)]
+  plant.sections[0].friction_factor = 1e-6 * F64(1 << friction)
+  plant.sections.push(Section {
+    ..plant.sections[0],
+    name: "Lower",
+    length_m: 300.0,
+    diameter_m: 1.1,
+  })
+
+  plant.surge_shaft = shaft_area.map(area => {
+    SurgeShaft { after: "Pipe", area_m2: 1.0 + F64(area), floor_m: 0.0, top_m: 600.0 }
+  })
+
+  plant.accuracy = Accuracy { penstock_reaches: 3, follow_at_least_s: 3000.0 }
+  ticks = only(half_ticks)
+  plant.sweep = Sweep { first_ticks: ticks, knee_percent: only(50), second_ticks: ticks }
+
+  // Leave the run half of its room to the low limit.
+  loose = Model(plant)
+  run = textbook.follow(loose, loose.starts[0], swept(plant)[0])
+  lowest = run.pressures.map(span => span.low).min() else panic("a pipe has nodes")
+  plant.limits.min_pressure_m = 2.0 * lowest - 400.0 - 0.1
+  model = Model(plant)
+  expected = Outcome.of_trace(model, model.starts[0], run)
+  steps = model.grid.follow_ticks * model.grid.steps_per_tick
+  rounding = (1.0 - expected.margin()) * F64(steps) / F64(1 << 24)
+  expect exact_sweep(model)[0].margin().is_near(expected.margin(), rounding)
 }
