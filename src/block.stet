@@ -33,7 +33,7 @@ pub fn Block.steady(course: Course) -> Block {
 
 // Goes back to steady running, with the gates held open in this many lanes.
 pub fn Block.reset(edit self, course: Course, lanes: Size) {
-  @waves.reset()
+  @waves.reset(course)
   (@turbines, @gates) = (Turbines.steady(course), Gates.held_open(course.opening, lanes))
   (@held_back, @losses) = (zeros, [none; width])
   for k in 0..width {

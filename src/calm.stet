@@ -18,7 +18,7 @@ const most_stretches = 40
 // The reaches from one node to another, in one pipe.
 pub data Stretch { pipe: Size, from: Size, to: Size }
 
-// Like the lanes' numbers, the level and the means are changes from steady running.
+// As in the lanes, the level and the means are measured from the steady heads.
 pub data Moment {
   shaft_level: F32,  // half a step ahead, which is what the shaft's energy depends on
   shaft_flow: F32,
@@ -102,10 +102,9 @@ fn Calm.keep(edit self, model: Model, start: Start, water: Waterway, downs: [F64
   var roughness = 0.0, energy = 0.0
   for stretch in @stretches {
     impedance = model.grid.pipes[stretch.pipe].impedance
-    carried = impedance * start.flow
     (from, to) = (stretch.from, stretch.to)
-    down = spread_of(downs[from + 1..=to], start.heads[from + 1..=to], carried - datum)
-    up = spread_of(ups[from..to], start.heads[from..to], -carried - datum)
+    down = spread_of(downs[from + 1..=to], start.heads[from + 1..=to], datum)
+    up = spread_of(ups[from..to], start.heads[from..to], datum)
     @means.push(Mean { down: F32(down.mean), up: F32(up.mean) })
     roughness += (down.scatter + up.scatter) / impedance
     energy += (down.squares + up.squares) / impedance
@@ -123,15 +122,15 @@ fn Calm.keep(edit self, model: Model, start: Start, water: Waterway, downs: [F64
 // The mean change of some waves, the sum of their squares about it, and that of their own squares.
 data Spread { mean: F64, scatter: F64, squares: F64 }
 
-// A steady wave is half the sum of its head and `offset`.
-fn spread_of(waves: [F64], heads: [F64], offset: F64) -> Spread {
+// A wave's change is from half of its node's steady height above the datum.
+fn spread_of(waves: [F64], heads: [F64], datum: F64) -> Spread {
   require waves.size == heads.size, waves.size > 0
 
   // Measuring from the first change keeps the scatter from being rounded away.
-  base = waves[0] - 0.5 * (heads[0] + offset)
+  base = waves[0] - 0.5 * (heads[0] - datum)
   var sum = 0.0, scatter = 0.0, squares = 0.0
   for i, wave in waves {
-    change = wave - 0.5 * (heads[i] + offset) - base
+    change = wave - 0.5 * (heads[i] - datum) - base
     sum += change
     scatter += change * change
     squares += wave * wave

@@ -1,9 +1,11 @@
 // What all the lanes share: one starting flow's constants, in single precision and in the form that
 // the inner loop wants.
 //
-// The lanes follow how far things are from steady running, which keeps small changes from being
-// rounded away beside large heads. Each node has a wave going down the pipe and one going up. Their
-// sum is the change in head, and their difference is the change in flow times the impedance.
+// Each node has a wave going down the pipe and one going up. Their sum is the change in head from
+// steady running, which keeps small changes from being rounded away beside large heads. Their
+// difference is the flow itself times the impedance. So behind shut gates, where a run spends most
+// of its steps, the waves are no larger than the ripples, and friction's tiny share isn't rounded
+// away.
 import ./limits { Gauge, gauges }
 import ./model { Model, Start }
 import ./strokes { Opening }
@@ -57,14 +59,13 @@ pub data Course {
   flow: F32,
   torque: F32,
   impedance: F32,  // at the turbine
-  shut_head: F32,  // the net head, if the steady flow stopped at once
+  net_head: F32,   // in steady running
   rpm: F32,
   rotor_gain: F32,
 }
 
 pub fn Course.new(model: Model, start: Start) -> Course {
   pipes = model.grid.pipes
-  impedance = pipes[pipes.size - 1].impedance
   var course = Course {
     runs: pipes.map(pipe => Run {
       first: pipe.first,
@@ -78,8 +79,8 @@ pub fn Course.new(model: Model, start: Start) -> Course {
     opening: F32(start.opening),
     flow: F32(start.flow),
     torque: F32(start.torque),
-    impedance: F32(impedance),
-    shut_head: F32(model.net_head(start) + impedance * start.flow),
+    impedance: F32(pipes[pipes.size - 1].impedance),
+    net_head: F32(model.net_head(start)),
     rpm: F32(model.plant.turbine.speed_rpm),
     rotor_gain: F32(model.rotor_gain()),
   }

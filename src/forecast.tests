@@ -41,29 +41,22 @@ fn Scene.rise(self) -> F64 {
   @model.plant.surge_shaft.map(shaft => @model.grid.time_step / (2.0 * shaft.area_m2)) else 0.0
 }
 
-fn Scene.steady(self) -> Water {
+// What the lanes measure from: the steady heads, with no flow.
+fn Scene.origin(self) -> Water {
   datum = @model.plant.reservoir_level_m
-  var water = Water {
-    downs: [],
-    ups: [],
+  halves = @start.heads.map(head => (head - datum) / 2.0)
+  Water {
+    downs: halves,
+    ups: halves,
     shaft_level: @model.steady_shaft_level(@start) - datum,
     shaft_flow: 0.0,
   }
-
-  for pipe in @model.grid.pipes {
-    for head in @start.heads[pipe.first..=pipe.last] {
-      water.downs.push((head - datum + pipe.impedance * @start.flow) / 2.0)
-      water.ups.push((head - datum - pipe.impedance * @start.flow) / 2.0)
-    }
-  }
-
-  water
 }
 
 // The calm run itself, of which the forecast only keeps the means.
 fn Scene.calm(self) -> Water {
   calm = @forecast.calm
-  var run = Waterway.steady(@model, @start), water = @steady()
+  var run = Waterway.steady(@model, @start), water = @origin()
   for left in reverse 0..calm.ramp { _ = run.step(@start.flow * F64(left) / F64(calm.ramp)) }
   run.still_penstock(@model)
   for _ in 0..calm.step_of(@moment) { _ = run.step(0.0) }
@@ -76,12 +69,12 @@ fn Scene.calm(self) -> Water {
 
 // The calm run, with its waves' departures from their means multiplied by this.
 fn Scene.calm_roughened(self, factor: F64) -> Water {
-  steady = @steady()
+  origin = @origin()
   var water = @calm()
   for i, stretch in @forecast.calm.stretches {
     mean = @forecast.calm.mean(@moment, i)
     for node in stretch.from..stretch.to {
-      (down, up) = (steady.downs[node + 1] + F64(mean.down), steady.ups[node] + F64(mean.up))
+      (down, up) = (origin.downs[node + 1] + F64(mean.down), origin.ups[node] + F64(mean.up))
       water.downs[node + 1] = down + factor * (water.downs[node + 1] - down)
       water.ups[node] = up + factor * (water.ups[node] - up)
     }
@@ -92,7 +85,7 @@ fn Scene.calm_roughened(self, factor: F64) -> Water {
 
 // This flow goes down the headrace and into the shaft, and only friction makes the heads fall.
 fn Scene.filling(self, flow: F64) -> Water {
-  var water = @steady(), head = 0.0
+  var water = @origin(), head = 0.0
   for i, pipe in @model.grid.pipes {
     own_flow = if i < @model.plant.penstock_start() { flow } else { 0.0 }
     for node in pipe.first..=pipe.last {
@@ -163,15 +156,15 @@ data Reach {
 }
 
 fn Scene.forecast_for(self, water: Water) -> Reach {
-  steady = @steady()
+  origin = @origin()
   piece = Piece {
     first: 0,
-    downs: List.filled_by(water.downs.size, i => [F32(water.downs[i] - steady.downs[i]); width]),
-    ups: List.filled_by(water.ups.size, i => [F32(water.ups[i] - steady.ups[i]); width]),
+    downs: List.filled_by(water.downs.size, i => [F32(water.downs[i] - origin.downs[i]); width]),
+    ups: List.filled_by(water.ups.size, i => [F32(water.ups[i] - origin.ups[i]); width]),
   }
 
   shafts = Shafts {
-    level: [F32(water.shaft_level - steady.shaft_level); width],
+    level: [F32(water.shaft_level - origin.shaft_level); width],
     flow: [F32(water.shaft_flow); width],
   }
 

@@ -58,6 +58,11 @@ simd fn follow_block(model: Model, start: Start, course: Course, events: [Event]
 
   // Node i's waves are at i + 1. The spare place takes the wave that leaves through the intake.
   var waves = List.filled(course.node_scales.size + 1, Waves {})
+  for run in course.runs {
+    steady = Waves { down: [run.steady_flow / 2.0; width], up: [-run.steady_flow / 2.0; width] }
+    waves[run.first + 1..=run.last + 1].fill(steady)
+  }
+
   var turbines = Turbines { torque: [F32(start.torque); width] }
   var shafts = Shafts {}, usage = Usage {}
   var outcomes = List.filled(events.size, Outcome {})
@@ -182,7 +187,7 @@ inline fn send_waves(run: Run, scales: [Scales], edit waves: [Waves], edit usage
 
     for k in 0..width {
       heads[k] = down[k] + up[k]
-      flow = down[k] - up[k] + run.steady_flow
+      flow = down[k] - up[k]
       drag = flow.mul_add(flow.abs(), -steady_square)
       sent[k] = carried[k]
       carried[k] = drag.mul_add(-run.friction, down[k])
@@ -257,9 +262,7 @@ inline fn Turbines.meet(edit self, model: Model, course: Course, edit waves: Wav
     _ = @solve(course, arriving)
   }
 
-  for k in 0..width {
-    waves.up[k] = arriving[k] - course.impedance * (@flow[k] - course.flow)
-  }
+  for k in 0..width { waves.up[k] = arriving[k] - course.impedance * @flow[k] }
 
   lost
 }
@@ -275,7 +278,7 @@ inline fn Turbines.solve(edit self, course: Course, arriving: Row) -> u32 {
     a = @flows.fixed_base[k] + @flows.fixed_slope[k] * above
     b = (@flows.per_speed_base[k] + @flows.per_speed_slope[k] * above) * rpm
     half_slope = 0.5 * course.impedance * a
-    head_left = course.shut_head + 2.0 * arriving[k] - course.impedance * b
+    head_left = course.net_head + 2.0 * arriving[k] - course.impedance * b
     root = head_left / (half_slope + (half_slope * half_slope + head_left).sqrt())
 
     c = @torques.fixed_base[k] + @torques.fixed_slope[k] * above
@@ -296,7 +299,7 @@ inline fn Turbines.solve(edit self, course: Course, arriving: Row) -> u32 {
 // Returns false, and shuts the lane's gates, if it has left the curves.
 fn Turbines.find_patch(edit self, model: Model, course: Course, lane: Int, arriving: F32) -> Bool {
   supply = Supply {
-    shut_head: F64(course.shut_head + 2.0 * arriving),
+    shut_head: F64(course.net_head + 2.0 * arriving),
     impedance: F64(course.impedance),
   }
 

@@ -18,7 +18,7 @@ pub inline fn leave(run: Run, edit down: Row, edit up: Row, is_forward: Bool = f
   var heads = zeros
   for k in 0..width {
     heads[k] = down[k] + up[k]
-    flow = down[k] - up[k] + run.steady_flow
+    flow = down[k] - up[k]
     speed = if is_forward { flow } else { flow.abs() }
     drag = flow.mul_add(speed, -(run.steady_flow * run.steady_flow))
     down[k] = drag.mul_add(-run.friction, down[k])
@@ -44,7 +44,7 @@ pub inline fn follow(
   (up_low, up_high) = range_of(ups)
   var loud: u32 = 0, turning: u32 = 0
   for k in 0..width {
-    flow = run.steady_flow + larger(down_high[k] - up_low[k], up_high[k] - down_low[k])
+    flow = larger(run.steady_flow, larger(down_high[k] - up_low[k], up_high[k] - down_low[k]))
     size = larger(down_high[k], -down_low[k]) + larger(up_high[k], -up_low[k])
 
     // Friction can't change a head or a flow by more than `drift`, as long as it's too weak to add
@@ -56,7 +56,7 @@ pub inline fn follow(
     reached = larger(bar[k], larger(usage.high[k], usage.low[k]))
     is_quiet = (share < 0.09) & (high < reached) & (low < reached)
     loud |= if is_quiet { 0 } else { u32(1) << k }
-    turning |= if down_low[k] - up_high[k] + run.steady_flow > drift { 0 } else { u32(1) << k }
+    turning |= if down_low[k] - up_high[k] > drift { 0 } else { u32(1) << k }
   }
 
   if loud != 0 {

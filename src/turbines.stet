@@ -99,7 +99,7 @@ inline fn Turbines.solve(edit self, course: Course, openings: Row, arriving: Row
     a = @flows.fixed_base[k] + @flows.fixed_slope[k] * above
     b = (@flows.per_speed_base[k] + @flows.per_speed_slope[k] * above) * rpm
     half_slope = 0.5 * course.impedance * a
-    head_left = course.shut_head + 2.0 * arriving[k] - course.impedance * b
+    head_left = course.net_head + 2.0 * arriving[k] - course.impedance * b
     root = head_left / (half_slope + (half_slope * half_slope + head_left).sqrt())
 
     c = @torques.fixed_base[k] + @torques.fixed_slope[k] * above
@@ -120,7 +120,7 @@ inline fn Turbines.solve(edit self, course: Course, openings: Row, arriving: Row
 // Returns false if the lane has left the curves.
 fn Turbines.find_patch(edit self, model: Model, course: Course, lane: Int, arriving: F32) -> Bool {
   supply = Supply {
-    shut_head: F64(course.shut_head + 2.0 * arriving),
+    shut_head: F64(course.net_head + 2.0 * arriving),
     impedance: F64(course.impedance),
   }
 

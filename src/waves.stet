@@ -24,13 +24,18 @@ pub type Waves {
 
 pub fn Waves.steady(course: Course) -> Waves {
   size = course.node_scales.size + slack
-  Waves { downs: List.filled(size, zeros), ups: List.filled(size, zeros) }
+  var waves = Waves { downs: List.filled(size, zeros), ups: List.filled(size, zeros) }
+  waves.reset(course)
+  waves
 }
 
 // Goes back to steady running, in the same memory.
-pub fn Waves.reset(edit self) {
-  @downs.fill(zeros)
-  @ups.fill(zeros)
+pub fn Waves.reset(edit self, course: Course) {
+  for run in course.runs {
+    @downs[slack..][run.first..=run.last].fill([0.5 * run.steady_flow; width])
+    @ups[run.first..=run.last].fill([-0.5 * run.steady_flow; width])
+  }
+
   (@age, @lead, @skipped_legs, @shafts, @usage) = (0, 0, 0, Shafts {}, Usage {})
 }
 
@@ -259,7 +264,7 @@ inline fn meet_reservoir(edit downs: [Row], ups: [Row]) {
 
 inline fn meet_turbines(course: Course, flows: Row, downs: [Row], edit ups: [Row]) {
   var wave = downs[downs.size - 1]
-  for k in 0..width { wave[k] -= course.impedance * (flows[k] - course.flow) }
+  for k in 0..width { wave[k] -= course.impedance * flows[k] }
   ups[ups.size - 1] = wave
 }
 
