@@ -1,6 +1,7 @@
 import ./limits { is_safe }
-import ./samples { coarse_example, overflowing_plant, with_narrow_curves }
-import ./schedule { Range }
+import ./plant { Limits, Plant }
+import ./samples { coarse_example, example, overflowing_plant, with_narrow_curves }
+import ./schedule { Range, Sweep }
 import ./textbook
 
 test "the study agrees with the plain solver on every schedule, at every flow" {
@@ -76,4 +77,41 @@ test "a sweep that can't fit in memory is refused" {
   plant.sweep.first_ticks = Range { from: 1, to: 1_000_000 }
   plant.sweep.second_ticks = Range { from: 1, to: 1_000_000 }
   expect run(Model(plant)) fails Refusal.too_many_schedules
+}
+
+// The example's penstock alone, whose echoes line up long after a sweep's run has ended.
+fn echoing_plant() -> Plant {
+  var plant = example()
+  plant.surge_shaft = none
+  _ = plant.sections.remove(0)
+  plant.sections[1].length_m = 100.0
+  plant.starting_flows_m3_s = [10.0]
+  plant.limits = Limits { max_pressure_m: 400.0, min_pressure_m: 10.0, max_speed_rpm: 1000.0 }
+  plant.sweep = Sweep {
+    first_ticks: Range { from: 130, to: 170, step: 10 },
+    knee_percent: Range { from: 20, to: 20 },
+    second_ticks: Range { from: 20, to: 20 },
+  }
+
+  plant
+}
+
+test "late echoes can't make the worst schedule the nearest miss" {
+  model = Model(echoing_plant())
+  study = run(model)
+  :nearest_miss(review) = study.verdict else panic("every schedule's pressure falls too low")
+  expect study.schedules[review.at].first_ticks == 170
+  expect choice.outcome_of(model, review.traces).margin().is_near(-0.318, 0.001)
+}
+
+test "a schedule whose review touches a limit is recommended, however the lanes round" {
+  var plant = coarse_example()
+  ticks = each(50, 60, 70, 80)
+  plant.sweep.first_ticks = Range { from: ticks, to: ticks }
+  plant.sweep.knee_percent = Range { from: 20, to: 20 }
+  plant.sweep.second_ticks = plant.sweep.first_ticks
+  :recommended(loose) = run(Model(plant)).verdict else panic("it's a gentle closing")
+  highs = loose.traces.flat_map(trace => trace.pressures.map(span => span.high))
+  plant.limits.max_pressure_m = highs.max() else panic("a pipe has nodes")
+  expect run(Model(plant)).verdict is :recommended(_)
 }
