@@ -79,6 +79,26 @@ pub spec fn is_sound(
     and outcome_of(model, review.traces).margin() >= outcomes[review.at].margin() - 1e-4
 }
 
+// What a nearest miss promises: trace.stet found that it breaks a limit, and no schedule that
+// stayed on the curves has more margin than the report shows for it.
+pub spec fn is_nearest_miss(
+  model: Model,
+  schedules: [Schedule],
+  outcomes: [Outcome],
+  review: Review,
+) -> Bool {
+  shown = outcome_of(model, review.traces)
+  review.at < outcomes.size
+    and review.at < schedules.size
+    and are_whole_runs(model, schedules[review.at], review.traces)
+    and not are_safe(model, review.traces)
+    and not shown.left_curves
+    and shown.margin() >= outcomes[review.at].margin() - 1e-4
+    and every other in outcomes {
+      other.left_curves or not (other.margin() > outcomes[review.at].margin())
+    }
+}
+
 // Returns the passing schedule with the most margin. If a review finds less margin than the lanes
 // did, it corrects that outcome and picks again. A longer run can only lose margin, so the
 // schedules further down need no review.

@@ -52,6 +52,10 @@ pub fn run(model: Model) -> Study {
     choice.is_sound(model, result.schedules, result.outcomes, review)
   }
 
+  claim if succeeds and result.verdict is :nearest_miss(review) {
+    choice.is_nearest_miss(model, result.schedules, result.outcomes, review)
+  }
+
   claim if succeeds and result.verdict is not :recommended(_) {
     every outcome in result.outcomes { not outcome.passes() }
   }
