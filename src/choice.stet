@@ -20,22 +20,36 @@ spec fn is_best(outcomes: [Outcome], at: Int) -> Bool {
   }
 }
 
-// Of equals, it returns the first.
-fn best_passing(outcomes: [Outcome]) -> Size? {
-  claim if result is some(at) { is_best(outcomes, at) }
+// Whether or not it passes, no schedule that stayed on the curves has more margin.
+spec fn is_foremost(outcomes: [Outcome], at: Int) -> Bool {
+  0 <= at < outcomes.size and every other in outcomes {
+    other.left_curves or not (other.margin() > outcomes[at].margin())
+  }
+}
+
+fn keeps(outcome: Outcome, least: F64) -> Bool {
+  not outcome.left_curves and outcome.margin() >= least
+}
+
+// Of those that keep at least this margin, returns the one with the most, or the first of equals.
+fn foremost(outcomes: [Outcome], least: F64) -> Size? {
+  claim if result is some(at) { is_foremost(outcomes, at) and keeps(outcomes[at], least) }
   claim if result is none {
-    every outcome in outcomes { not outcome.passes() }
+    every outcome in outcomes { not keeps(outcome, least) }
   }
 
   var best: Size? = none
   for i, outcome in outcomes {
     // `best` is the answer for the outcomes so far.
-    invariant if best is some(at) { is_best(outcomes[..i], at) }
-    invariant if best is none {
-      every earlier in outcomes[..i] { not earlier.passes() }
+    invariant if best is some(at) {
+      is_foremost(outcomes[..i], at) and keeps(outcomes[at], least)
     }
 
-    if not outcome.passes() { continue }
+    invariant if best is none {
+      every earlier in outcomes[..i] { not keeps(earlier, least) }
+    }
+
+    if not keeps(outcome, least) { continue }
     if best is some(at) and outcome.margin() <= outcomes[at].margin() { continue }
     best = i
   }
@@ -88,26 +102,39 @@ pub spec fn is_nearest_miss(
   review: Review,
 ) -> Bool {
   shown = outcome_of(model, review.traces)
-  review.at < outcomes.size
+  is_foremost(outcomes, review.at)
     and review.at < schedules.size
     and are_whole_runs(model, schedules[review.at], review.traces)
     and not are_safe(model, review.traces)
     and not shown.left_curves
     and shown.margin() >= outcomes[review.at].margin() - 1e-4
-    and every other in outcomes {
-      other.left_curves or not (other.margin() > outcomes[review.at].margin())
-    }
 }
 
-// Returns the passing schedule with the most margin. If a review finds less margin than the lanes
-// did, it corrects that outcome and picks again. A longer run can only lose margin, so the
-// schedules further down need no review.
-pub fn recommend(model: Model, schedules: [Schedule], edit outcomes: [Outcome]) -> Review? {
+// Returns the schedule with the most margin, if that's at least `least`. If a review finds less
+// margin than the lanes did, or disagrees on whether it passes, it corrects that outcome and picks
+// again. A longer run can only lose margin, so the schedules further down need no review.
+pub fn choose(
+  model: Model,
+  schedules: [Schedule],
+  edit outcomes: [Outcome],
+  least: F64,
+) -> Review? {
   require outcomes.size == schedules.size
 
-  claim if result is some(review) { is_sound(model, schedules, outcomes, review) }
+  claim if result is some(review) {
+    review.at < outcomes.size and keeps(outcomes[review.at], least)
+  }
+
+  claim if result is some(review) {
+    if outcomes[review.at].passes() {
+      is_sound(model, schedules, outcomes, review)
+    } else {
+      is_nearest_miss(model, schedules, outcomes, review)
+    }
+  }
+
   claim if result is none {
-    every outcome in outcomes { not outcome.passes() }
+    every outcome in outcomes { not keeps(outcome, least) }
   }
 
   // No schedule is passed over without cause.
@@ -117,13 +144,13 @@ pub fn recommend(model: Model, schedules: [Schedule], edit outcomes: [Outcome]) 
   }
 
   loop {
-    at = try best_passing(outcomes)
+    at = try foremost(outcomes, least)
     traces = traces_of(model, schedules[at])
     reviewed = outcome_of(model, traces)
     if are_safe(model, traces) != reviewed.passes() { panic("the margins and the limits agree") }
-    if reviewed.passes() and reviewed.margin() >= outcomes[at].margin() - rounding {
-      return Review { at, traces }
-    }
+    is_confirmed = reviewed.passes() == outcomes[at].passes()
+      and keeps(reviewed, outcomes[at].margin() - rounding)
+    if is_confirmed { return Review { at, traces } }
 
     outcomes[at] = reviewed
   }
@@ -136,11 +163,4 @@ pub fn outcome_of(model: Model, traces: [Trace]) -> Outcome {
   }
 
   worst
-}
-
-// For when nothing passes: of the schedules that stayed on the curves, the one that came closest.
-pub fn nearest_miss(model: Model, schedules: [Schedule], outcomes: [Outcome]) -> Review? {
-  at = try outcomes.find_min_by(outcome => (outcome.left_curves, -outcome.margin()))
-  if outcomes[at].left_curves { return none }
-  Review { at, traces: traces_of(model, schedules[at]) }
 }

@@ -70,13 +70,16 @@ pub fn run(model: Model) -> Study {
   drift = drifts.max() else panic("there's a starting flow")
   var outcomes = solver.sweep(model)
   schedules = model.plant.sweep.schedules()
-  verdict: Verdict = if choice.recommend(model, schedules, edit outcomes) is some(review) {
-    :recommended(review)
-  } else if choice.nearest_miss(model, schedules, solver.sharpen_misses(model, outcomes))
-      is some(review) {
-    :nearest_miss(review)
-  } else {
-    :all_left_curves
+  var best = choice.choose(model, schedules, edit outcomes, least: 0.0)
+  if best is none {
+    outcomes = solver.sharpen_misses(model, outcomes)
+    best = choice.choose(model, schedules, edit outcomes, least: -F64.infinity())
+  }
+
+  verdict: Verdict = match best {
+    some(review) if outcomes[review.at].passes() => :recommended(review)
+    some(review) => :nearest_miss(review)
+    none => :all_left_curves
   }
 
   Study { schedules, outcomes, verdict, drift }
