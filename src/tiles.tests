@@ -36,3 +36,25 @@ test "a leg only goes unrecorded if it stays under the bar, and its waves are th
     expect max(max(usage.high[0], usage.low[0]), bar) == max(most, bar)
   }
 }
+
+test "a flow that friction only just turns back isn't taken for a forward one" {
+  model = Model(long_example())
+  course = Course(model, model.starts[0])
+  leg = course.legs.first_where(it => it.plain is not none) else panic("the tunnel is long enough")
+  largest = leg.plain else panic("it's plain")
+
+  // Fast flows wear the downward waves below the upward ones that they meet last.
+  size = leg.to - leg.from
+  var downs = List.filled(size, [F32(0.001); width])
+  var ups =
+    List.filled_by(size + 2 * (batch - 1), i => [F32(if i < size { -200 } else { 0 }); width])
+  var plain_downs = copy downs, plain_ups = copy ups, usage = Usage {}
+  for step in 0..batch {
+    for i in 0..size {
+      _ = leave(course.runs[leg.first_run], edit plain_downs[i], edit plain_ups[i + 2 * step])
+    }
+  }
+
+  follow(course, leg, largest, [F32.infinity(); width], edit downs, edit ups, edit usage)
+  expect downs == plain_downs and ups == plain_ups
+}
