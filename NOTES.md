@@ -4,6 +4,11 @@
 - **What does a schedule do from part load?** SPEC.md doesn't say. Here the knee is a share of the
   starting opening, so both stages take the same whole ticks at every flow. A governor that closes
   at two fixed rates would shut sooner from part load, and hammer harder than this program says.
+  With one, the example's recommendation reaches 296.5 m from 3 m³/s, against a limit of 270 m.
+- **Should a turbine whose first curve is wide open be refused?** Every closing goes below the first
+  curve, where flow and torque are taken to fall in a straight line. That's a guess, despite rule 5,
+  and the report doesn't say so. Given only its 100% curve, the example gets a recommendation with a
+  margin of 4.1%, which has -3.6% on all of its curves. From 55% up, it's 5.6% and -0.2%.
 - **What is "the most margin", across metres and rpm?** Here each limit has some room between steady
   running and the limit. A margin is the share of that room that's left at the worst place, moment
   and starting flow, and a schedule's margin is the least of its three.
@@ -11,7 +16,12 @@
   still on the grid. Without its load, a turbine speeds up even though its gates are still.
 - **For how long must the limits hold?** Here the sweep covers the shut gates for one swing of the
   shaft or ten periods of the pipe, whichever is longer, and the winner for ten times that. So the
-  chart may show another schedule as passing that a late echo would fail.
+  chart may show another schedule as passing that a late echo would fail, and despite rule 6, that
+  one fails when it's tried alone. A still later echo can fail the winner too: without its shaft, the
+  example has a schedule whose lowest pressure falls by another 2 cm after the review's 632 s.
+  `follow_at_least_s` lengthens both.
+- **Should a recommendation need a least margin?** Here any margin will do, even 0. But a finer grid,
+  with truer wave speeds, has taken up to 0.9 points off a winner's.
 - **Which files does the laboratory supply?** None came with SPEC.md. The format is this program's
   own, and the example plant is invented.
 
@@ -29,11 +39,15 @@
 - Touching a limit passes. But if steady running already touches one, there's no room to measure a
   margin in, so nothing is swept, and the command names the place and exits with 1.
 - Of schedules with equal margins, the lowest knee wins, then the shortest first stage, then the
-  shortest second. Margins within 0.01 points of each other, or of zero, may fall either way.
+  shortest second.
+- The sweep rounds its pressures, so margins that are very close to each other, or to zero, may fall
+  either way, except in the schedule that's shown. That's about 0.01 points, or a few millimetres.
+  With thousands of reaches it can be 2 cm.
 - A printed margin is rounded down.
 - A run stops where the turbine leaves its curves. The chart shows `?` if it had broken no limit by
   then. Any other failure is marked by the limit that it's furthest past.
 - When nothing passes, the nearest miss is shown, from among the schedules that stay on the curves.
+  It's followed for as long as a winner is, and has the most margin over that time.
 - Shut gates pass no water and give no torque. Below the first curve, both fall in a straight line.
 - A starting flow gets the smallest opening that passes it, and is refused if there's none.
 - Curves whose flow falls as the head rises, like a pump-turbine's S, are refused.

@@ -44,8 +44,8 @@ and straight lines between the curves' points. It leaves out the draft tube, vel
 losses and column separation.
 
 There are two solvers. src/lanes.stet runs a schedule in each of 16 single-precision SIMD lanes, on
-every core. src/trace.stet works in double precision, and reviews the winner at every node and step
-of a run that's ten times as long.
+every core. src/trace.stet works in double precision, and reviews the winner, or the nearest miss,
+at every node and step of a run that's ten times as long.
 
 The lanes leave out work that can't change the report:
 - Schedules with the same first stage share it, and share the far end of the tunnel until their
@@ -62,8 +62,8 @@ These times are for five starting flows, on four cores with AVX-512:
 | [examples/long_tunnel.json](examples/long_tunnel.json), 9 km | 810 | 0.35 s | 0.09 s | 7 MB |
 | A 2 km tunnel and a 12 m inlet pipe | 545 | 1.1 s | 0.09 s | 6 MB |
 
-It's several times slower if the tunnel or the shaft comes close to a limit, since runs then have to
-go on for longer. Halving the time step takes at least four times as long, and a very short section
+It can be tens of times slower if the tunnel or the shaft sets the margin, since runs then have to
+go on to their end. Halving the time step takes at least four times as long, and a very short section
 forces a short step, so merge it with its neighbor.
 
 ## What's proved, and what isn't
@@ -76,14 +76,17 @@ The proofs are about runs that come to an answer. That a sound plant isn't refus
 - The gates don't reopen between ticks either, even by a rounding, and shut gates have an opening of
   exactly zero. For the lanes, that's proved of every opening that a turbine is given, even after
   its lane is copied. For the review, it's proved of the opening at each tick and step.
-  That the solvers take each step and stage at the right time is only tested.
+  That an opening is the right size, and that the solvers take each step and stage at the right
+  time, is only tested.
 - No starting flow's opening is past the last curve.
 - A study has an outcome for every schedule in the plant's sweep, and for no other.
 - Going by the margins that the solvers worked out, no passing schedule has more than the
-  recommended one, and there's a recommendation whenever one passes. Those margins are only tested.
-- The review of a recommendation has a whole run for each starting flow. It takes every tick in
-  order, from steady running until ten times the sweep's time after the gates shut, however the
-  cores share the work. What happens within a tick is only tested.
+  recommended one, and there's a recommendation whenever one passes. A nearest miss broke a limit in
+  its review, and no schedule that stayed on the curves has over 0.01 points more margin than it
+  shows. Those margins are only tested.
+- The review of a recommendation or a nearest miss has a whole run for each starting flow. It takes
+  every tick in order, from steady running until ten times the sweep's time after the gates shut,
+  however the cores share the work. What happens within a tick is only tested.
 - An outcome's mark is a shade only if it passes, and the rule for ending a run early can't change
   whether it does, provided that the forecast holds. The forecast, and where each mark goes on the
   chart, are only tested.
@@ -103,7 +106,8 @@ The proofs are about runs that come to an answer. That a sound plant isn't refus
   turbine curves: the review to 10⁻⁸ m at every node, and the lanes to 0.01 points of margin. The
   textbook reads the curves by itself, but shares the grid and the steady start. Also that both
   solvers stop at the edge of the curves, and that the lanes hold steady flow and don't affect each
-  other.
+  other. Those plants have coarse grids. The lanes round more on a fine one, which is tested by long
+  runs with very little friction, and on one plant with ticks of 1 ms.
 - That the lanes' shortcuts give the same marks, nearest miss and passing margins, to the bit, as
   src/plain_lanes.tests, which takes none, and that a limit 2 cm to either side of a run's extreme
   gets the right verdict.
