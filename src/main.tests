@@ -61,6 +61,32 @@ test "it names a flow that the turbine can't pass" with scenarios {
   )
 }
 
+// The coarse example, with its curves said to be at these openings.
+fn with_openings(percents: [F64]) -> Plant {
+  var plant = coarse_example()
+  plant.turbine.curves = plant.turbine.curves.last_items(percents.size)
+  for i, edit curve in plant.turbine.curves { curve.opening_percent = percents[i] }
+  plant
+}
+
+fn expect_gap(percents: [F64], between: Str) {
+  expect_refusal(
+    with_openings(percents),
+    2,
+    "the turbine needs a curve between {between}, since its curves may be at most 25 points of "
+      + "opening apart, counting from shut",
+  )
+}
+
+test "it names the lowest gap in the curves, and prints no report" with scenarios {
+  match each(0..4) {
+    0 => expect_gap([55.0, 70.0, 85.0, 100.0], "0% and 55%")
+    1 => expect_gap([10.0, 25.0, 100.0], "25% and 100%")
+    2 => expect_gap([25.5, 50.0, 75.0, 100.0], "0% and 25.5%")
+    else => expect_gap([10.0, 40.0, 100.0], "10% and 40%")
+  }
+}
+
 test "a plant that can't be read or simulated exits with 2" with scenarios {
   var plant = coarse_example()
   plant.sections[2].length_m = 1e-5
