@@ -27,6 +27,9 @@ pub type Model {
   claim every i in 0..@starts.size { identical(@starts[i].flow, @plant.starting_flows_m3_s[i]) }
   claim every start in @starts { @curves.covers(start.opening) }
 
+  // Both solvers need a model, so no schedule is judged on curves that are far apart.
+  claim @plant.turbine.has_close_curves()
+
 pub fn Model.new(take plant: Plant) -> Model {
   claim if succeeds { identical(result.plant, old plant) }
 

@@ -48,6 +48,15 @@ fn GateCurve.passes_more_under_more_head(self, speed_factors: [F64]) -> Bool {
   }
 }
 
+// Each curve is at most 25 points past the one before it, or past shut gates. The small term is the
+// most that reading two decimals and subtracting them can round by.
+pub spec fn Turbine.has_close_curves(self) -> Bool {
+  every i in 0..@curves.size {
+    below = if i == 0 { 0.0 } else { @curves[i - 1].opening_percent }
+    @curves[i].opening_percent - below <= 25.0 + 2e-14
+  }
+}
+
 // The curves scaled to this runner under one metre of head. Under a head of H metres, its speed and
 // flow are √H times these, and its torque is H times.
 pub type Curves {
