@@ -5,10 +5,6 @@
   starting opening, so both stages take the same whole ticks at every flow. A governor that closes
   at two fixed rates would shut sooner from part load, and hammer harder than this program says.
   With one, the example's recommendation reaches 296.5 m from 3 m³/s, against a limit of 270 m.
-- **Should a turbine whose first curve is wide open be refused?** Every closing goes below the first
-  curve, where flow and torque are taken to fall in a straight line. That's a guess, despite rule 5,
-  and the report doesn't say so. Given only its 100% curve, the example gets a recommendation with a
-  margin of 4.1%, which has -3.6% on all of its curves. From 55% up, it's 5.6% and -0.2%.
 - **What is "the most margin", across metres and rpm?** Here each limit has some room between steady
   running and the limit. A margin is the share of that room that's left at the worst place, moment
   and starting flow, and a schedule's margin is the least of its three.
@@ -31,7 +27,8 @@
 2. No schedule that passes has more margin than the recommended one, and if any passes, I get one.
 3. A schedule's times are whole controller ticks, and its gates shut and never reopen.
 4. With the gates held still, steady flow stays steady.
-5. A schedule never passes on a guess about what my turbine does beyond its curves.
+5. A schedule never passes on a guess about what my turbine does beyond its curves, and none is
+   judged on curves that are over 25 points apart, counting from shut.
 6. A schedule's result doesn't depend on which other schedules were tried beside it.
 
 ## Other rules

@@ -38,6 +38,11 @@ datum, and pressures are in metres of water above the atmosphere's. Unknown fiel
 | `sweep` | `first_ticks`, `knee_percent` and `second_ticks`, each with whole `from`, `to` and `step` (default 1). Every combination is tried |
 | `accuracy` (optional) | `penstock_reaches`, the fewest below the shaft (32); `wave_speed_tolerance_percent`, how far a wave speed may be changed to fit the time step (2); and `follow_at_least_s` after the gates shut (0) |
 
+Neighboring curves may be at most 25 points of opening apart, counting shut gates as a curve at 0%.
+That goes for the whole list, whatever the starting flows, but the last curve needn't be at 100%.
+Otherwise the plant is refused, with the two openings of its lowest gap. Flow and torque are still
+assumed to follow straight lines between the curves, and from the first curve down to shut gates.
+
 ## How it works
 It uses the method of characteristics, with steady friction, a rigid column of water in the shaft,
 and straight lines between the curves' points. It leaves out the draft tube, velocity head, local
@@ -78,7 +83,8 @@ The proofs are about runs that come to an answer. That a sound plant isn't refus
   its lane is copied. For the review, it's proved of the opening at each tick and step.
   That an opening is the right size, and that the solvers take each step and stage at the right
   time, is only tested.
-- No starting flow's opening is past the last curve.
+- No starting flow's opening is past the last curve, and nothing is simulated on curves that are
+  over 25 points apart, counting from shut. Which gap is named is only tested.
 - A study has an outcome for every schedule in the plant's sweep, and for no other.
 - Going by the margins that the solvers worked out, no passing schedule has more than the
   recommended one, and there's a recommendation whenever one passes. A nearest miss broke a limit in

@@ -3,11 +3,13 @@ import ./model { Event }
 import ./plain_lanes
 import ./plant { Accuracy, Limits, Plant, Section, SurgeShaft }
 import ./samples { Changes, ShortTicks, coarse_example, ideal_plant, long_example, varied }
-import ./samples { Digit, Hill, Oddities, odd_plant, overflowing_plant, with_curves }
+import ./samples {
+  Digit, Hill, Oddities, odd_plant, overflowing_plant, straight_curves, with_curves,
+}
 import ./schedule { KneePercent, Range, Sweep, Ticks }
 import ./textbook
 import ./trace { Trace }
-import ./turbine { GateCurve, Turbine }
+import ./turbine { Turbine }
 
 fn swept(plant: Plant) -> List<Event> {
   plant.sweep.schedules().map(schedule => Event.close(schedule))
@@ -304,16 +306,10 @@ test "a flow that's only a little worse than the ones before it still sets the m
 
 test "they agree on a runner that pumps water back up the pipe as it races" {
   var plant = ideal_plant()
-  curve = GateCurve {
-    opening_percent: 100.0,
-    flow_factors: [0.02, 0.02, -0.005, -0.02],
-    torque_factors: [0.003, 0.003, 0.001, -0.006],
-  }
-
   plant.turbine = Turbine {
     ..plant.turbine,
     speed_factors: [0.1, 0.165, 0.18, 0.3],
-    curves: [curve],
+    curves: straight_curves([0.02, 0.02, -0.005, -0.02], [0.003, 0.003, 0.001, -0.006]),
   }
 
   plant.sweep = Sweep { first_ticks: only(400), knee_percent: only(90), second_ticks: only(20) }

@@ -11,6 +11,7 @@ import ./model { Model, UnreachableFlow }
 import ./plant { Plant }
 import ./report
 import ./study
+import ./turbine { CurveGap, max_gap }
 
 // Finds the two-stage gate closing that leaves a hydro plant the most margin when it loses its
 // load.
@@ -35,6 +36,9 @@ fn main() -> u8 {
     message: Text = match e {
       io.Error(reason) => "{reason}"
       json.Error(reason) => "{reason}"
+      CurveGap(gap) =>
+        "the turbine needs a curve between {gap.from_percent}% and {gap.to_percent}%, since its "
+          + "curves may be at most {max_gap} points of opening apart, counting from shut"
       UnreachableFlow(refusal) => "the turbine's curves have no opening that passes {refusal.flow} m³/s at this head and speed"
       TooFine(_) =>
         "this needs over a million reaches or a billion steps; look for a very short section or "

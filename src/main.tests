@@ -1,6 +1,6 @@
 // These tests run the real main on a simulated machine.
 import server/scenarios { CommandResult, run_command, start_command }
-import ./samples { coarse_example, with_narrow_curves }
+import ./samples { coarse_example, with_narrow_curves, with_openings }
 
 fn with_plant(plant: Plant, scene: fn()) {
   scenarios.run(main, autostart: false, files: [("plant.json", json.encode(plant))], scene)
@@ -59,14 +59,6 @@ test "it names a flow that the turbine can't pass" with scenarios {
     2,
     "the turbine's curves have no opening that passes 12.5 m³/s at this head and speed",
   )
-}
-
-// The coarse example, with its curves said to be at these openings.
-fn with_openings(percents: [F64]) -> Plant {
-  var plant = coarse_example()
-  plant.turbine.curves = plant.turbine.curves.last_items(percents.size)
-  for i, edit curve in plant.turbine.curves { curve.opening_percent = percents[i] }
-  plant
 }
 
 fn expect_gap(percents: [F64], between: Str) {

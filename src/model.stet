@@ -33,6 +33,7 @@ pub type Model {
 pub fn Model.new(take plant: Plant) -> Model {
   claim if succeeds { identical(result.plant, old plant) }
 
+  if plant.turbine.lowest_gap() is some(gap) { fail gap }
   curves = Curves(plant.turbine)
   grid = Grid(plant, rotor_time(plant, curves))
   var starts = List<Start>()

@@ -1,6 +1,6 @@
-import ./samples { Changes, Hill, example, with_curves }
+import ./samples { Changes, Hill, example, with_curves, with_openings }
 import ./textbook
-import ./turbine { Supply }
+import ./turbine { CurveGap, Supply }
 
 test "steady heads fall by Darcy and Weisbach's loss" {
   model = Model(example())
@@ -39,6 +39,34 @@ test "a flow that the turbine can't pass is refused" {
 
 test "a reservoir that isn't above the tailwater is refused" {
   expect unreachable_flow(Plant { ..example(), tailwater_level_m: each(420.0, 500.0) }) == 3.0
+}
+
+fn gap_in(percents: [F64], flow: F64) -> CurveGap? {
+  _ = Model(Plant { ..with_openings(percents), starting_flows_m3_s: [flow] }) catch e {
+    return if e is CurveGap(gap) { gap } else { none }
+  }
+
+  none
+}
+
+test "curves may be exactly 25 points apart, however their decimals round, and no more" {
+  for tenths in 1..=250 {
+    var percents = List.filled_by(4, i => F64(tenths + 250 * i) / 10.0)
+    expect gap_in(percents, 3.0) is none
+    at = 1 + tenths % 3
+    percents[at] += 1e-12
+    expect gap_in(percents, 3.0)
+      == CurveGap { from_percent: percents[at - 1], to_percent: percents[at] }
+  }
+}
+
+test "a gap is refused even if no flow reaches it, or if the turbine can't pass the flow" {
+  expect gap_in([10.0, 35.0, 60.0, 85.5], each(0.1, 500.0))
+    == CurveGap { from_percent: 60.0, to_percent: 85.5 }
+}
+
+test "the last curve needn't be fully open" {
+  expect Model(with_openings([20.0, 45.0])).starts.size == 3
 }
 
 test "the gates wait for the controller's delay" {

@@ -49,15 +49,19 @@ pub fn ideal_section(name: Str) -> Section {
   }
 }
 
+// Returns enough curves for a turbine whose factors are these when it's fully open, and fall in a
+// straight line as it shuts.
+pub fn straight_curves(flow_factors: [F64], torque_factors: [F64]) -> List<GateCurve> {
+  [0.25, 0.5, 0.75, 1.0].map(share => GateCurve {
+    opening_percent: 100.0 * share,
+    flow_factors: flow_factors.map(factor => factor * share),
+    torque_factors: torque_factors.map(factor => factor * share),
+  })
+}
+
 // One ideal section with 1 m³/s under 400 m. Its turbine is a plain valve, whose flow and torque
 // don't depend on its speed, so the answers are in the textbooks.
 pub fn ideal_plant() -> Plant {
-  curve = GateCurve {
-    opening_percent: 100.0,
-    flow_factors: [0.02, 0.02],
-    torque_factors: [0.003, 0.003],
-  }
-
   Plant {
     ..example(),
     reservoir_level_m: 400.0,
@@ -70,7 +74,7 @@ pub fn ideal_plant() -> Plant {
       speed_rpm: 600.0,
       inertia_kg_m2: 5000.0,
       speed_factors: [0.0, 2.0],
-      curves: [curve],
+      curves: straight_curves([0.02, 0.02], [0.003, 0.003]),
     },
     starting_flows_m3_s: [1.0],
     limits: Limits { max_pressure_m: 600.0, min_pressure_m: 0.0, max_speed_rpm: 900.0 },
@@ -149,7 +153,7 @@ pub fn odd_plant(odd: Oddities) -> Plant {
   plant
 }
 
-// A turbine's curves, with up to this many speeds and openings.
+// A turbine's curves, with about this many speeds and openings.
 pub data Hill { seed: u16, speeds: Digit, openings: Digit }
 
 fn uniform(edit rng: random.Rng, low: F64, high: F64) -> F64 { low + (high - low) * rng.float() }
@@ -158,6 +162,18 @@ fn uniform(edit rng: random.Rng, low: F64, high: F64) -> F64 { low + (high - low
 fn knots(edit rng: random.Rng, count: Size, low: F64, high: F64) -> List<F64> {
   gaps = List.filled_by(count, _ => uniform(edit rng, 0.2, 1.0).powi(3))
   List.filled_by(count, i => high - (high - low) * gaps[i + 1..].sum() / gaps.sum())
+}
+
+// Cuts each gap of over 25 points into as few equal parts as it takes.
+fn without_gaps(openings: [F64]) -> List<F64> {
+  var all = List<F64>()
+  for opening in openings {
+    gap = opening - (all.last() else 0.0)
+    parts = (gap / 25.0).ceil().to_int() else panic("an opening is at most 100%")
+    for left in reverse 0..parts { all.push(opening - gap * F64(left) / F64(parts)) }
+  }
+
+  all
 }
 
 // The coarse example runs at a speed factor of about 0.24. Above that, flows may rise, or fall
@@ -184,12 +200,20 @@ pub fn with_curves(changes: Changes, hill: Hill) -> Plant {
   speeds = [lowest] + knots(edit rng, 1 + hill.speeds, lowest, highest)
   widest = min(uniform(edit rng, 40.0, 130.0), 100.0)
   var curves = List<GateCurve>()
-  for opening in knots(edit rng, 1 + hill.openings, 0.0, widest) {
+  for opening in without_gaps(knots(edit rng, 1 + hill.openings, 0.0, widest)) {
     flow = if opening == widest { 0.85 } else { uniform(edit rng, 0.5, 1.4) * opening / widest }
     curves.push(any_curve(edit rng, speeds, opening, 0.4 * flow))
   }
 
   plant.turbine = Turbine { ..plant.turbine, speed_factors: speeds.map(speed => speed), curves }
+  plant
+}
+
+// The coarse example, with its curves said to be at these openings.
+pub fn with_openings(percents: [F64]) -> Plant {
+  var plant = coarse_example()
+  plant.turbine.curves = plant.turbine.curves.last_items(percents.size)
+  for i, edit curve in plant.turbine.curves { curve.opening_percent = percents[i] }
   plant
 }
 

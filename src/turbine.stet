@@ -48,13 +48,35 @@ fn GateCurve.passes_more_under_more_head(self, speed_factors: [F64]) -> Bool {
   }
 }
 
-// Each curve is at most 25 points past the one before it, or past shut gates. The small term is the
-// most that reading two decimals and subtracting them can round by.
+// Across a wider gap than this many points of opening, a straight line is too much of a guess.
+pub const max_gap = 25.0
+
+// The most that reading two percentages and subtracting them can round by. In doubles, 32.2 - 7.2
+// is over 25.
+const gap_rounding = 2e-14
+
+// The openings of two neighboring curves that are too far apart. Shut gates are a curve at 0%.
+pub data CurveGap { from_percent: F64, to_percent: F64 }
+
+// Each curve is at most 25 points past the one before it, or past shut gates.
 pub spec fn Turbine.has_close_curves(self) -> Bool {
   every i in 0..@curves.size {
     below = if i == 0 { 0.0 } else { @curves[i - 1].opening_percent }
     @curves[i].opening_percent - below <= 25.0 + 2e-14
   }
+}
+
+pub fn Turbine.lowest_gap(self) -> CurveGap? {
+  claim (result is none) == @has_close_curves()
+
+  for i, curve in @curves {
+    from_percent = if i == 0 { 0.0 } else { @curves[i - 1].opening_percent }
+    if curve.opening_percent - from_percent > max_gap + gap_rounding {
+      return CurveGap { from_percent, to_percent: curve.opening_percent }
+    }
+  }
+
+  none
 }
 
 // The curves scaled to this runner under one metre of head. Under a head of H metres, its speed and
