@@ -1,6 +1,7 @@
 // These tests run the real main on a simulated machine.
 import server/scenarios { CommandResult, run_command, start_command }
-import ./samples { coarse_example, with_narrow_curves, with_openings }
+import ./samples { alone, bare_penstock, coarse_example, with_narrow_curves, with_openings }
+import ./schedule { Schedule }
 
 fn with_plant(plant: Plant, scene: fn()) {
   scenarios.run(main, autostart: false, files: [("plant.json", json.encode(plant))], scene)
@@ -32,6 +33,31 @@ test "when nothing passes, it shows the nearest miss and recommends nothing" wit
     expect not result.stdout.contains("Recommended")
     expect result.stdout.count("@") == 1  // It's only in the chart's legend.
   })
+}
+
+fn expect_lines(plant: Plant, exit_code: u8, lines: [Str]) {
+  with_plant(plant, () => {
+    result = run_command("plant.json")
+    expect result.exit_code == exit_code
+    for line in lines { expect result.stdout.lines().has(line) }
+  })
+}
+
+test "a schedule that a late echo fails is marked as failing on the chart" with scenarios {
+  late = Schedule { first_ticks: 90, knee_percent: 30, second_ticks: 35 }
+  expect_lines(alone(bare_penstock(), late), 1, [
+    "90 │v",
+    "Do not use. The nearest miss, with a margin of -3.0%:",
+  ])
+
+  expect_lines(bare_penstock(), 0, [
+    " 90 │^^^           90 │v██           90 │vv█",
+    "100 │▓▓▓          100 │v██          100 │vv▓",
+    "110 │@██          110 │v▓▓          110 │vv▒",
+    "Schedules that pass at 3 starting flows: 15 of 27.",
+    "Each run goes on for 192.200 s after the gates shut.",
+    "Recommended, with a margin of 14.8%:",
+  ])
 }
 
 test "when every schedule leaves the curves, it says so and exits with 1" with scenarios {

@@ -217,6 +217,33 @@ pub fn with_openings(percents: [F64]) -> Plant {
   plant
 }
 
+// The example's penstock alone, whose echoes line up long after its gates have shut.
+pub fn bare_penstock() -> Plant {
+  var plant = example()
+  plant.surge_shaft = none
+  _ = plant.sections.remove(0)
+  plant.sections[0].length_m = 480.0
+  plant.limits = Limits { max_pressure_m: 360.0, min_pressure_m: 10.0, max_speed_rpm: 800.0 }
+  plant.sweep = Sweep {
+    first_ticks: Range { from: 90, to: 110, step: 10 },
+    knee_percent: Range { from: 10, to: 30, step: 10 },
+    second_ticks: Range { from: 20, to: 50, step: 15 },
+  }
+
+  plant
+}
+
+// The plant with only this schedule to try.
+pub fn alone(take plant: Plant, schedule: Schedule) -> Plant {
+  plant.sweep = Sweep {
+    first_ticks: Range { from: schedule.first_ticks, to: schedule.first_ticks },
+    knee_percent: Range { from: schedule.knee_percent, to: schedule.knee_percent },
+    second_ticks: Range { from: schedule.second_ticks, to: schedule.second_ticks },
+  }
+
+  plant
+}
+
 // Here the shaft goes on rising long after it has overflowed.
 pub fn overflowing_plant() -> Plant {
   var plant = long_example()
