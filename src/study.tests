@@ -1,7 +1,8 @@
 import ./limits { is_safe }
 import ./plant { Limits, Plant }
-import ./samples { coarse_example, example, overflowing_plant, with_narrow_curves }
-import ./schedule { Range, Sweep }
+import ./samples { Changes, Oddities, ShortTicks, alone, coarse_example, example, odd_plant }
+import ./samples { overflowing_plant, varied, with_narrow_curves }
+import ./schedule { KneePercent, Range, Sweep }
 import ./textbook
 
 test "the study agrees with the plain solver on every schedule, at every flow" {
@@ -31,6 +32,46 @@ test "the study agrees with the plain solver on every schedule, at every flow" {
   expect margins.count(margin => margin >= 0.0) is 2..=30
   expect margins[review.at] == margins.max()
   expect study.drift < 1e-9
+}
+
+// What the report shows for a schedule that's tried alone, unless it leaves the curves.
+fn review_alone(plant: Plant, schedule: Schedule) -> Review? {
+  match run(Model(alone(plant, schedule))).verdict {
+    :recommended(review) | :nearest_miss(review) => review
+    :all_left_curves => none
+  }
+}
+
+test "a schedule has the same verdict and margin on the chart as when it's tried alone" (
+  base: (Changes, Oddities?),
+  first_ticks: ShortTicks,
+  knee_percent: KneePercent,
+  second_ticks: ShortTicks,
+  is_grazed: Bool,
+) {
+  var plant = base.1.map(odd_plant) else varied(base.0)
+  plant.limits.max_speed_rpm = 2000.0
+  plant.sweep = Sweep {
+    first_ticks: Range { from: first_ticks, to: first_ticks + 30, step: 30 },
+    knee_percent: Range { from: knee_percent, to: knee_percent },
+    second_ticks: Range { from: second_ticks, to: second_ticks + 50, step: 50 },
+  }
+
+  // The quickest closing then fails only at the very worst of its pressures, however late that is.
+  if is_grazed and review_alone(plant, plant.sweep.schedule(0)) is some(review) {
+    highest = review.traces[0].pressures.map(span => span.high).max() else panic("a pipe has nodes")
+    plant.limits.max_pressure_m = highest - 0.01
+  }
+
+  model = Model(plant)
+  study = run(model) catch Refusal.no_room(_, _) { return }
+  for i, schedule in study.schedules {
+    shown = review_alone(plant, schedule).map(review => choice.outcome_of(model, review.traces))
+    expect study.outcomes[i].passes() == (shown?.passes() else false)
+    if shown is some(outcome) and outcome.passes() {
+      expect study.outcomes[i].margin().is_near(outcome.margin(), 1e-4)
+    }
+  }
 }
 
 test "when nothing passes, the verdict says how" {
