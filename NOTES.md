@@ -10,12 +10,6 @@
   and starting flow, and a schedule's margin is the least of its three.
 - **What is the tolerance for steady flow?** Here it's 0.01% of the net head, with the generator
   still on the grid. Without its load, a turbine speeds up even though its gates are still.
-- **For how long must the limits hold?** Here the sweep covers the shut gates for one swing of the
-  shaft or ten periods of the pipe, whichever is longer, and the winner for ten times that. So the
-  chart may show another schedule as passing that a late echo would fail, and despite rule 6, that
-  one fails when it's tried alone. A still later echo can fail the winner too: without its shaft, the
-  example has a schedule whose lowest pressure falls by another 2 cm after the review's 632 s.
-  `follow_at_least_s` lengthens both.
 - **Should a recommendation need a least margin?** Here any margin will do, even 0. But a finer grid,
   with truer wave speeds, has taken up to 0.9 points off a winner's.
 - **Which files does the laboratory supply?** None came with SPEC.md. The format is this program's
@@ -29,7 +23,8 @@
 4. With the gates held still, steady flow stays steady.
 5. A schedule never passes on a guess about what my turbine does beyond its curves, and none is
    judged on curves that are over 25 points apart, counting from shut.
-6. A schedule's result doesn't depend on which other schedules were tried beside it.
+6. A schedule's result doesn't depend on which other schedules were tried beside it. It passes on
+   the chart just when it passes if I try it alone, apart from the stated rounding.
 
 ## Other rules
 - The shaft's top counts as a high pressure limit, and its floor as a low one.
@@ -43,11 +38,12 @@
 - A printed margin is rounded down.
 - A run stops where the turbine leaves its curves. The chart shows `?` if it had broken no limit by
   then. Any other failure is marked by the limit that it's furthest past.
-- When nothing passes, the nearest miss is shown, from among the schedules that stay on the curves.
-  It's followed for as long as a winner is, and has the most margin over that time.
+- When nothing passes, the nearest miss is shown: the schedule with the most margin, of those that
+  stay on the curves.
 - Shut gates pass no water and give no torque. Below the first curve, both fall in a straight line.
 - A starting flow gets the smallest opening that passes it, and is refused if there's none.
 - Curves whose flow falls as the head rises, like a pump-turbine's S, are refused.
-- A plant is refused if it would need over a million reaches, a billion steps in a run or a hundred
-  million schedules, since it couldn't finish or fit in memory. A quantity can be up to a billion in
-  size, and one that has to be positive can be down to a millionth.
+- A plant is refused if it would need over a million reaches, a hundred million schedules, or a
+  billion steps for its longest closing and a tenth of the time after it, since it couldn't finish
+  or fit in memory. A quantity can be up to a billion in size, and one that has to be positive can
+  be down to a millionth.

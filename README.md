@@ -36,12 +36,26 @@ datum, and pressures are in metres of water above the atmosphere's. Unknown fiel
 | `limits` | `max_pressure_m`, `min_pressure_m` (-10 or more) and `max_speed_rpm` |
 | `controller` | `tick_ms`, and `delay_ticks` before the gates move (default 0) |
 | `sweep` | `first_ticks`, `knee_percent` and `second_ticks`, each with whole `from`, `to` and `step` (default 1). Every combination is tried |
-| `accuracy` (optional) | `penstock_reaches`, the fewest below the shaft (32); `wave_speed_tolerance_percent`, how far a wave speed may be changed to fit the time step (2); and `follow_at_least_s` after the gates shut (0) |
+| `accuracy` (optional) | `penstock_reaches`, the fewest below the shaft (32); `wave_speed_tolerance_percent`, how far a wave speed may be changed to fit the time step (2); and `follow_at_least_s` (0), which is explained below |
 
 Neighboring curves may be at most 25 points of opening apart, counting shut gates as a curve at 0%.
 That goes for the whole list, whatever the starting flows, but the last curve needn't be at 100%.
 Otherwise the plant is refused, with the two openings of its lowest gap. Flow and torque are still
 assumed to follow straight lines between the curves, and from the first curve down to shut gates.
+
+## How long a run lasts
+Every schedule is judged over one time after its gates shut, which is on the report's third line.
+The count, the marks, the shades and the choice all go by it. **Nothing is promised about echoes
+after that time.**
+
+Take the longest of these, and round it up to whole ticks:
+- one swing of the surge shaft, if there is one
+- ten periods of the pipe, where a period is four times a wave's journey from intake to turbine
+- `follow_at_least_s`
+
+Steady flow is checked for that long, and each schedule is followed for **ten times** that. So
+`follow_at_least_s` does nothing until it's over a tenth of the time in the report. For the example,
+74 leaves the time at 748.8 s, and 100 makes it 1,000 s.
 
 ## How it works
 It uses the method of characteristics, with steady friction, a rigid column of water in the shaft,
@@ -50,7 +64,7 @@ losses and column separation.
 
 There are two solvers. src/lanes.stet runs a schedule in each of 16 single-precision SIMD lanes, on
 every core. src/trace.stet works in double precision, and reviews the winner, or the nearest miss,
-at every node and step of a run that's ten times as long.
+at every node and step, over the same time.
 
 The lanes leave out work that can't change the report:
 - Schedules with the same first stage share it, and share the far end of the tunnel until their
@@ -91,8 +105,8 @@ The proofs are about runs that come to an answer. That a sound plant isn't refus
   its review, and no schedule that stayed on the curves has over 0.01 points more margin than it
   shows. Those margins are only tested.
 - The review of a recommendation or a nearest miss has a whole run for each starting flow. It takes
-  every tick in order, from steady running until ten times the sweep's time after the gates shut,
-  however the cores share the work. What happens within a tick is only tested.
+  every tick in order, from steady running until the whole time after the gates shut, however the
+  cores share the work. What happens within a tick is only tested.
 - An outcome's mark is a shade only if it passes, and the rule for ending a run early can't change
   whether it does, provided that the forecast holds. The forecast, and where each mark goes on the
   chart, are only tested.
@@ -114,6 +128,7 @@ The proofs are about runs that come to an answer. That a sound plant isn't refus
   solvers stop at the edge of the curves, and that the lanes hold steady flow and don't affect each
   other. Those plants have coarse grids. The lanes round more on a fine one, which is tested by long
   runs with very little friction, and on one plant with ticks of 1 ms.
+- That a schedule has the same verdict and margin on the chart as when it's tried alone.
 - That the lanes' shortcuts give the same marks, nearest miss and passing margins, to the bit, as
   src/plain_lanes.tests, which takes none, and that a limit 2 cm to either side of a run's extreme
   gets the right verdict.

@@ -7,7 +7,7 @@ fn expect_steady(model: Model, start: Int) {
   course = Course { ..Course(model, model.starts[start]), rotor_gain: 0.0 }
   var block = Block.steady(course)
   block.reset(course, 6)
-  expect block.advance(model, course, model.grid.follow_ticks) == model.grid.follow_ticks
+  expect block.advance(model, course, model.grid.follow_ticks()) == model.grid.follow_ticks()
   outcome = block.outcome(course, 5)
   expect outcome.margin() > 1.0 - 1e-4 and outcome.speed == 1.0 and not outcome.left_curves
 }
@@ -39,7 +39,7 @@ fn forecasts(plant: Plant, schedule: Schedule) -> List<(Usage, Usage)> {
   // A lane that leaves the curves is shut at once, and has no second stage.
   if block.any_open() { block.start_second_stage(0, schedule, Outcome {}) }
   _ = block.advance(model, course, schedule.second_ticks)
-  follow = model.grid.follow_ticks
+  follow = model.grid.follow_ticks()
   for left in [follow, follow * 2 / 3, follow / 3] {
     var rest = copy block
     rest.waves.usage = Usage {}

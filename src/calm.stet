@@ -46,7 +46,7 @@ pub simd fn Calm.follow(model: Model, start: Start, end_period: fn(Extremes)) ->
   sweep = model.plant.sweep
   (first, second) = (sweep.first_ticks, sweep.second_ticks)
   steps = model.grid.steps_per_tick
-  follow = model.grid.follow_ticks * steps
+  follow = model.grid.follow_ticks() * steps
 
   // Any run would give a sound forecast. It's tightest if this one swings as the schedules do.
   ramp = ((first.from + first.to + second.from + second.to) * steps * 2 / 5).clamp(1, follow)

@@ -30,7 +30,7 @@ test "without a shaft, it's still water" {
 test "a moment always leaves enough of the run" (held_back: F64, steps_left: u16) {
   model = Model(coarse_example())
   calm = calm_of(model)
-  left = steps_left % (model.grid.follow_ticks * model.grid.steps_per_tick + 1)
+  left = steps_left % (model.grid.follow_ticks() * model.grid.steps_per_tick + 1)
   moment = calm.moment_like(held_back, left)
   expect moment < moment_count and calm.step_of(moment) + left <= calm.length
 }

@@ -4,10 +4,6 @@ import ./model { Model }
 import ./schedule { Schedule }
 import ./trace { Trace, follow_each }
 
-// Little damps the waves between shut gates and the reservoir, so their echoes can line up long
-// after a sweep's run has ended. A review follows them for this many times as long.
-pub const review_factor = 10
-
 // The solvers round differently, so their margins may differ by this much.
 const rounding = 1e-4
 
@@ -57,21 +53,19 @@ fn foremost(outcomes: [Outcome], least: F64) -> Size? {
   best
 }
 
-fn extra_ticks(model: Model) -> Int { (review_factor - 1) * model.grid.follow_ticks }
-
 fn traces_of(model: Model, schedule: Schedule) -> List<Trace> {
   claim are_whole_runs(model, schedule, result)
 
-  follow_each(model, :close(schedule), extra_ticks(model))
+  follow_each(model, :close(schedule))
 }
 
 fn are_safe(model: Model, traces: [Trace]) -> Bool { traces.all(trace => is_safe(model, trace)) }
 
-// From each starting flow, the trace covers the delay, both stages and a review's time after them.
+// From each starting flow, the trace covers the delay, both stages and the time after them.
 spec fn are_whole_runs(model: Model, schedule: Schedule, traces: [Trace]) -> Bool {
   flows = model.plant.starting_flows_m3_s
   closing = model.plant.controller.delay_ticks + schedule.first_ticks + schedule.second_ticks
-  end = closing + review_factor * model.grid.follow_ticks
+  end = closing + 10 * model.grid.hold_ticks
   traces.size == flows.size and every i in 0..flows.size {
     identical(model.starts[i].flow, flows[i])
       and traces[i].is_whole_run(model, model.starts[i], :close(schedule), end)
@@ -112,7 +106,7 @@ pub spec fn is_nearest_miss(
 
 // Returns the schedule with the most margin, if that's at least `least`. If a review finds less
 // margin than the lanes did, or disagrees on whether it passes, it corrects that outcome and picks
-// again. A longer run can only lose margin, so the schedules further down need no review.
+// again. The solvers only differ by rounding, so the schedules further down need no review.
 pub fn choose(
   model: Model,
   schedules: [Schedule],

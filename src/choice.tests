@@ -38,11 +38,12 @@ test "a schedule with less margin than the lanes gave it loses its place" {
   expect 0.0 < outcomes[0].margin() < 0.2
 }
 
-test "echoes that line up after the sweep's run has ended still rule a schedule out" {
+test "a review rules a schedule out for echoes that line up late" {
   var plant = ideal_plant()
   plant.sections.push(Section { ..ideal_section("Narrow"), length_m: 300.0, diameter_m: 1.1 })
   model = Model(plant)
-  early = follow(model, model.starts[0], :close(slam))
+  cut_ticks = model.grid.follow_ticks() - model.grid.hold_ticks
+  early = follow(model, model.starts[0], :close(slam), -cut_ticks)
   peak = early.pressures.map(span => span.high).max() else panic("a pipe has nodes")
 
   plant.limits.max_pressure_m = peak + 1.0

@@ -56,7 +56,7 @@ pub fn Crew.close(
   trunk.start_branch(course, picks, edit @block)
   for lane, at in places {
     schedule = model.plant.sweep.schedule(tally.first + at)
-    @riders[lane] = Rider { at, ticks_left: schedule.second_ticks + model.grid.follow_ticks }
+    @riders[lane] = Rider { at, ticks_left: schedule.second_ticks + model.grid.follow_ticks() }
     @block.start_second_stage(lane, schedule, tally.outcomes[at])
   }
 

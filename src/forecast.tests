@@ -23,7 +23,7 @@ data Scene {
   steps_left: Int,
 }
 
-fn follow_steps(model: Model) -> Int { model.grid.follow_ticks * model.grid.steps_per_tick }
+fn follow_steps(model: Model) -> Int { model.grid.follow_ticks() * model.grid.steps_per_tick }
 
 fn Scene.new(plant: Plant, near: Size) -> Scene {
   model = Model(plant)

@@ -8,6 +8,10 @@ import ./units { gravity }
 const max_reaches = 1_000_000
 const max_steps = 1_000_000_000
 
+// Little damps the waves between shut gates and the reservoir, so their echoes can line up very
+// late. Every closing is followed for this many times as long as steady flow is held.
+const follow_factor = 10
+
 pub type Steps = Int where 1 <= it <= max_steps
 
 // The plant needs a time step that's too short to simulate.
@@ -26,7 +30,7 @@ pub data Node { distance: F64, elevation: F64, max_pressure: F64 }
 pub data Grid {
   steps_per_tick: Steps,
   time_step: F64,
-  follow_ticks: Int,      // how long a run goes on after the gates have shut
+  hold_ticks: Size,       // how long the gates are held still, to check steady flow
   wave_speed_error: F64,  // the largest share by which a wave speed was changed to fit
   pipes: List<Pipe>,
   nodes: List<Node>,
@@ -36,15 +40,15 @@ pub fn Grid.new(plant: Plant, rotor_time: F64) -> Grid {
   tick = plant.controller.tick_ms / 1000.0
   steps_per_tick = choose_steps_per_tick(plant, tick, longest_step(plant, rotor_time))
   time_step = tick / F64(steps_per_tick)
-  follow_ticks = (follow_time(plant) / tick).ceil()
+  hold_ticks = (hold_time(plant) / tick).ceil()
   closing_ticks =
     plant.controller.delay_ticks + plant.sweep.first_ticks.to + plant.sweep.second_ticks.to
-  if (F64(closing_ticks) + follow_ticks) * F64(steps_per_tick) > F64(max_steps) { fail TooFine {} }
+  if (F64(closing_ticks) + hold_ticks) * F64(steps_per_tick) > F64(max_steps) { fail TooFine {} }
 
   var grid = Grid {
     steps_per_tick,
     time_step,
-    follow_ticks: follow_ticks.to_int() else panic("it's within max_steps"),
+    hold_ticks: hold_ticks.to_int() else panic("it's within max_steps"),
     wave_speed_error: wave_speed_error(plant, time_step),
     pipes: [],
     nodes: [],
@@ -54,6 +58,9 @@ pub fn Grid.new(plant: Plant, rotor_time: F64) -> Grid {
 
   grid
 }
+
+// How long every run goes on after its gates have shut, in either solver.
+pub fn Grid.follow_ticks(self) -> Int { follow_factor * @hold_ticks }
 
 fn Grid.add_section(edit self, plant: Plant, section: Section) {
   reaches = reaches_in(section, @time_step)
@@ -124,8 +131,8 @@ fn choose_steps_per_tick(plant: Plant, tick: F64, longest: F64) -> Int {
 }
 
 // The lowest pressure may come long after the gates shut, when the shaft's level swings down, or
-// when echoes from the joints line up. So follow a whole swing, and ten periods of the whole pipe.
-fn follow_time(plant: Plant) -> F64 {
+// when echoes from the joints line up. So cover a whole swing, and ten periods of the whole pipe.
+fn hold_time(plant: Plant) -> F64 {
   pipe_period = 4.0 * plant.sections.sum(section => section.travel_time())
   max(max(surge_period(plant), 10.0 * pipe_period), plant.accuracy.follow_at_least_s)
 }

@@ -10,13 +10,22 @@ test "the example's sections fit a step of 20 ms / 2 exactly" {
   expect grid.nodes[160] == Node { distance: 1880.0, elevation: 216.0, max_pressure: 270.0 }
 }
 
-test "a run lasts for ten periods of the pipe, a swing of the shaft, or what was asked" {
+test "the gates are held for ten periods of the pipe, a swing of the shaft, or what was asked" {
   var plant = example()
-  expect Grid(plant, 6.0).follow_ticks == 3744  // 2π √((35 + 8 × 1200 / 7.069) / g) = 74.88 s
+  expect Grid(plant, 6.0).hold_ticks == 3744  // 2π √((35 + 8 × 1200 / 7.069) / g) = 74.88 s
   plant.surge_shaft = none
-  expect Grid(plant, 6.0).follow_ticks is 3160 | 3161  // 10 × 4 × 1.58 s
+  expect Grid(plant, 6.0).hold_ticks is 3160 | 3161  // 10 × 4 × 1.58 s
   plant.accuracy = Accuracy { follow_at_least_s: 100.0 }
-  expect Grid(plant, 6.0).follow_ticks == 5000
+  expect Grid(plant, 6.0).hold_ticks == 5000
+}
+
+test "a closing is followed for ten times that" {
+  var plant = example()
+  expect Grid(plant, 6.0).follow_ticks() == 37_440
+  plant.accuracy = Accuracy { follow_at_least_s: 74.0 }
+  expect Grid(plant, 6.0).follow_ticks() == 37_440
+  plant.accuracy = Accuracy { follow_at_least_s: 100.001 }
+  expect Grid(plant, 6.0).follow_ticks() == 50_010
 }
 
 test "every wave speed is kept within the tolerance" (extra_length: u8, tick_ms: u8) {

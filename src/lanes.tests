@@ -339,7 +339,7 @@ test "rounding stays a small share of the ripples, however little friction takes
     SurgeShaft { after: "Pipe", area_m2: 1.0 + F64(area), floor_m: 0.0, top_m: 600.0 }
   })
 
-  plant.accuracy = Accuracy { penstock_reaches: 3, follow_at_least_s: 3000.0 }
+  plant.accuracy = Accuracy { penstock_reaches: 3, follow_at_least_s: 300.0 }
   ticks = only(half_ticks)
   plant.sweep = Sweep { first_ticks: ticks, knee_percent: only(50), second_ticks: ticks }
 
@@ -350,7 +350,7 @@ test "rounding stays a small share of the ripples, however little friction takes
   plant.limits.min_pressure_m = 2.0 * lowest - 400.0 - 0.1
   model = Model(plant)
   expected = Outcome.of_trace(model, model.starts[0], run)
-  steps = model.grid.follow_ticks * model.grid.steps_per_tick
+  steps = model.grid.follow_ticks() * model.grid.steps_per_tick
   rounding = (1.0 - expected.margin()) * F64(steps) / F64(1 << 24)
   expect exact_sweep(model)[0].margin().is_near(expected.margin(), rounding)
 }

@@ -1,7 +1,10 @@
 // These tests run the real main on a simulated machine.
 import server/scenarios { CommandResult, run_command, start_command }
-import ./samples { alone, bare_penstock, coarse_example, with_narrow_curves, with_openings }
-import ./schedule { Schedule }
+import ./samples {
+  alone, bare_penstock, coarse_example, example, with_narrow_curves, with_openings,
+}
+import ./schedule { Range, Schedule, Sweep }
+import ./turbine { GateCurve }
 
 fn with_plant(plant: Plant, scene: fn()) {
   scenarios.run(main, autostart: false, files: [("plant.json", json.encode(plant))], scene)
@@ -60,6 +63,20 @@ test "a schedule that a late echo fails is marked as failing on the chart" with 
   ])
 }
 
+test "follow_at_least_s lengthens every run, to ten times itself" with scenarios {
+  var plant = bare_penstock()
+  plant.accuracy.follow_at_least_s = 30.0
+  plant.sweep.first_ticks.step = 20
+  plant.sweep.knee_percent.step = 20
+  plant.sweep.second_ticks.to = 35
+  expect_lines(plant, 0, [
+    "Schedules that pass at 3 starting flows: 2 of 8.",
+    "Each run goes on for 300.000 s after the gates shut.",
+    " 90 │^^            90 │vv",
+    "110 │@█           110 │vv",
+  ])
+}
+
 test "when every schedule leaves the curves, it says so and exits with 1" with scenarios {
   with_plant(with_narrow_curves(coarse_example()), () => {
     result = run_command("plant.json")
@@ -103,6 +120,39 @@ test "it names the lowest gap in the curves, and prints no report" with scenario
     2 => expect_gap([25.5, 50.0, 75.0, 100.0], "0% and 25.5%")
     else => expect_gap([10.0, 40.0, 100.0], "10% and 40%")
   }
+}
+
+test "curves that are exactly 25 points apart get a report" with scenarios {
+  half = GateCurve {
+    opening_percent: 50.0,
+    flow_factors: [0.1216, 0.1192, 0.1175, 0.1158, 0.1129, 0.1078, 0.1005, 0.0909, 0.0791, 0.065],
+    torque_factors: [
+      0.1088, 0.0937, 0.081, 0.0671, 0.0521, 0.0359, 0.0185, -0.0001, -0.0199, -0.0408,
+    ],
+  }
+
+  three_quarters = GateCurve {
+    opening_percent: 75.0,
+    flow_factors: [0.1776, 0.1742, 0.1717, 0.1691, 0.165, 0.1575, 0.1468, 0.1328, 0.1155, 0.095],
+    torque_factors: [
+      0.1581, 0.1385, 0.1219, 0.1037, 0.084, 0.0627, 0.0397, 0.0153, -0.0108, -0.0384,
+    ],
+  }
+
+  var plant = example()
+  plant.turbine.curves = [plant.turbine.curves[1], half, three_quarters, plant.turbine.curves[6]]
+  plant.sweep = Sweep {
+    first_ticks: Range { from: 100, to: 110, step: 10 },
+    knee_percent: Range { from: 60, to: 60 },
+    second_ticks: Range { from: 155, to: 185, step: 30 },
+  }
+
+  expect_lines(plant, 0, [
+    "Each run goes on for 748.800 s after the gates shut.",
+    "100 │^@",
+    "110 │░▓",
+    "Recommended, with a margin of 7.7%:",
+  ])
 }
 
 test "a plant that can't be read or simulated exits with 2" with scenarios {

@@ -99,8 +99,9 @@ pub fn Model.rotor_gain(self) -> F64 { @grid.time_step / @plant.turbine.inertia_
 // How many ticks an event is followed for.
 pub fn Model.ticks_for(self, event: Event) -> Int {
   match event {
-    :close(schedule) => @plant.controller.delay_ticks + schedule.total_ticks() + @grid.follow_ticks
-    :hold => @grid.follow_ticks
+    :close(schedule) =>
+      @plant.controller.delay_ticks + schedule.total_ticks() + @grid.follow_ticks()
+    :hold => @grid.hold_ticks
   }
 }
 

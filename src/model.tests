@@ -74,5 +74,5 @@ test "the gates wait for the controller's delay" {
   event = Event.close(Schedule { first_ticks: 1, knee_percent: 40, second_ticks: 1 })
   expect List.filled_by(4, i => model.position_at(event, 9 + i))
     == [1_000_000, 1_000_000, 400_000, 0]
-  expect model.ticks_for(event) == 12 + model.grid.follow_ticks
+  expect model.ticks_for(event) == 12 + model.grid.follow_ticks()
 }

@@ -32,12 +32,10 @@ fn summary(model: Model, study: Study) -> Text {
   reaches = (grid.nodes.size - grid.pipes.size).with_noun("reach", "reaches")
   step = (grid.time_step * 1000.0).to_fixed(3)
   change = (grid.wave_speed_error * 100.0).to_fixed(1)
-  swept = seconds(model, grid.follow_ticks)
-  reviewed = seconds(model, choice.review_factor * grid.follow_ticks)
   """
     Schedules that pass at {flows}: {passing} of {study.schedules.size.with_commas()}.
     The pipe has {reaches}, with steps of {step} ms and wave speeds changed by up to {change}%.
-    Each run goes on for {swept} after the gates shut, and the best schedule's for {reviewed}.
+    Each run goes on for {seconds(model, grid.follow_ticks())} after the gates shut.
     With the gates held still, every pressure stays within {study.drift.to_fixed(3)} m.
 
     """

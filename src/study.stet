@@ -29,7 +29,7 @@ pub data Study {
 
 // With the gates held still, the whole run stays on the curves, and no pressure strays.
 spec fn stays_steady(model: Model, start: Start, held: Trace) -> Bool {
-  held.is_whole_run(model, start, :hold, model.grid.follow_ticks)
+  held.is_whole_run(model, start, :hold, model.grid.hold_ticks)
     and not held.left_curves
     and every span in held.pressures { span.high - span.low <= 1e-4 * model.net_head(start) }
 }

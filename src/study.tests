@@ -120,7 +120,7 @@ test "a sweep that can't fit in memory is refused" {
   expect run(Model(plant)) fails Refusal.too_many_schedules
 }
 
-// The example's penstock alone, whose echoes line up long after a sweep's run has ended.
+// The example's penstock alone, whose echoes line up long after its gates have shut.
 fn echoing_plant() -> Plant {
   var plant = example()
   plant.surge_shaft = none

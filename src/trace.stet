@@ -54,7 +54,7 @@ pub fn follow(model: Model, start: Start, event: Event, extra_ticks: Int = 0) ->
 }
 
 // Follows the event from each of the model's starts, on several cores.
-pub fn follow_each(model: Model, event: Event, extra_ticks: Int) -> List<Trace> {
+pub fn follow_each(model: Model, event: Event, extra_ticks: Int = 0) -> List<Trace> {
   claim result.size == model.starts.size
   claim every i in 0..result.size {
     result[i].is_whole_run(model, model.starts[i], event, model.ticks_for(event) + extra_ticks)

@@ -1,6 +1,6 @@
 Schedules that pass at 3 starting flows: 10 of 40.
 The pipe has 18 reaches, with steps of 50.000 ms and wave speeds changed by up to 0.0%.
-Each run goes on for 42.200 s after the gates shut, and the best schedule's for 422.000 s.
+Each run goes on for 422.000 s after the gates shut.
 With the gates held still, every pressure stays within 0.000 m.
 
    Knee at 20%      Knee at 50%

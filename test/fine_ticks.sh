@@ -1,6 +1,6 @@
 #!/bin/sh
 # Runs the built program, $PROGRAM, on the example with no shaft and with ticks of 1 ms, which makes
-# for 1,580 reaches and over 200,000 steps. Both schedules keep about 4 cm above the low limit.
+# for 1,580 reaches and over 2 million steps. Both schedules keep about 4 cm above the low limit.
 set -eu
 
 sed -e '/"surge_shaft"/,/},/d' \

@@ -11,6 +11,7 @@ expect_line() {
 
 "$PROGRAM" "$example" > out
 expect_line 'Schedules that pass at 3 starting flows: 762 of 3,168.'
+expect_line 'Each run goes on for 748.800 s after the gates shut.'
 expect_line 'Recommended, with a margin of 8.9%:'
 expect_line '  close to 60% of the starting opening in  100 ticks  2.000 s'
 expect_line '  close the rest of the way in             170 ticks  3.400 s'

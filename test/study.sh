@@ -11,9 +11,9 @@ expect_report() {
 }
 
 "$PROGRAM" "$plant" > out
-expect_report '3360111938 44921'
+expect_report '782795951 44882'
 
 sed -e 's/"from": 90, "to": 300, "step": 5/"from": 85, "to": 95/' \
   -e 's/"from": 10, "to": 70, "step": 5/"from": 59, "to": 61/' \
   -e 's/"from": 20, "to": 360, "step": 10/"from": 165, "to": 175/' "$plant" | "$PROGRAM" - > out
-expect_report '3175397325 6276'
+expect_report '3672792508 6237'
