@@ -2,7 +2,7 @@ import ./limits { Limit, gauges, is_safe }
 import ./model { Event }
 import ./plain_lanes
 import ./plant { Accuracy, Limits, Plant, Section, SurgeShaft }
-import ./samples { Changes, ShortTicks, coarse_example, ideal_plant, long_example, varied }
+import ./samples { Changes, ShortTicks, coarse_example, example, ideal_plant, long_example, varied }
 import ./samples {
   Digit, Hill, Oddities, odd_plant, overflowing_plant, straight_curves, with_curves,
 }
@@ -353,4 +353,27 @@ test "rounding stays a small share of the ripples, however little friction takes
   steps = model.grid.follow_ticks() * model.grid.steps_per_tick
   rounding = (1.0 - expected.margin()) * F64(steps) / F64(1 << 24)
   expect exact_sweep(model)[0].margin().is_near(expected.margin(), rounding)
+}
+
+// The shaft's column has far more inertia in a step than such pipes have impedance.
+test "a narrow shaft on wide pipes keeps a margin right to 0.005 points" {
+  var plant = example()
+  for i, diameter in [5.0, 6.0, 6.0] { plant.sections[i].diameter_m = diameter }
+  plant.sections[0] = Section {
+    ..plant.sections[0],
+    friction_factor: 0.01,
+    end_elevation_m: 300.0,
+    max_pressure_m: 999.0,
+  }
+
+  plant.surge_shaft = SurgeShaft { after: "Headrace", area_m2: 4.0, floor_m: 300.0, top_m: 999.0 }
+  plant.controller.tick_ms = 5.0
+  plant.starting_flows_m3_s = [10.0]
+  plant.limits = Limits { max_pressure_m: 262.0, min_pressure_m: -10.0, max_speed_rpm: 2000.0 }
+  plant.sweep = Sweep { first_ticks: only(200), knee_percent: only(70), second_ticks: only(50) }
+  model = Model(plant)
+  reviewed = trace.follow(model, model.starts[0], swept(plant)[0])
+  expected = Outcome.of_trace(model, model.starts[0], reviewed)
+  expect expected.tightest() == :high_pressure and expected.passes()
+  expect Lanes(model).sweep(model)[0].margin().is_near(expected.margin(), 5e-5)
 }
