@@ -296,7 +296,12 @@ inline fn Shafts.absorb(edit self, shaft: Shaft, edit heads: Row) {
   drag = shaft.impedance + shaft.inertia + shaft.rise
   for k in 0..width {
     drive = heads[k] - @level[k] + (shaft.inertia - shaft.rise) * @flow[k]
-    flow = 2.0 * drive / (drag + (drag * drag + 4.0 * shaft.throttle * drive.abs()).sqrt())
+    rough = 2.0 * drive / (drag + (drag * drag + 4.0 * shaft.throttle * drive.abs()).sqrt())
+
+    // The inertia dwarfs the other terms, so rounding it would act as a throttle of its own. It
+    // does no harm if it only scales the change in flow.
+    spare = heads[k] - @level[k] - (shaft.impedance + 2.0 * shaft.rise) * @flow[k]
+    flow = @flow[k] + (spare - shaft.throttle * rough * rough.abs()) * (1.0 / drag)
     @level[k] += shaft.rise * (@flow[k] + flow)
     @flow[k] = flow
     heads[k] -= shaft.impedance * flow
