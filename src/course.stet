@@ -53,6 +53,8 @@ pub data Course {
   runs: List<Run>,
   joints: List<Joint>,
   node_scales: List<Scales>,
+  drag_bases: List<F32>,  // by node: minus the steady flow's square, dithered
+  dither: F32,            // the most that dithering ever adds to a wave
   shaft_scales: Scales = Scales {},
   speed_scale: F32 = 0.0,
   opening: Opening,
@@ -66,14 +68,19 @@ pub data Course {
 
 pub fn Course.new(model: Model, start: Start) -> Course {
   pipes = model.grid.pipes
+  runs = pipes.map(pipe => Run {
+    first: pipe.first,
+    last: pipe.last,
+    impedance: F32(pipe.impedance),
+    steady_flow: F32(pipe.impedance * start.flow),
+    friction: F32(pipe.resistance / (2.0 * pipe.impedance * pipe.impedance)),
+  })
+
+  dither = last_bit_of(runs.map(run => run.steady_flow).max() else panic("there's a section"))
   var course = Course {
-    runs: pipes.map(pipe => Run {
-      first: pipe.first,
-      last: pipe.last,
-      impedance: F32(pipe.impedance),
-      steady_flow: F32(pipe.impedance * start.flow),
-      friction: F32(pipe.resistance / (2.0 * pipe.impedance * pipe.impedance)),
-    }),
+    runs,
+    drag_bases: runs.flat_map(run => drag_bases_in(run, dither)),
+    dither,
     joints: List.filled_by(pipes.size - 1, i => joint_after(model, start, i)),
     node_scales: List.filled(model.grid.nodes.size, Scales {}),
     opening: F32(start.opening),
@@ -102,6 +109,29 @@ pub fn Course.shaft_joint(self) -> read Joint? {
 }
 
 pub fn Course.shaft(self) -> Shaft? { (try @shaft_joint()).shaft }
+
+// The last bit of the power of two that's next above this.
+fn last_bit_of(wave: F32) -> F32 { F32.epsilon() * F32(2.0.pow(F64(wave).log2().ceil())) }
+
+// Friction takes only a few last bits from a wave in each reach. If that were the same at every
+// node, it would be rounded the same way each time, and the errors would pile up. So each pair of
+// inner nodes adds a different part of `dither` to the wave, and takes it off again.
+fn drag_bases_in(run: Run, dither: F32) -> List<F32> {
+  var bases = List.filled(run.last - run.first + 1, -(run.steady_flow * run.steady_flow))
+  span = dither / run.friction
+
+  // With no friction to speak of, there's nothing to round.
+  if not (span < 1e30) { return bases }
+  for i in 1..bases.size - 2 by 2 {
+    // Multiples of the golden ratio spread the parts evenly, however few there are.
+    turns = F64(run.first + i) / 2.0 * 0.618_033_988_749_894_8
+    part = span * F32(turns - turns.floor() - 0.5)
+    bases[i] += part
+    bases[i + 1] -= part
+  }
+
+  bases
+}
 
 // Covers as much of each run as it can with plain legs. What's between them makes up the others.
 fn legs_of(course: Course) -> List<Leg> {

@@ -112,6 +112,7 @@ simd fn follow_block(model: Model, start: Start, course: Course, events: [Event]
       for run in course.runs {
         send_waves(
           run,
+          course.drag_bases[run.first..=run.last],
           course.node_scales[run.first..=run.last],
           edit waves[run.first..=run.last + 1],
           edit usage,
@@ -174,10 +175,15 @@ inline fn Usage.record(edit self, changes: Row, scales: Scales) {
 // The inner loop. It records each node's pressure, takes friction from its two waves, and moves
 // them to its neighbors in place. `waves` starts one node early. What's left in the first node's
 // `down` and the last one's `up` means nothing until the next step's boundaries replace it.
-inline fn send_waves(run: Run, scales: [Scales], edit waves: [Waves], edit usage: Usage) {
+inline fn send_waves(
+  run: Run,
+  bases: [F32],
+  scales: [Scales],
+  edit waves: [Waves],
+  edit usage: Usage,
+) {
   require waves.size == scales.size + 1
 
-  steady_square = run.steady_flow * run.steady_flow
   var used = usage, carried = zeros
   for i in 0..scales.size {
     var down = zeros, up = zeros, heads = zeros, sent = zeros
@@ -188,7 +194,7 @@ inline fn send_waves(run: Run, scales: [Scales], edit waves: [Waves], edit usage
     for k in 0..width {
       heads[k] = down[k] + up[k]
       flow = down[k] - up[k]
-      drag = flow.mul_add(flow.abs(), -steady_square)
+      drag = flow.mul_add(flow.abs(), bases[i])
       sent[k] = carried[k]
       carried[k] = drag.mul_add(-run.friction, down[k])
       up[k] = drag.mul_add(run.friction, up[k])

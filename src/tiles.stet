@@ -14,13 +14,19 @@ pub inline fn record(changes: Row, scales: Scales, edit high: Row, edit low: Row
 
 // Takes friction from the two waves at a node, and returns the heads there. It's quicker if every
 // flow is known to be toward the turbine.
-pub inline fn leave(run: Run, edit down: Row, edit up: Row, is_forward: Bool = false) -> Row {
+pub inline fn leave(
+  run: Run,
+  drag_base: F32,
+  edit down: Row,
+  edit up: Row,
+  is_forward: Bool = false,
+) -> Row {
   var heads = zeros
   for k in 0..width {
     heads[k] = down[k] + up[k]
     flow = down[k] - up[k]
     speed = if is_forward { flow } else { flow.abs() }
-    drag = flow.mul_add(speed, -(run.steady_flow * run.steady_flow))
+    drag = flow.mul_add(speed, drag_base)
     down[k] = drag.mul_add(-run.friction, down[k])
     up[k] = drag.mul_add(run.friction, up[k])
   }
@@ -48,9 +54,9 @@ pub inline fn follow(
     size = larger(down_high[k], -down_low[k]) + larger(up_high[k], -up_low[k])
 
     // Friction can't change a head or a flow by more than `drift`, as long as it's too weak to add
-    // a quarter to `flow`. The last term is for rounding.
+    // a quarter to `flow`. The last terms are for rounding.
     share = 2.0 * F32(batch) * run.friction * flow
-    drift = 2.6 * share * flow + 1e-5 * size
+    drift = 2.6 * share * flow + 1e-5 * size + 2.0 * course.dither
     high = (down_high[k] + up_high[k] + drift) * largest.high
     low = (down_low[k] + up_low[k] - drift) * largest.low
     reached = larger(bar[k], larger(usage.high[k], usage.low[k]))
@@ -59,12 +65,13 @@ pub inline fn follow(
     turning |= if down_low[k] - up_high[k] > drift { 0 } else { u32(1) << k }
   }
 
+  bases = course.drag_bases[leg.from..]
   if loud != 0 {
-    send_recording(run, course.node_scales[leg.from..], edit downs, edit ups, edit usage)
+    send_recording(run, bases, course.node_scales[leg.from..], edit downs, edit ups, edit usage)
   } else if turning != 0 {
-    send_quietly(run, edit downs, edit ups)
+    send_quietly(run, bases, edit downs, edit ups)
   } else {
-    send_forward(run, edit downs, edit ups)
+    send_forward(run, bases, edit downs, edit ups)
   }
 }
 
@@ -83,20 +90,21 @@ inline fn range_of(rows: [Row]) -> (Row, Row) {
   (low, high)
 }
 
-simd fn send_forward(run: Run, edit downs: [Row], edit ups: [Row]) {
-  send_tiles(edit downs, edit ups, (_, edit down, edit up) => {
-    _ = leave(run, edit down, edit up, true)
+simd fn send_forward(run: Run, bases: [F32], edit downs: [Row], edit ups: [Row]) {
+  send_tiles(edit downs, edit ups, (node, edit down, edit up) => {
+    _ = leave(run, bases[node], edit down, edit up, true)
   })
 }
 
-simd fn send_quietly(run: Run, edit downs: [Row], edit ups: [Row]) {
-  send_tiles(edit downs, edit ups, (_, edit down, edit up) => {
-    _ = leave(run, edit down, edit up)
+simd fn send_quietly(run: Run, bases: [F32], edit downs: [Row], edit ups: [Row]) {
+  send_tiles(edit downs, edit ups, (node, edit down, edit up) => {
+    _ = leave(run, bases[node], edit down, edit up)
   })
 }
 
 simd fn send_recording(
   run: Run,
+  bases: [F32],
   scales: [Scales],
   edit downs: [Row],
   edit ups: [Row],
@@ -104,7 +112,7 @@ simd fn send_recording(
 ) {
   var high = usage.high, low = usage.low
   send_tiles(edit downs, edit ups, (node, edit down, edit up) => {
-    record(leave(run, edit down, edit up), scales[node], edit high, edit low)
+    record(leave(run, bases[node], edit down, edit up), scales[node], edit high, edit low)
   })
 
   usage = Usage { high, low }

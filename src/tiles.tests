@@ -23,7 +23,9 @@ test "a leg only goes unrecorded if it stays under the bar, and its waves are th
   var plain_downs = copy downs, plain_ups = copy ups, high = zeros, low = zeros
   for step in 0..batch {
     for i in 0..size {
-      heads = leave(course.runs[leg.first_run], edit plain_downs[i], edit plain_ups[i + 2 * step])
+      base = course.drag_bases[leg.from + i + step]
+      heads =
+        leave(course.runs[leg.first_run], base, edit plain_downs[i], edit plain_ups[i + 2 * step])
       record(heads, course.node_scales[leg.from + i + step], edit high, edit low)
     }
   }
@@ -51,7 +53,8 @@ test "a flow that friction only just turns back isn't taken for a forward one" {
   var plain_downs = copy downs, plain_ups = copy ups, usage = Usage {}
   for step in 0..batch {
     for i in 0..size {
-      _ = leave(course.runs[leg.first_run], edit plain_downs[i], edit plain_ups[i + 2 * step])
+      base = course.drag_bases[leg.from + i + step]
+      _ = leave(course.runs[leg.first_run], base, edit plain_downs[i], edit plain_ups[i + 2 * step])
     }
   }
 

@@ -179,7 +179,9 @@ pub inline fn Waves.energies(
 
     run = course.runs[stretch.pipe]
     (from, to) = (stretch.from, stretch.to)
-    (own_apart, own_change) = squares_in(run, downs[from..=to], ups[from..=to], mean_down, mean_up)
+    bases = course.drag_bases[from..=to]
+    (own_apart, own_change) =
+      squares_in(run, bases, downs[from..=to], ups[from..=to], mean_down, mean_up)
     for k in 0..width {
       apart[k] += own_apart[k] / run.impedance
       change[k] += own_change[k] / run.impedance
@@ -191,20 +193,21 @@ pub inline fn Waves.energies(
 
 inline fn squares_in(
   run: Run,
+  bases: [F32],
   downs: [Row],
   ups: [Row],
   mean_down: Row,
   mean_up: Row,
 ) -> (Row, Row) {
-  require downs.size == ups.size, downs.size > 0
+  require downs.size == ups.size, bases.size == ups.size, downs.size > 0
 
   var apart = zeros, change = zeros, carried = downs[0], sent_up = ups[0]
-  _ = leave(run, edit carried, edit sent_up)
+  _ = leave(run, bases[0], edit carried, edit sent_up)
   for i in 1..downs.size {
     (down, up) = (downs[i], ups[i - 1])
     var sent_down = downs[i]
     sent_up = ups[i]
-    _ = leave(run, edit sent_down, edit sent_up)
+    _ = leave(run, bases[i], edit sent_down, edit sent_up)
     for k in 0..width {
       apart[k] += squares(down[k] - mean_down[k], up[k] - mean_up[k])
       change[k] += squares(carried[k] - down[k], sent_up[k] - up[k])
@@ -241,10 +244,10 @@ inline fn cross(
   var high = usage.high, low = usage.low
   for run in course.runs[leg.first_run..=leg.last_run] {
     to = min(run.last + 1, leg.to + step)
-    scales = course.node_scales[..to]
+    (scales, bases) = (course.node_scales[..to], course.drag_bases[..to])
     for i in from..to {
       var down = downs[i], up = ups[i]
-      record(leave(run, edit down, edit up), scales[i], edit high, edit low)
+      record(leave(run, bases[i], edit down, edit up), scales[i], edit high, edit low)
       downs[i] = down
       ups[i] = up
     }
