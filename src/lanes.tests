@@ -377,3 +377,20 @@ test "a narrow shaft on wide pipes keeps a margin right to 0.005 points" {
   expect expected.tightest() == :high_pressure and expected.passes()
   expect Lanes(model).sweep(model)[0].margin().is_near(expected.margin(), 5e-5)
 }
+
+test "a run that just grazes the edge of the curves is on the side that its review is" {
+  var plant = ideal_plant()
+  plant.sweep = Sweep { first_ticks: only(60), knee_percent: only(50), second_ticks: only(60) }
+  var too_low = 0.16, enough = 0.3
+  for _ in 0..20 {
+    edge = (too_low + enough) / 2.0
+    plant.turbine.speed_factors = [0.0, edge]
+    model = Model(plant)
+    reviewed = trace.follow(model, model.starts[0], swept(plant)[0])
+    if reviewed.left_curves { too_low = edge } else { enough = edge }
+  }
+
+  is_inside = each(true, false)
+  plant.turbine.speed_factors = [0.0, if is_inside { enough * 1.00001 } else { too_low * 0.99999 }]
+  expect verdicts_of(plant)[0].0 == not is_inside
+}

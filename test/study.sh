@@ -1,7 +1,8 @@
 #!/bin/sh
 # Runs the built program, $PROGRAM, on a whole study: 19,565 schedules on a 9 km tunnel, and then 363
 # around the winner. The checksums are of the reports from a version that took no shortcuts, as in
-# src/plain_lanes.tests and src/textbook.tests.
+# src/plain_lanes.tests and src/textbook.tests, but for their third lines. Its sweep's runs were a
+# tenth as long, which makes no difference to this plant.
 set -eu
 
 plant="$(dirname "$0")/../examples/long_tunnel.json"
