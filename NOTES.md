@@ -1,19 +1,7 @@
 # Notes
 
 ## Open questions
-- **What does a schedule do from part load?** SPEC.md doesn't say. Here the knee is a share of the
-  starting opening, so both stages take the same whole ticks at every flow. A governor that closes
-  at two fixed rates would shut sooner from part load, and hammer harder than this program says.
-  With one, the example's recommendation reaches 296.5 m from 3 m³/s, against a limit of 270 m.
-- **What is "the most margin", across metres and rpm?** Here each limit has some room between steady
-  running and the limit. A margin is the share of that room that's left at the worst place, moment
-  and starting flow, and a schedule's margin is the least of its three.
-- **What is the tolerance for steady flow?** Here it's 0.01% of the net head, with the generator
-  still on the grid. Without its load, a turbine speeds up even though its gates are still.
-- **Should a recommendation need a least margin?** Here any margin will do, even 0. But a finer grid,
-  with truer wave speeds, has taken up to 0.9 points off a winner's.
-- **Which files does the laboratory supply?** None came with SPEC.md. The format is this program's
-  own, and the example plant is invented.
+None.
 
 ## Rules that must always hold
 1. A recommended schedule keeps within the high pressure, low pressure and speed limits, all along
@@ -24,17 +12,24 @@
 5. A schedule never passes on a guess about what my turbine does beyond its curves, and none is
    judged on curves that are over 25 points apart, counting from shut.
 6. A schedule's result doesn't depend on which other schedules were tried beside it. It passes on
-   the chart just when it passes if I try it alone, apart from the stated rounding.
+   the chart just when it passes if I try it alone, apart from the rounding in rule 7.
+7. Only margins within 0.01 points of each other, or of zero, may fall either way. README.md gives
+   the boundary of this rule, and the bound that holds beyond it.
 
 ## Other rules
+- Each limit has some room between steady running and the limit. A margin is the share of that room
+  that's left at the worst place, moment and starting flow, and a schedule's is the least of its
+  three.
+- Flow is steady if no pressure strays by over 0.01% of the net head, with the gates still and the
+  generator on the grid.
+- The plant file's format is this program's own, as README.md gives it.
+- From part load, the knee is a share of the starting opening, and both stages take the same ticks.
 - The shaft's top counts as a high pressure limit, and its floor as a low one.
-- Touching a limit passes. But if steady running already touches one, there's no room to measure a
-  margin in, so nothing is swept, and the command names the place and exits with 1.
+- A margin of zero passes, so any allowance goes into the limits. But if steady running already
+  touches a limit, there's no room to measure a margin in, so nothing is swept, and the command
+  names the place and exits with 1.
 - Of schedules with equal margins, the lowest knee wins, then the shortest first stage, then the
   shortest second.
-- The sweep rounds its pressures, so margins that are very close to each other, or to zero, may fall
-  either way, except in the schedule that's shown. That's about 0.01 points, or a few millimetres.
-  With thousands of reaches it can be 2 cm.
 - A printed margin is rounded down.
 - A run stops where the turbine leaves its curves. The chart shows `?` if it had broken no limit by
   then. Any other failure is marked by the limit that it's furthest past.

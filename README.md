@@ -16,7 +16,13 @@ Part of what that prints:
       close the rest of the way in             170 ticks  3.400 s
 
 A margin is the share of the room between steady running and a limit that's left unused. A
-schedule's margin is its least, over every limit, place and starting flow.
+schedule's margin is its least, over every limit, place and starting flow. A margin of zero passes,
+so put any allowance into the limits.
+
+**This doesn't cover a governor that closes at fixed rates.** From part load, the knee here is a
+share of the starting opening, and both stages take the same time as from full load. A governor with
+fixed rates shuts sooner from part load, and can hammer much harder. With one, the example's
+recommendation reaches 296.5 m from 3 m³/s, against a limit of 270 m.
 
 It exits with 0 if it recommends a schedule, 1 if none passes, 2 if the plant can't be read or
 simulated, and 3 if the output was lost. `-` reads the plant from standard input.
@@ -57,6 +63,35 @@ Steady flow is checked for that long, and each schedule is followed for **ten ti
 `follow_at_least_s` does nothing until it's over a tenth of the time in the report. For the example,
 74 leaves the time at 748.8 s, and 100 makes it 1,000 s.
 
+## Close margins
+The sweep rounds to single precision. **Only margins within 0.01 points of each other, or of zero,
+may fall either way**, inside the boundary below. The schedule that's shown is worked out again in
+double precision, so this doesn't affect its figures, or whether it passes.
+
+| | The boundary | The long tunnel has |
+|-|-|-|
+| Reaches | at most 1,000 | 810 |
+| Time step | at least 5 ms | 10 ms |
+| Steps until the gates shut | at most 10,000 | 1,340 |
+| Steps in a whole run | at most 400,000 | 325,300 |
+| `friction_factor`, in every section | at least 0.008 | 0.011 |
+| J, the largest wave speed × water speed / g of any section | at most 600 m | 577 m |
+| Room to the limit that sets the margin | at least 50 m, or 10 rpm | 66 m, or 270 rpm |
+
+There, each margin is right to 0.005 points. For a schedule that goes past a limit, that's a share
+of its whole swing, so at -100% it's 0.01 points. Beyond the boundary, these bounds hold:
+- **With less room**, and all else inside, a pressure or the shaft's level is right to 2.5 mm, and a
+  speed to 0.0005 rpm. With 10 m of room, that's 0.025 points. Either is right to 0.005% of its
+  swing if that's more.
+- **With anything else outside**, take a millionth of the square root of the run's steps. A pressure
+  or the shaft's level is right to that share of J plus the widest swing of any pressure, and a
+  speed to that share of its peak. With a million steps, a J of 500 m and a swing of 100 m, that's
+  0.6 m. This is tested up to 2,500 reaches or 10 million steps, and most plants do far better.
+
+A margin may then fall either way if it's within that bound of zero, or twice it of another. The
+same rounding decides whether a run that just grazes the edge of the curves is marked `?`. To be sure
+of one schedule, try it alone.
+
 ## How it works
 It uses the method of characteristics, with steady friction, a rigid column of water in the shaft,
 and straight lines between the curves' points. It leaves out the draft tube, velocity head, local
@@ -77,12 +112,12 @@ These times are for five starting flows, on four cores with AVX-512:
 
 | Plant | Reaches | 19,565 schedules | 363 around the winner | Memory |
 |-|-|-|-|-|
-| The example's, with a 1.2 km tunnel | 158 | 0.17 s | 0.01 s | 5 MB |
-| [examples/long_tunnel.json](examples/long_tunnel.json), 9 km | 810 | 0.35 s | 0.09 s | 7 MB |
-| A 2 km tunnel and a 12 m inlet pipe | 545 | 1.1 s | 0.09 s | 6 MB |
+| The example's, with a 1.2 km tunnel | 158 | 0.25 s | 0.04 s | 5 MB |
+| [examples/long_tunnel.json](examples/long_tunnel.json), 9 km | 810 | 0.65 s | 0.27 s | 7 MB |
+| A 2 km tunnel and a 12 m inlet pipe | 545 | 1.7 s | 0.29 s | 6 MB |
 
-It can be tens of times slower if the tunnel or the shaft sets the margin, since runs then have to
-go on to their end. Halving the time step takes at least four times as long, and a very short section
+It can be tens of times slower if the tunnel, the shaft or a late echo sets the margin, since runs
+then have to go on for longer. Halving the time step takes at least four times as long, and a very short section
 forces a short step, so merge it with its neighbor.
 
 ## What's proved, and what isn't
@@ -126,8 +161,11 @@ The proofs are about runs that come to an answer. That a sound plant isn't refus
   turbine curves: the review to 10⁻⁸ m at every node, and the lanes to 0.01 points of margin. The
   textbook reads the curves by itself, but shares the grid and the steady start. Also that both
   solvers stop at the edge of the curves, and that the lanes hold steady flow and don't affect each
-  other. Those plants have coarse grids. The lanes round more on a fine one, which is tested by long
-  runs with very little friction, and on one plant with ticks of 1 ms.
+  other. Those plants have coarse grids.
+- The bounds on rounding, which were measured and not derived. test/rounding.sh puts each kind of
+  limit 0.005 points or 2.5 mm to either side of a schedule's extreme, on the long tunnel's grid and
+  over its whole time. test/fine_ticks.sh has 1,580 reaches and 2 million steps. slow/rounding.stet,
+  which is run by hand, holds over 5,000 drawn plants to the bounds, inside the boundary and beyond.
 - That a schedule has the same verdict and margin on the chart as when it's tried alone.
 - That the lanes' shortcuts give the same marks, nearest miss and passing margins, to the bit, as
   src/plain_lanes.tests, which takes none, and that a limit 2 cm to either side of a run's extreme
