@@ -1,11 +1,14 @@
 # Notes
 
 ## Open questions
-None.
+- With fixed rates, what if one of my flows leaves no room to a limit, and a part load is also beyond
+  the curves? "My own flows are named first" is taken to hold within each fault, so the part load is
+  named, with exit 2.
 
 ## Rules that must always hold
 1. A recommended schedule keeps within the high pressure, low pressure and speed limits, all along
-   the pipe, at every starting flow that I supplied.
+   the pipe, at every starting flow that I supplied. With fixed rates, it does from every part load
+   too.
 2. No schedule that passes has more margin than the recommended one, and if any passes, I get one.
 3. A schedule's times are whole controller ticks, and its gates shut and never reopen.
 4. With the gates held still, steady flow stays steady.
@@ -15,6 +18,9 @@ None.
    the chart just when it passes if I try it alone, apart from the rounding in rule 7.
 7. Only margins within 0.01 points of each other, or of zero, may fall either way. README.md gives
    the boundary of this rule, and the bound that holds beyond it.
+8. With fixed rates, from any start, the gates are where the two rates put them at each tick, to
+   within 0.001 points of opening.
+9. With fixed times, fixed rates change no answer and cost no time.
 
 ## Other rules
 - Each limit has some room between steady running and the limit. A margin is the share of that room
@@ -23,7 +29,16 @@ None.
 - Flow is steady if no pressure strays by over 0.01% of the net head, with the gates still and the
   generator on the grid.
 - The plant file's format is this program's own, as README.md gives it.
-- From part load, the knee is a share of the starting opening, and both stages take the same ticks.
+- With fixed times, the knee is a share of the starting opening, and both stages take the same ticks
+  from any flow.
+- With fixed rates, the gates shut on the first whole tick at which the rates have shut them, and
+  each run's time after shutting counts from there.
+- Part loads count as starting flows do in all of these rules. One whose opening passes no water, or
+  pumps it back, counts like any other.
+- The worst part load for a limit is the one with the least margin to it, or the lowest of equals.
+- With fixed rates and no part loads, the report's first line says "0 part loads".
+- A start that's beyond the curves is named before one that has no room. For either fault, my flows
+  come first, and then the lowest part load.
 - The shaft's top counts as a high pressure limit, and its floor as a low one.
 - A margin of zero passes, so any allowance goes into the limits. But if steady running already
   touches a limit, there's no room to measure a margin in, so nothing is swept, and the command
@@ -40,5 +55,5 @@ None.
 - Curves whose flow falls as the head rises, like a pump-turbine's S, are refused.
 - A plant is refused if it would need over a million reaches, a hundred million schedules, or a
   billion steps for its longest closing and a tenth of the time after it, since it couldn't finish
-  or fit in memory. A quantity can be up to a billion in size, and one that has to be positive can
-  be down to a millionth.
+  or fit in memory. With fixed rates, that closing is the whole stroke from 100%. A quantity can be
+  up to a billion in size, and one that has to be positive can be down to a millionth.
