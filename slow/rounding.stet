@@ -140,7 +140,8 @@ fn tightened(edit rng: Rng, model: Model, run: Trace, margin: F64) -> Plant {
 }
 
 fn run_steps(model: Model) -> Int {
-  model.ticks_for(:close(model.plant.sweep.schedule(0))) * model.grid.steps_per_tick
+  model.ticks_for(model.starts[0], :close(model.plant.sweep.schedule(0)))
+    * model.grid.steps_per_tick
 }
 
 fn joukowsky(model: Model) -> F64 {

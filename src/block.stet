@@ -1,11 +1,11 @@
 // A plant in each SIMD lane, which follows the same equations as trace.stet in single precision.
+import ./closing { Closing }
 import ./course { Course }
 import ./forecast { Forecast }
 import ./gates { Gates }
 import ./limits { Outcome }
 import ./model { Model }
 import ./rows { Lane, Picks, Row, bits_of, larger, width, zeros }
-import ./schedule { Schedule }
 import ./tiles { Usage }
 import ./turbines { Turbines }
 import ./waves { Shafts, Waves }
@@ -41,13 +41,13 @@ pub fn Block.reset(edit self, course: Course, lanes: Size) {
   }
 }
 
-pub fn Block.start_first_stage(edit self, lane: Lane, schedule: Schedule) {
-  @gates.start_first_stage(lane, schedule)
+pub fn Block.start_first_stage(edit self, lane: Lane, closing: Closing) {
+  @gates.start_first_stage(lane, closing)
 }
 
 // The lane has to be at its knee. Its outcome only has to be right if it's worse than `known`.
-pub fn Block.start_second_stage(edit self, lane: Lane, schedule: Schedule, known: Outcome) {
-  @gates.start_second_stage(lane, schedule)
+pub fn Block.start_second_stage(edit self, lane: Lane, closing: Closing, known: Outcome) {
+  @gates.start_second_stage(lane, closing)
   @bar[lane] = F32(1.0 - known.margin())
 }
 

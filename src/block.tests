@@ -1,7 +1,7 @@
 import ./plant { Plant }
 import ./samples { Changes, Oddities, ShortTicks, coarse_example, long_example, odd_plant, varied }
 import ./samples { Hill, with_curves }
-import ./schedule { KneePercent }
+import ./schedule { KneePercent, Schedule }
 
 fn expect_steady(model: Model, start: Int) {
   course = Course { ..Course(model, model.starts[start]), rotor_gain: 0.0 }
@@ -33,12 +33,13 @@ fn forecasts(plant: Plant, schedule: Schedule) -> List<(Usage, Usage)> {
   forecast = Forecast(model, start, course)
   var block = Block.steady(course), found = List<(Usage, Usage)>()
   block.reset(course, 1)
-  block.start_first_stage(0, schedule)
-  _ = block.advance(model, course, schedule.first_ticks)
+  closing = model.closing(start, schedule)
+  block.start_first_stage(0, closing)
+  _ = block.advance(model, course, closing.first_ticks)
 
   // A lane that leaves the curves is shut at once, and has no second stage.
-  if block.any_open() { block.start_second_stage(0, schedule, Outcome {}) }
-  _ = block.advance(model, course, schedule.second_ticks)
+  if block.any_open() { block.start_second_stage(0, closing, Outcome {}) }
+  _ = block.advance(model, course, closing.second.ticks)
   follow = model.grid.follow_ticks()
   for left in [follow, follow * 2 / 3, follow / 3] {
     var rest = copy block

@@ -64,9 +64,10 @@ fn are_safe(model: Model, traces: [Trace]) -> Bool { traces.all(trace => is_safe
 // From each starting flow, the trace covers the delay, both stages and the time after them.
 spec fn are_whole_runs(model: Model, schedule: Schedule, traces: [Trace]) -> Bool {
   flows = model.plant.starting_flows_m3_s
-  closing = model.plant.controller.delay_ticks + schedule.first_ticks + schedule.second_ticks
-  end = closing + 10 * model.grid.hold_ticks
   traces.size == flows.size and every i in 0..flows.size {
+    closing = model.closing(model.starts[i], schedule)
+    shut = model.plant.controller.delay_ticks + closing.first_ticks + closing.second.ticks
+    end = shut + 10 * model.grid.hold_ticks
     identical(model.starts[i].flow, flows[i])
       and traces[i].is_whole_run(model, model.starts[i], :close(schedule), end)
   }

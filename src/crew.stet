@@ -1,10 +1,11 @@
 // Keeps track of which schedule each lane of a block is following, and ends each run as soon as
 // the rest of it can't matter.
 import ./block { Block }
+import ./closing { Closing }
 import ./course { Course, batch }
 import ./forecast { Forecast }
 import ./limits { Limit, Outcome }
-import ./model { Model }
+import ./model { Model, Start }
 import ./rows { Picks, bits_of, width }
 import ./trunk { Trunk }
 
@@ -22,7 +23,12 @@ pub type Need =
 pub data Tally { first: Size, outcomes: List<Outcome>, needs: List<Need> }
 
 // One starting flow.
-pub data Setting { course: Course, forecast: Forecast }
+pub data Setting { start: Start, course: Course, forecast: Forecast }
+
+// The closing of the sweep's schedule at this place.
+pub fn Setting.closing(self, model: Model, at: Size) -> Closing {
+  model.closing(@start, model.plant.sweep.schedule(at))
+}
 
 // The schedule that a lane is following, by its place in the tally.
 data Rider { at: Size, ticks_left: Int }
@@ -55,9 +61,9 @@ pub fn Crew.close(
   course = setting.course
   trunk.start_branch(course, picks, edit @block)
   for lane, at in places {
-    schedule = model.plant.sweep.schedule(tally.first + at)
-    @riders[lane] = Rider { at, ticks_left: schedule.second_ticks + model.grid.follow_ticks() }
-    @block.start_second_stage(lane, schedule, tally.outcomes[at])
+    closing = setting.closing(model, tally.first + at)
+    @riders[lane] = Rider { at, ticks_left: closing.second.ticks + model.grid.follow_ticks() }
+    @block.start_second_stage(lane, closing, tally.outcomes[at])
   }
 
   taken = @block.advance_open(model, course, @ticks_to_an_end(), (batches_done, edit waves) => {

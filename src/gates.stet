@@ -1,14 +1,16 @@
 // The gates in each lane, which close at a steady rate. They go through the same positions as
-// `Schedule.position`, but carry a remainder from tick to tick instead of dividing.
+// `Closing.position`, but carry a remainder from tick to tick instead of dividing.
+import ./closing { Closing, Stage, start_position }
 import ./rows { Lane, Picks, Row, width, zeros }
-import ./schedule { Position, Schedule, Ticks, start_position }
 import ./strokes { Opening, Strokes }
 
 type Counts = [i32; width]
 
 pub type Gates {
   pub readonly position: Counts = [0; width],
-  // They drop by `whole + part / ticks` in each tick, and `owed / ticks` is still to be dropped.
+  // They follow their stage's line, wherever that's below them. It drops by `whole + part / ticks`
+  // in each tick, and `owed / ticks` is still to be dropped.
+  line: Counts,
   whole: Counts = [0; width],
   part: Counts = [0; width],
   ticks: Counts = [1; width],
@@ -18,6 +20,7 @@ pub type Gates {
 }
   claim every k in 0..width {
     0 <= @position[k] <= start_position
+      and @line[k] >= 0
       and @whole[k] >= 0
       and 0 <= @part[k] < @ticks[k]
       and 0 <= @owed[k] < @ticks[k]
@@ -50,7 +53,7 @@ proof fn falls_with_position(starting: F32, from: i32, to: i32) {
 // Where a lane's gates will be after this many more ticks, if they're left alone.
 pub spec fn Gates.position_after(self, lane: Lane, ticks: Int) -> Int {
   dropped = ticks * @whole[lane] + (@owed[lane] + ticks * @part[lane]) / @ticks[lane]
-  max(@position[lane] - dropped, 0)
+  if ticks == 0 { @position[lane] } else { min(@position[lane], max(@line[lane] - dropped, 0)) }
 }
 
 // Every other lane's gates will do just what they would have done before.
@@ -78,46 +81,49 @@ pub fn Gates.held_open(starting: Opening, lanes: Size) -> Gates {
 
   Gates {
     position,
+    line: position,
     starting: [starting; width],
     strokes: Strokes.at_rest(openings_at([starting; width], position)),
   }
 }
 
 // The gates would go on past the knee, so the lane has to be stopped there.
-pub fn Gates.start_first_stage(edit self, lane: Lane, schedule: Schedule) {
+pub fn Gates.start_first_stage(edit self, lane: Lane, closing: Closing) {
   require @position[lane] == start_position
 
-  claim every n in 0..=schedule.first_ticks { @position_after(lane, n) == schedule.position(n) }
+  claim every n in 0..=closing.first_ticks { @position_after(lane, n) == closing.position(n) }
   claim @changes_only(old self, lane)
 
-  @close_to(lane, schedule.knee(), schedule.first_ticks)
+  if closing.first_ticks == 0 { return }
+  drop = start_position - closing.knee
+  @follow(lane, Stage { from: start_position, drop, ticks: closing.first_ticks })
 }
 
-pub fn Gates.start_second_stage(edit self, lane: Lane, schedule: Schedule) {
-  require @position[lane] == schedule.knee()
+pub fn Gates.start_second_stage(edit self, lane: Lane, closing: Closing) {
+  require @position[lane] == closing.knee
 
   claim every n: Size {
-    @position_after(lane, n) == schedule.position(schedule.first_ticks + n)
+    @position_after(lane, n) == closing.position(closing.first_ticks + n)
   }
 
   claim @changes_only(old self, lane)
 
-  @close_to(lane, 0, schedule.second_ticks)
+  @follow(lane, closing.second)
 }
 
-// Sets a lane's gates closing from where they are, at the rate that gets there in this time.
-fn Gates.close_to(edit self, lane: Lane, to: Position, ticks: Ticks) {
-  require to <= @position[lane]
-
+// Sets a lane's gates closing along a stage's line, from the next tick on.
+fn Gates.follow(edit self, lane: Lane, stage: Stage) {
   claim @position == old @position and @changes_only(old self, lane)
   claim every n: Size {
-    @position_after(lane, n) == max(@position[lane] - (@position[lane] - to) * n / ticks, 0)
+    n == 0
+      or @position_after(lane, n)
+        == min(@position[lane], max(stage.from - stage.drop * n / stage.ticks, 0))
   }
 
-  drop = @position[lane] - to
-  @whole[lane] = i32(drop / ticks)
-  @part[lane] = i32(drop % ticks)
-  @ticks[lane] = i32(ticks)
+  @line[lane] = i32(stage.from)
+  @whole[lane] = i32(stage.drop / stage.ticks)
+  @part[lane] = i32(stage.drop % stage.ticks)
+  @ticks[lane] = i32(stage.ticks)
   @owed[lane] = 0
 }
 
@@ -142,7 +148,8 @@ pub inline fn Gates.tick(edit self) {
     short = @ticks[k] - @part[k]
     carries = @owed[k] >= short
     @owed[k] += if carries { -short } else { @part[k] }
-    @position[k] = max(@position[k] - @whole[k] - if carries { 1 } else { 0 }, 0)
+    @line[k] = max(@line[k] - @whole[k] - if carries { 1 } else { 0 }, 0)
+    @position[k] = min(@position[k], @line[k])
   }
 
   prove every k in 0..width {
@@ -203,6 +210,7 @@ pub inline fn Gates.copy_lanes(edit self, from: Gates, picks: Picks) {
   }
 
   picks.apply(from.position, edit @position)
+  picks.apply(from.line, edit @line)
   picks.apply(from.whole, edit @whole)
   picks.apply(from.part, edit @part)
   picks.apply(from.ticks, edit @ticks)

@@ -16,7 +16,7 @@ pub fn Lanes.new(model: Model) -> Lanes {
   // The largest flow usually has the least margin, which lets the others' runs end sooner.
   settings = parallel.map(model.starts.sorted_by(start => -start.flow), start => {
     course = Course(model, start)
-    Setting { forecast: Forecast(model, start, course), course }
+    Setting { start, forecast: Forecast(model, start, course), course }
   })
 
   Lanes { settings }
@@ -80,8 +80,7 @@ fn part_size(model: Model) -> Size {
 
 // Follows the tally's schedules at one flow.
 fn follow_part(model: Model, setting: Setting, edit tally: Tally) {
-  sweep = model.plant.sweep
-  seconds = sweep.second_ticks.count()
+  seconds = model.plant.sweep.second_ticks.count()
   var stages = List<Size>()
   for at, need in tally.needs {
     stage = (tally.first + at) / seconds
@@ -92,8 +91,8 @@ fn follow_part(model: Model, setting: Setting, edit tally: Tally) {
   course = setting.course
   var trunk = Trunk(course), closing = Crew(course), shut = Crew(course)
   for family in stages.chunks(width) {
-    schedules = family.map(stage => sweep.schedule(stage * seconds))
-    trunk.reach_knees(model, course, schedules, edit closing.block)
+    firsts = family.map(stage => setting.closing(model, stage * seconds))
+    trunk.reach_knees(model, course, firsts, edit closing.block)
     var may_share = true
     for places in second_stages(model, course, trunk, family, edit tally).chunks(width) {
       var picks = Picks {}
@@ -101,11 +100,11 @@ fn follow_part(model: Model, setting: Setting, edit tally: Tally) {
         picks.add(lane, family.partition_point(stage => stage < (tally.first + at) / seconds))
       }
 
-      longest = sweep.schedule(tally.first + places[places.size - 1]).second_ticks
+      longest = setting.closing(model, tally.first + places[places.size - 1]).second.ticks
       if may_share { trunk.grow(course, longest * model.grid.steps_per_tick) }
       while not closing.close(model, setting, trunk, picks, places, edit tally) {
         // A trunk that's still at the knees leaves each branch the whole pipe.
-        trunk.reach_knees(model, course, schedules, edit closing.block)
+        trunk.reach_knees(model, course, firsts, edit closing.block)
         may_share = false
       }
 

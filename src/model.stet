@@ -1,10 +1,11 @@
 // A plant that's ready to simulate: its curves, its grid, and its steady state at each starting
 // flow. Both solvers start from here.
 import math { tau }
+import ./closing { Closing, Position, gates_never_reopen, start_position }
 import ./grid { Grid }
 import ./openings { Opening }
 import ./plant { Plant }
-import ./schedule { Position, Schedule, gates_never_reopen, start_position }
+import ./schedule { Schedule }
 import ./turbine { Curves }
 import ./units { gravity }
 
@@ -96,64 +97,68 @@ pub fn Model.shaft_inertia(self, start: Start, area: F64) -> F64 {
 // The rpm that the unloaded rotor gains from 1 N·m in one step.
 pub fn Model.rotor_gain(self) -> F64 { @grid.time_step / @plant.turbine.inertia_kg_m2 * 60.0 / tau }
 
+pub fn Model.closing(self, _start: Start, schedule: Schedule) -> Closing {
+  Closing.in_fixed_times(schedule)
+}
+
+// It's none if the gates are held still.
+pub fn Model.closing_in(self, start: Start, event: Event) -> Closing? {
+  if event is :close(schedule) { @closing(start, schedule) } else { none }
+}
+
 // How many ticks an event is followed for.
-pub fn Model.ticks_for(self, event: Event) -> Int {
-  match event {
-    :close(schedule) =>
-      @plant.controller.delay_ticks + schedule.total_ticks() + @grid.follow_ticks()
-    :hold => @grid.hold_ticks
-  }
+pub fn Model.ticks_for(self, start: Start, event: Event) -> Int {
+  closing = @closing_in(start, event) else return @grid.hold_ticks
+  @plant.controller.delay_ticks + closing.total_ticks() + @grid.follow_ticks()
 }
 
 // The gates' position at this many ticks after time zero.
-pub fn Model.position_at(self, event: Event, tick: Int) -> Position {
-  match event {
-    :close(closing) => closing.position(tick - @plant.controller.delay_ticks)
-    :hold => start_position
-  }
+pub fn Model.position_at(self, closing: Closing?, tick: Int) -> Position {
+  some(moving) = closing else return start_position
+  moving.position(tick - @plant.controller.delay_ticks)
 }
 
 // The gates' opening after some of the steps that follow a tick. They move steadily between ticks.
-pub inline fn Model.opening_at(self, start: Start, event: Event, tick: Int, step: Int) -> F64 {
-  (from, to) = (@position_at(event, tick), @position_at(event, tick + 1))
+pub inline fn Model.opening_at(self, start: Start, closing: Closing?, tick: Int, step: Int) -> F64 {
+  (from, to) = (@position_at(closing, tick), @position_at(closing, tick + 1))
   openings.between_ticks(start.opening, from, to, step, @grid.steps_per_tick)
 }
 
-proof fn positions_never_rise(model: Model, event: Event, earlier: Int, later: Int) {
+proof fn positions_never_rise(model: Model, closing: Closing?, earlier: Int, later: Int) {
   require 0 <= earlier <= later
-  claim model.position_at(event, later) <= model.position_at(event, earlier)
+  claim model.position_at(closing, later) <= model.position_at(closing, earlier)
 
   delay = model.plant.controller.delay_ticks
-  if event is :close(schedule) { gates_never_reopen(schedule, earlier - delay, later - delay) }
+  if closing is some(moving) { gates_never_reopen(moving, earlier - delay, later - delay) }
 }
 
 // A time is a tick and the steps taken since.
 pub proof fn openings_never_rise(
   model: Model,
   start: Start,
-  event: Event,
+  closing: Closing?,
   earlier: (Size, Size),
   later: (Size, Size),
 ) {
   require earlier.1 <= model.grid.steps_per_tick, later.1 <= model.grid.steps_per_tick
   require earlier <= later
-  claim model.opening_at(start, event, later.0, later.1)
-    <= model.opening_at(start, event, earlier.0, earlier.1)
+  claim model.opening_at(start, closing, later.0, later.1)
+    <= model.opening_at(start, closing, earlier.0, earlier.1)
 
-  positions_never_rise(model, event, earlier.0, earlier.0 + 1)
-  positions_never_rise(model, event, later.0, later.0 + 1)
-  (from, to) = (model.position_at(event, earlier.0), model.position_at(event, earlier.0 + 1))
+  positions_never_rise(model, closing, earlier.0, earlier.0 + 1)
+  positions_never_rise(model, closing, later.0, later.0 + 1)
+  (from, to) = (model.position_at(closing, earlier.0), model.position_at(closing, earlier.0 + 1))
   if earlier.0 == later.0 {
     openings.falls_with_steps(
       start.opening, from, to, earlier.1, later.1, model.grid.steps_per_tick,
     )
   } else {
-    positions_never_rise(model, event, earlier.0 + 1, later.0)
-    openings.falls_with_position(start.opening, to, model.position_at(event, later.0))
+    positions_never_rise(model, closing, earlier.0 + 1, later.0)
+    openings.falls_with_position(start.opening, to, model.position_at(closing, later.0))
   }
 }
 
-pub proof fn gates_shut_on_time(model: Model, start: Start, schedule: Schedule) {
-  spec last_tick = model.plant.controller.delay_ticks + schedule.total_ticks() - 1
-  claim model.opening_at(start, :close(schedule), last_tick, model.grid.steps_per_tick) == 0.0
+pub proof fn gates_shut_on_time(model: Model, start: Start, closing: Closing) {
+  spec last_tick = model.plant.controller.delay_ticks + closing.total_ticks() - 1
+  claim model.opening_at(start, closing, last_tick, model.grid.steps_per_tick) == 0.0
 }

@@ -72,7 +72,8 @@ test "the last curve needn't be fully open" {
 test "the gates wait for the controller's delay" {
   model = Model(example())
   event = Event.close(Schedule { first_ticks: 1, knee_percent: 40, second_ticks: 1 })
-  expect List.filled_by(4, i => model.position_at(event, 9 + i))
+  closing = model.closing_in(model.starts[0], event)
+  expect List.filled_by(4, i => model.position_at(closing, 9 + i))
     == [1_000_000, 1_000_000, 400_000, 0]
-  expect model.ticks_for(event) == 12 + model.grid.follow_ticks()
+  expect model.ticks_for(model.starts[0], event) == 12 + model.grid.follow_ticks()
 }

@@ -1,6 +1,6 @@
 // Turns the gates' whole positions into openings, in double precision.
+import ./closing { Position, start_position }
 import ./grid { Steps }
-import ./schedule { Position, start_position }
 
 // From shut to fully open.
 pub type Opening = F64 where 0.0 <= it <= 1.0

@@ -1,11 +1,11 @@
 // The lanes with no shortcuts: every event is followed from start to end, and every node is
 // recorded at every step. The tests expect the same bits from lanes.stet, so the two mustn't share
 // code.
+import ./closing { start_position }
 import ./course { Course, Joint, Run, Scales, Shaft }
 import ./limits { Outcome }
 import ./model { Event, Model, Start }
 import ./patch { Surface }
-import ./schedule { start_position }
 import ./turbine { Supply }
 
 const width = 16
@@ -74,16 +74,17 @@ simd fn follow_block(model: Model, start: Start, course: Course, events: [Event]
   for lane, event in events {
     to[lane] = course.opening
     rotor_gain[lane] = if event is :hold { 0.0 } else { course.rotor_gain }
-    end_ticks[lane] = model.ticks_for(event)
+    end_ticks[lane] = model.ticks_for(start, event)
   }
 
+  closings = events.map(event => model.closing_in(start, event))
   steps = model.grid.steps_per_tick
   var tick = 0, moving = running, next_end = 0
   while running != 0 {
     tick += 1
     from = copy to
     for lane in bits_of(moving) {
-      position = model.position_at(events[lane], tick)
+      position = model.position_at(closings[lane], tick)
       to[lane] = course.opening * (F32(position) / F32(start_position))
       if position == 0 { moving &= ~(u32(1) << lane) }
     }

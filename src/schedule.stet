@@ -5,39 +5,8 @@ import json { Json }
 pub type Ticks = Int where 1 <= it <= 1_000_000_000
 pub type KneePercent = Int where 1 <= it <= 100
 
-// A gate position is in millionths of the opening that the gates started from.
-pub const start_position = 1_000_000
-pub type Position = Int where 0 <= it <= start_position
-
 // The gates close steadily to the knee in `first_ticks`, and from there to shut in `second_ticks`.
 pub data Schedule { first_ticks: Ticks, knee_percent: KneePercent, second_ticks: Ticks }
-
-pub fn Schedule.total_ticks(self) -> Int { @first_ticks + @second_ticks }
-
-pub fn Schedule.knee(self) -> Position { @knee_percent * (start_position / 100) }
-
-// `tick` counts from when the gates start to move, so it's negative during the controller's delay.
-pub fn Schedule.position(self, tick: Int) -> Position {
-  claim if tick <= 0 { result == start_position }
-  claim if tick == @first_ticks { result * 100 == @knee_percent * start_position }
-  claim if tick >= @first_ticks + @second_ticks { result == 0 }
-
-  knee = @knee()
-  if tick <= 0 {
-    start_position
-  } else if tick < @first_ticks {
-    start_position - (start_position - knee) * tick / @first_ticks
-  } else if tick < @total_ticks() {
-    knee - knee * (tick - @first_ticks) / @second_ticks
-  } else {
-    0
-  }
-}
-
-pub proof fn gates_never_reopen(schedule: Schedule, earlier: Int, later: Int) {
-  require earlier <= later
-  claim schedule.position(later) <= schedule.position(earlier)
-}
 
 // The values `from`, `from + step` and so on, up to and including `to`.
 pub data Range { from: Ticks, to: Ticks, step: Ticks = 1 } where from <= to, "from is above to"

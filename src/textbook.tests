@@ -1,8 +1,8 @@
 // The textbook method of characteristics, in heads and flows, with nothing done for speed. The
 // tests compare trace.stet with it, so the two mustn't share their equations.
+import ./closing { start_position }
 import ./model { Event, Model, Start }
 import ./plant { SurgeShaft }
-import ./schedule { start_position }
 import ./trace { Trace }
 import ./turbine { OperatingPoint, Supply, Turbine }
 import ./waterway { Span }
@@ -32,9 +32,10 @@ pub fn follow(model: Model, start: Start, event: Event, extra_ticks: Int = 0) ->
   }
 
   steps = model.grid.steps_per_tick
-  for tick in 0..model.ticks_for(event) + extra_ticks {
-    from = F64(model.position_at(event, tick)) / F64(start_position)
-    to = F64(model.position_at(event, tick + 1)) / F64(start_position)
+  closing = model.closing_in(start, event)
+  for tick in 0..model.ticks_for(start, event) + extra_ticks {
+    from = F64(model.position_at(closing, tick)) / F64(start_position)
+    to = F64(model.position_at(closing, tick + 1)) / F64(start_position)
     for step in 1..=steps {
       if event is not :hold { state.rpm += model.rotor_gain() * state.torque }
       trace.peak_rpm = max(trace.peak_rpm, state.rpm)

@@ -1,4 +1,5 @@
 // Follows one event in double precision, and keeps the extremes at every node.
+import ./closing { Closing }
 import ./model { Event, Model, Start }
 import ./patch { Patch }
 import ./turbine { OperatingPoint, Supply }
@@ -12,6 +13,7 @@ pub data Trace {
 }
 
 data Run {
+  closing: Closing?,
   water: Waterway,
   tick: Int = 0,
   rpm: F64,
@@ -23,12 +25,12 @@ data Run {
 
 // The run after this many ticks from time zero, taken one after another.
 spec fn run_after(model: Model, start: Start, event: Event, ticks: Int) -> Run? {
-  if ticks <= 0 { return started(model, start) }
+  if ticks <= 0 { return started(model, start, event) }
   ticked(try run_after(model, start, event, ticks - 1), model, start, event)
 }
 
 // These two are optional so that a proof can use them. To it, a call that panics gives none.
-fn started(model: Model, start: Start) -> Run? { Run(model, start) }
+fn started(model: Model, start: Start, event: Event) -> Run? { Run(model, start, event) }
 
 fn ticked(take run: Run, model: Model, start: Start, event: Event) -> Run? {
   run.take_tick(model, start, event)
@@ -46,10 +48,10 @@ pub spec fn Trace.is_whole_run(self, model: Model, start: Start, event: Event, e
 }
 
 pub fn follow(model: Model, start: Start, event: Event, extra_ticks: Int = 0) -> Trace {
-  claim result.is_whole_run(model, start, event, model.ticks_for(event) + extra_ticks)
+  claim result.is_whole_run(model, start, event, model.ticks_for(start, event) + extra_ticks)
 
-  var run = Run(model, start)
-  run.advance(model, start, event, model.ticks_for(event) + extra_ticks)
+  var run = Run(model, start, event)
+  run.advance(model, start, event, model.ticks_for(start, event) + extra_ticks)
   run.trace(model)
 }
 
@@ -57,7 +59,12 @@ pub fn follow(model: Model, start: Start, event: Event, extra_ticks: Int = 0) ->
 pub fn follow_each(model: Model, event: Event, extra_ticks: Int = 0) -> List<Trace> {
   claim result.size == model.starts.size
   claim every i in 0..result.size {
-    result[i].is_whole_run(model, model.starts[i], event, model.ticks_for(event) + extra_ticks)
+    result[i].is_whole_run(
+      model,
+      model.starts[i],
+      event,
+      model.ticks_for(model.starts[i], event) + extra_ticks,
+    )
   }
 
   claim every i in 0..result.size {
@@ -71,8 +78,9 @@ pub fn follow_each(model: Model, event: Event, extra_ticks: Int = 0) -> List<Tra
   count = model.starts.size
   at_once = if count > 4 { count - count % 4 } else { count }
   rounds = if at_once < count { count } else { 1 }
-  end: Size = model.ticks_for(event) + extra_ticks
-  ticks_in_round = if at_once < count { end.ceil_div(at_once) } else { end }
+  ends: List<Size> = model.starts.map(start => model.ticks_for(start, event) + extra_ticks)
+  longest = ends.max() else panic("there's a starting flow")
+  ticks_in_round = if at_once < count { longest.ceil_div(at_once) } else { longest }
   var runs = List<Run>()
   for i, start in model.starts {
     invariant runs.size == i
@@ -80,7 +88,7 @@ pub fn follow_each(model: Model, event: Event, extra_ticks: Int = 0) -> List<Tra
       runs[k].tick == 0 and runs[k].is_unbroken(model, model.starts[k], event)
     }
 
-    runs.push(Run(model, start))
+    runs.push(Run(model, start, event))
   }
 
   for round in 0..rounds {
@@ -89,24 +97,24 @@ pub fn follow_each(model: Model, event: Event, extra_ticks: Int = 0) -> List<Tra
 
     // By the last round each run has had `at_once` turns, which is enough to reach the end.
     invariant every k in 0..count {
-      runs[k].tick == min(turns(k, round, count, at_once) * ticks_in_round, end)
+      runs[k].tick == min(turns(k, round, count, at_once) * ticks_in_round, ends[k])
     }
 
     runs.parallel_each((i, edit run) => {
       invariant every k in 0..count {
         runs[k].tick == min(
           turns(k, if k < i { round + 1 } else { round }, count, at_once) * ticks_in_round,
-          end,
+          ends[k],
         )
       }
 
       if (i + round) % count < at_once {
-        run.advance(model, model.starts[i], event, min(run.tick + ticks_in_round, end))
+        run.advance(model, model.starts[i], event, min(run.tick + ticks_in_round, ends[i]))
       }
     })
   }
 
-  prove every k in 0..count { runs[k].tick == end }
+  prove every k in 0..count { runs[k].tick == ends[k] }
   runs.map(run => run.trace(model))
 }
 
@@ -115,9 +123,15 @@ spec fn turns(run: Int, rounds: Int, count: Int, at_once: Int) -> Int {
   min(run + rounds, at_once) - min(run, at_once) + max(run + rounds - count, 0).clamp(0, at_once)
 }
 
-fn Run.new(model: Model, start: Start) -> Run {
+fn Run.new(model: Model, start: Start, event: Event) -> Run {
   rpm = model.plant.turbine.speed_rpm
-  Run { water: Waterway.steady(model, start), rpm, peak_rpm: rpm, torque: start.torque }
+  Run {
+    closing: model.closing_in(start, event),
+    water: Waterway.steady(model, start),
+    rpm,
+    peak_rpm: rpm,
+    torque: start.torque,
+  }
 }
 
 // Goes on until this tick.
@@ -143,7 +157,7 @@ inline fn Run.take_tick(edit self, model: Model, start: Start, event: Event) {
   steps = model.grid.steps_per_tick
 
   // Shut gates stay shut, and give the rotor no torque.
-  if model.position_at(event, tick) == 0 {
+  if model.position_at(@closing, tick) == 0 {
     for _ in 0..steps { _ = @water.step(0.0) }
     return
   }
@@ -154,7 +168,7 @@ inline fn Run.take_tick(edit self, model: Model, start: Start, event: Event) {
     @rpm += gain * @torque
     @peak_rpm = max(@peak_rpm, @rpm)
 
-    opening = model.opening_at(start, event, tick, step)
+    opening = model.opening_at(start, @closing, tick, step)
     supply = Supply { shut_head: gross_head + @water.shut_head(), impedance: @water.impedance }
     point = @operating_point(model, opening, supply) else {
       @left_curves = true

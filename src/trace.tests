@@ -188,7 +188,7 @@ test "they all take their last tick, however the ticks divide into rounds" {
   plant.starting_flows_m3_s = List.filled_by(each(5, 6, 9), i => 1.0 - 0.1 * F64(i))
   model = Model(plant)
   closing = straight_closing(40)
-  extra_ticks = each(40..48) - model.ticks_for(closing)
+  extra_ticks = each(40..48) - model.ticks_for(model.starts[0], closing)
   expect follow_each(model, closing, extra_ticks)
     == model.starts.map(start => follow(model, start, closing, extra_ticks))
 }

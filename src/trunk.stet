@@ -2,10 +2,10 @@
 // which second stage the gates are in. A trunk follows that part once, from a block of knees. Each
 // second stage then branches off it, and only follows the legs that its own waves have reached.
 import ./block { Block }
+import ./closing { Closing }
 import ./course { Course, batch }
 import ./model { Model }
 import ./rows { Picks, bits_of }
-import ./schedule { Schedule }
 import ./waves { Piece, Shafts, Waves }
 
 pub type Trunk {
@@ -18,12 +18,12 @@ pub type Trunk {
 
 pub fn Trunk.new(course: Course) -> Trunk { Trunk { knees: Block.steady(course) } }
 
-// Starts again from the knees of these schedules, by following their first stages in `block`.
+// Starts again from the knees of these closings, by following their first stages in `block`.
 pub fn Trunk.reach_knees(
   edit self,
   model: Model,
   course: Course,
-  stages: [Schedule],
+  stages: [Closing],
   edit block: Block,
 ) {
   block.reset(course, stages.size)

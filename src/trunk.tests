@@ -2,6 +2,7 @@ import ./limits { Outcome }
 import ./plant { Section }
 import ./rows { width }
 import ./samples { Digit, long_example }
+import ./schedule { Schedule }
 
 type Reaches = Int where 1 <= it <= 70
 
@@ -9,18 +10,20 @@ type Reaches = Int where 1 <= it <= 70
 // with, and the margins.
 fn end_of(model: Model, ticks: Int, is_shared: Bool) -> (Piece, List<F64>) {
   course = Course(model, model.starts[2])
-  stages = [model.plant.sweep.schedule(4), model.plant.sweep.schedule(29)]
+  stages = [4, 29].map(at => {
+    model.closing(model.starts[2], Schedule {
+      ..model.plant.sweep.schedule(at),
+      second_ticks: ticks,
+    })
+  })
+
   var trunk = Trunk(course), block = Block.steady(course), picks = Picks {}
   trunk.reach_knees(model, course, stages, edit block)
   if is_shared { trunk.grow(course, ticks * model.grid.steps_per_tick) }
   for lane in 0..width { picks.add(lane, 1 - lane % 2) }
   trunk.start_branch(course, picks, edit block)
   for lane in 0..width {
-    block.start_second_stage(
-      lane,
-      Schedule { ..stages[1 - lane % 2], second_ticks: ticks },
-      Outcome {},
-    )
+    block.start_second_stage(lane, stages[1 - lane % 2], Outcome {})
   }
 
   taken = block.advance_open(model, course, ticks, (batches_done, edit waves) => {

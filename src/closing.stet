@@ -1,0 +1,53 @@
+// Where a schedule puts the gates at each tick, from one start. It's all in whole numbers, so that
+// both solvers go through just the same positions.
+import ./schedule { Schedule }
+
+// A gate position is in millionths of the opening that the gates started from.
+pub const start_position = 1_000_000
+pub type Position = Int where 0 <= it <= start_position
+
+// A straight line of positions, which drops by `drop` in `ticks`.
+pub data Stage {
+  from: Int where 0 <= it <= 2 * start_position,
+  drop: Int where 0 <= it <= 3 * start_position,
+  ticks: Int where 1 <= it <= 1_000_000_001,
+}
+
+// The gates close steadily to `knee` in `first_ticks`, and then follow the second stage until it
+// ends. Its line needn't start at the knee, but they never open to meet it.
+pub data Closing { first_ticks: Int where 0 <= it <= 1_000_000_000, knee: Position, second: Stage }
+  where first_ticks > 0 or knee == start_position, second.drop >= second.from
+
+// The knee is a share of the starting opening, and the stages take as long from any start.
+pub fn Closing.in_fixed_times(schedule: Schedule) -> Closing {
+  claim result.position(schedule.first_ticks) * 100 == schedule.knee_percent * start_position
+  claim result.first_ticks == schedule.first_ticks and result.second.ticks == schedule.second_ticks
+
+  knee = schedule.knee_percent * (start_position / 100)
+  second = Stage { from: knee, drop: knee, ticks: schedule.second_ticks }
+  Closing { first_ticks: schedule.first_ticks, knee, second }
+}
+
+pub fn Closing.total_ticks(self) -> Int { @first_ticks + @second.ticks }
+
+// `tick` counts from when the gates start to move, so it's negative during the controller's delay.
+pub fn Closing.position(self, tick: Int) -> Position {
+  claim if tick <= 0 { result == start_position }
+  claim if tick == @first_ticks { result == @knee }
+  claim if tick >= @first_ticks + @second.ticks { result == 0 }
+
+  if tick <= 0 {
+    start_position
+  } else if tick <= @first_ticks {
+    start_position - (start_position - @knee) * tick / @first_ticks
+  } else if tick < @total_ticks() {
+    (@second.from - @second.drop * (tick - @first_ticks) / @second.ticks).clamp(0, @knee)
+  } else {
+    0
+  }
+}
+
+pub proof fn gates_never_reopen(closing: Closing, earlier: Int, later: Int) {
+  require earlier <= later
+  claim closing.position(later) <= closing.position(earlier)
+}
