@@ -1,4 +1,5 @@
 import ./openings
+import ./rates { ExactOpening }
 import ./samples { Digit, ShortTicks }
 import ./schedule { KneePercent, Schedule, Ticks }
 
@@ -19,6 +20,22 @@ test "the gates go through a schedule's positions, and stay shut" (
     if tick <= first_ticks { expect gates.position[3] == closing.position(tick) }
     expect gates.position[15] == closing.position(first_ticks + tick)
     expect gates.position[0] == 0
+  }
+}
+
+test "they go through the positions of fixed rates too" (
+  first_ticks: ShortTicks,
+  knee_percent: KneePercent,
+  second_ticks: Ticks,
+  opening: ExactOpening,
+) {
+  closing = rates.closing(Schedule { first_ticks, knee_percent, second_ticks }, opening)
+  var gates = Gates.held_open(0.8, 1)
+  gates.start_first_stage(0, closing)
+  for tick in 0..300 {
+    if tick == closing.first_ticks { gates.start_second_stage(0, closing) }
+    gates.tick()
+    expect gates.position[0] == closing.position(tick + 1)
   }
 }
 

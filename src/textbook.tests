@@ -3,6 +3,7 @@
 import ./closing { start_position }
 import ./model { Event, Model, Start }
 import ./plant { SurgeShaft }
+import ./schedule { Schedule }
 import ./trace { Trace }
 import ./turbine { OperatingPoint, Supply, Turbine }
 import ./waterway { Span }
@@ -54,6 +55,19 @@ pub fn follow(model: Model, start: Start, event: Event, extra_ticks: Int = 0) ->
   }
 
   trace
+}
+
+// Where two fixed rates put the gates, this many ticks after they start to move from `from`.
+pub fn opening_at_rates(schedule: Schedule, from: F64, tick: Int) -> F64 {
+  knee = F64(schedule.knee_percent) / 100.0
+  first_rate = (1.0 - knee) / F64(schedule.first_ticks)
+  second_rate = knee / F64(schedule.second_ticks)
+  time = F64(max(tick, 0))
+  knee_time = if from > knee { (from - knee) / first_rate } else { 0.0 }
+  opening = from - first_rate * min(time, knee_time) - second_rate * max(time - knee_time, 0.0)
+
+  // Rounding mustn't leave them ajar.
+  if opening < 1e-12 { 0.0 } else { opening }
 }
 
 // The water between two steps. Its waves have arrived at their nodes, where a pair's sum is the
