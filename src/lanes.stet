@@ -94,7 +94,7 @@ fn follow_part(model: Model, setting: Setting, edit tally: Tally) {
     firsts = family.map(stage => setting.closing(model, stage * seconds))
     trunk.reach_knees(model, course, firsts, edit closing.block)
     var may_share = true
-    for places in second_stages(model, course, trunk, family, edit tally).chunks(width) {
+    for places in second_stages(model, setting, trunk, family, edit tally).chunks(width) {
       var picks = Picks {}
       for lane, at in places {
         picks.add(lane, family.partition_point(stage => stage < (tally.first + at) / seconds))
@@ -119,13 +119,13 @@ fn follow_part(model: Model, setting: Setting, edit tally: Tally) {
 // first so that a block's lanes shut together. It tallies those that have already left the curves.
 fn second_stages(
   model: Model,
-  course: Course,
+  setting: Setting,
   trunk: Trunk,
   family: [Size],
   edit tally: Tally,
 ) -> List<Size> {
   seconds = model.plant.sweep.second_ticks.count()
-  at_knees = List.filled_by(family.size, lane => trunk.knees.outcome(course, lane))
+  at_knees = List.filled_by(family.size, lane => trunk.knees.outcome(setting.course, lane))
   var places = List<Size>()
   for second in 0..seconds {
     for lane, stage in family {
@@ -137,6 +137,11 @@ fn second_stages(
         places.push(at)
       }
     }
+  }
+
+  // With fixed rates, how long a second stage takes depends on the first as well.
+  if model.plant.controller.closing is :fixed_rates {
+    places.sort_by(at => setting.closing(model, tally.first + at).second.ticks)
   }
 
   places

@@ -5,6 +5,7 @@ import ./plant { Accuracy, Limits, Plant, Section, SurgeShaft }
 import ./samples { Changes, ShortTicks, coarse_example, example, ideal_plant, long_example, varied }
 import ./samples {
   Digit, Hill, Oddities, odd_plant, overflowing_plant, straight_curves, with_curves,
+  with_fixed_rates,
 }
 import ./schedule { KneePercent, Range, Sweep, Ticks }
 import ./textbook
@@ -119,6 +120,20 @@ test "they agree on any turbine's curves" (
   }
 
   _ = expect_agreement(plant)
+}
+
+// The knees are on both sides of the start, so one block has closings with no first stage.
+test "with fixed rates, the shortcuts leave the plain lanes' results" {
+  var plant = with_fixed_rates(long_example())
+  plant.starting_flows_m3_s = [3.0]
+  plant.controller.delay_ticks = each(0, 2)
+  plant.sweep = Sweep {
+    first_ticks: Range { from: 10, to: 410, step: 200 },
+    knee_percent: Range { from: 4, to: 100, step: 16 },
+    second_ticks: Range { from: 20, to: 80, step: 30 },
+  }
+
+  _ = expect_plain_results(plant)
 }
 
 test "a lane that leaves the curves stops there, and the others go on" {

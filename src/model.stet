@@ -5,6 +5,7 @@ import ./closing { Closing, Position, gates_never_reopen, start_position }
 import ./grid { Grid }
 import ./openings { Opening }
 import ./plant { Plant }
+import ./rates
 import ./schedule { Schedule }
 import ./turbine { Curves }
 import ./units { gravity }
@@ -97,8 +98,11 @@ pub fn Model.shaft_inertia(self, start: Start, area: F64) -> F64 {
 // The rpm that the unloaded rotor gains from 1 N·m in one step.
 pub fn Model.rotor_gain(self) -> F64 { @grid.time_step / @plant.turbine.inertia_kg_m2 * 60.0 / tau }
 
-pub fn Model.closing(self, _start: Start, schedule: Schedule) -> Closing {
-  Closing.in_fixed_times(schedule)
+pub fn Model.closing(self, start: Start, schedule: Schedule) -> Closing {
+  match @plant.controller.closing {
+    :fixed_times => Closing.in_fixed_times(schedule)
+    :fixed_rates => rates.closing(schedule, rates.exact_opening(start.opening))
+  }
 }
 
 // It's none if the gates are held still.

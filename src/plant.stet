@@ -36,7 +36,14 @@ pub data SurgeShaft {
 
 pub data Limits { max_pressure_m: Signed, min_pressure_m: MinPressure, max_speed_rpm: Positive }
 
-pub data Controller { tick_ms: Positive, delay_ticks: DelayTicks = 0 }
+// What stays the same whatever opening the gates start from.
+pub type Governor = fixed_times | fixed_rates
+
+pub data Controller {
+  tick_ms: Positive,
+  delay_ticks: DelayTicks = 0,
+  closing: Governor = :fixed_times,
+}
 
 pub data Accuracy {
   penstock_reaches: Count = 32,
@@ -69,6 +76,7 @@ pub data Plant {
 pub Section is Json
 pub SurgeShaft is Json
 pub Limits is Json
+pub Governor is Json
 pub Controller is Json
 pub Accuracy is Json
 pub Plant is Json

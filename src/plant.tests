@@ -35,3 +35,19 @@ test "a sweep's times are whole ticks" {
   expect refusal(`"from": 90`, `"from": 500`).contains("from is above to")
   expect refusal(`"to": 60`, `"to": 101`).contains("above 100")
 }
+
+fn with_closing(value: Str) -> Text {
+  refusal(`"tick_ms": 20`, `"tick_ms": 20, "closing": ` + value)
+}
+
+test "a closing has fixed times unless it says fixed rates, and nothing else is taken" {
+  expect example().controller.closing == :fixed_times
+  expect with_closing(each(`"fixed_times"`, `"fixed_rates"`)) == "accepted"
+  for value in [`"fixed_rate"`, `"Fixed_Rates"`, `""`, "1", "true", "null", `["fixed_rates"]`] {
+    expect with_closing(value).contains("controller.closing")
+  }
+
+  for inner in ["null", "[]", `{}`] {
+    expect with_closing(`{"fixed_rates": ` + inner + `}`).contains("controller.closing")
+  }
+}

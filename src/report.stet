@@ -51,7 +51,11 @@ fn details(model: Model, study: Study, review: Review, title: Str) -> List<Text>
 }
 
 fn stages(model: Model, schedule: Schedule) -> Text {
-  knee = "close to {schedule.knee_percent}% of the starting opening in"
+  knee: Text = match model.plant.controller.closing {
+    :fixed_times => "close to {schedule.knee_percent}% of the starting opening in"
+    :fixed_rates => "close from 100% to {schedule.knee_percent}% open in"
+  }
+
   rows = [
     stage(model, "wait", model.plant.controller.delay_ticks),
     stage(model, knee, schedule.first_ticks),

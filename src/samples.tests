@@ -233,6 +233,11 @@ pub fn bare_penstock() -> Plant {
   plant
 }
 
+pub fn with_fixed_rates(take plant: Plant) -> Plant {
+  plant.controller.closing = :fixed_rates
+  plant
+}
+
 // The plant with only this schedule to try.
 pub fn alone(take plant: Plant, schedule: Schedule) -> Plant {
   plant.sweep = Sweep {

@@ -6,6 +6,7 @@ pub type Ticks = Int where 1 <= it <= 1_000_000_000
 pub type KneePercent = Int where 1 <= it <= 100
 
 // The gates close steadily to the knee in `first_ticks`, and from there to shut in `second_ticks`.
+// With fixed rates, that's the stroke from 100% open.
 pub data Schedule { first_ticks: Ticks, knee_percent: KneePercent, second_ticks: Ticks }
 
 // The values `from`, `from + step` and so on, up to and including `to`.

@@ -33,10 +33,8 @@ pub fn follow(model: Model, start: Start, event: Event, extra_ticks: Int = 0) ->
   }
 
   steps = model.grid.steps_per_tick
-  closing = model.closing_in(start, event)
-  for tick in 0..model.ticks_for(start, event) + extra_ticks {
-    from = F64(model.position_at(closing, tick)) / F64(start_position)
-    to = F64(model.position_at(closing, tick + 1)) / F64(start_position)
+  for tick in 0..ticks_for(model, start, event) + extra_ticks {
+    (from, to) = (opening_at(model, start, event, tick), opening_at(model, start, event, tick + 1))
     for step in 1..=steps {
       if event is not :hold { state.rpm += model.rotor_gain() * state.torque }
       trace.peak_rpm = max(trace.peak_rpm, state.rpm)
@@ -45,7 +43,7 @@ pub fn follow(model: Model, start: Start, event: Event, extra_ticks: Int = 0) ->
       state.meet_inside(model)
       state.meet_boundaries(model, start)
       share = F64(step) / F64(steps)
-      if not state.meet_turbine(model, start.opening * ((1.0 - share) * from + share * to)) {
+      if not state.meet_turbine(model, (1.0 - share) * from + share * to) {
         trace.left_curves = true
         return trace
       }
@@ -55,6 +53,23 @@ pub fn follow(model: Model, start: Start, event: Event, extra_ticks: Int = 0) ->
   }
 
   trace
+}
+
+// Fixed rates are followed as they are, and not rounded to the solvers' positions.
+fn opening_at(model: Model, start: Start, event: Event, tick: Int) -> F64 {
+  controller = model.plant.controller
+  if controller.closing is :fixed_rates and event is :close(schedule) {
+    return opening_at_rates(schedule, start.opening, tick - controller.delay_ticks)
+  }
+
+  start.opening * F64(model.position_at(model.closing_in(start, event), tick)) / F64(start_position)
+}
+
+fn ticks_for(model: Model, start: Start, event: Event) -> Int {
+  if event is :hold { return model.grid.hold_ticks }
+  var shut = 0
+  while opening_at(model, start, event, shut) > 0.0 { shut += 1 }
+  shut + model.grid.follow_ticks()
 }
 
 // Where two fixed rates put the gates, this many ticks after they start to move from `from`.

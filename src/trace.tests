@@ -2,7 +2,7 @@
 import math { tau }
 import ./plant { Plant, Section, SurgeShaft }
 import ./samples { Changes, ShortTicks, coarse_example, ideal_plant, ideal_section }
-import ./samples { Hill, straight_closing, varied, with_curves }
+import ./samples { Hill, straight_closing, varied, with_curves, with_fixed_rates }
 import ./schedule { KneePercent, Schedule }
 import ./textbook
 
@@ -113,18 +113,22 @@ test "a run ends when the turbine leaves its curves" {
   expect not run(plant, straight_closing(10)).left_curves
 }
 
-fn Span.is_near(self, other: Span) -> Bool {
-  @low.is_near(other.low, 1e-8) and @high.is_near(other.high, 1e-8)
+fn Span.is_near(self, other: Span, tolerance: F64) -> Bool {
+  @low.is_near(other.low, tolerance) and @high.is_near(other.high, tolerance)
 }
 
-fn expect_textbook_trace(plant: Plant, event: Event) {
+fn expect_textbook_trace(plant: Plant, event: Event, tolerance: F64 = 1e-8) {
   model = Model(plant)
   traced = follow(model, model.starts[0], event)
   plain = textbook.follow(model, model.starts[0], event)
-  expect traced.left_curves == plain.left_curves and traced.peak_rpm.is_near(plain.peak_rpm, 1e-8)
+  expect traced.left_curves == plain.left_curves
+    and traced.peak_rpm.is_near(plain.peak_rpm, tolerance)
   expect traced.pressures.size == plain.pressures.size
-  for i, span in plain.pressures { expect traced.pressures[i].is_near(span) }
-  expect (traced.shaft_level else Span.at(0.0)).is_near(plain.shaft_level else Span.at(0.0))
+  for i, span in plain.pressures { expect traced.pressures[i].is_near(span, tolerance) }
+  expect (traced.shaft_level else Span.at(0.0)).is_near(
+    plain.shaft_level else Span.at(0.0),
+    tolerance,
+  )
 }
 
 test "it agrees with the textbook at every node" (
@@ -146,6 +150,17 @@ test "it agrees on any turbine's curves" (
 ) {
   closing = Event.close(Schedule { first_ticks, knee_percent, second_ticks })
   expect_textbook_trace(with_curves(changes, hill), closing)
+}
+
+// The textbook doesn't round fixed rates to millionths, each of which is up to 0.6 mm of hammer.
+test "it agrees with fixed rates, to 5 mm" (
+  changes: Changes,
+  first_ticks: ShortTicks,
+  knee_percent: KneePercent,
+  second_ticks: ShortTicks,
+) {
+  closing = Event.close(Schedule { first_ticks, knee_percent, second_ticks })
+  expect_textbook_trace(with_fixed_rates(varied(changes)), closing, 0.005)
 }
 
 test "steady flow stays steady on any turbine's curves" (changes: Changes, hill: Hill) {
@@ -176,6 +191,7 @@ test "it agrees however the nodes fill the strands, and off either end of the cu
 
 test "runs that take turns on the cores give what each does alone" {
   var plant = coarse_example()
+  plant.controller.closing = each(:fixed_times, :fixed_rates)
   plant.starting_flows_m3_s = List.filled_by(each(1, 4, 5, 7), i => 10.0 - F64(i))
   model = Model(plant)
   closing = straight_closing(40)

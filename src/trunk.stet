@@ -32,9 +32,9 @@ pub fn Trunk.reach_knees(
     if not block.outcome(course, lane).left_curves { block.start_first_stage(lane, stage) }
   }
 
-  var tick = 0
-  for end in stages.map(stage => stage.first_ticks).sorted() {
-    if end == tick { continue }
+  var ends = stages.map(stage => stage.first_ticks).sorted(), tick = 0
+  ends.dedup()
+  for end in ends {
     if block.any_open() { _ = block.advance(model, course, end - tick) }
     tick = end
 
