@@ -7,7 +7,7 @@ import ./trace { Trace, follow_each }
 // The solvers round differently, so their margins may differ by this much.
 const rounding = 1e-4
 
-// One of the swept schedules, with its trace from each starting flow.
+// One of the swept schedules, with its trace from each start.
 pub data Review { at: Size, traces: List<Trace> }
 
 spec fn is_best(outcomes: [Outcome], at: Int) -> Bool {
@@ -61,20 +61,18 @@ fn traces_of(model: Model, schedule: Schedule) -> List<Trace> {
 
 fn are_safe(model: Model, traces: [Trace]) -> Bool { traces.all(trace => is_safe(model, trace)) }
 
-// From each starting flow, the trace covers the delay, both stages and the time after them.
+// From each start, the trace covers the delay, both stages and the time after them.
 spec fn are_whole_runs(model: Model, schedule: Schedule, traces: [Trace]) -> Bool {
-  flows = model.plant.starting_flows_m3_s
-  traces.size == flows.size and every i in 0..flows.size {
+  traces.size == model.starts.size and every i in 0..traces.size {
     closing = model.closing(model.starts[i], schedule)
     shut = model.plant.controller.delay_ticks + closing.first_ticks + closing.second.ticks
     end = shut + 10 * model.grid.hold_ticks
-    identical(model.starts[i].flow, flows[i])
-      and traces[i].is_whole_run(model, model.starts[i], :close(schedule), end)
+    traces[i].is_whole_run(model, model.starts[i], :close(schedule), end)
   }
 }
 
 // What a recommendation promises: no passing schedule has more margin, and trace.stet found
-// this one within every limit at every starting flow, with the margin that it was chosen for.
+// this one within every limit from every start, with the margin that it was chosen for.
 pub spec fn is_sound(
   model: Model,
   schedules: [Schedule],

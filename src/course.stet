@@ -53,7 +53,7 @@ pub data Course {
   runs: List<Run>,
   joints: List<Joint>,
   node_scales: List<Scales>,
-  drag_bases: List<F32>,  // by node: minus the steady flow's square, dithered
+  drag_bases: List<F32>,  // by node: minus the steady flow's signed square, dithered
   dither: F32,            // the most that dithering ever adds to a wave
   shaft_scales: Scales = Scales {},
   speed_scale: F32 = 0.0,
@@ -76,7 +76,7 @@ pub fn Course.new(model: Model, start: Start) -> Course {
     friction: F32(pipe.resistance / (2.0 * pipe.impedance * pipe.impedance)),
   })
 
-  dither = last_bit_of(runs.map(run => run.steady_flow).max() else panic("there's a section"))
+  dither = last_bit_of(runs.map(run => run.steady_flow.abs()).max() else panic("there's a section"))
   var course = Course {
     runs,
     drag_bases: runs.flat_map(run => drag_bases_in(run, dither)),
@@ -117,7 +117,7 @@ fn last_bit_of(wave: F32) -> F32 { F32.epsilon() * F32(2.0.pow(F64(wave).log2().
 // node, it would be rounded the same way each time, and the errors would pile up. So each pair of
 // inner nodes adds a different part of `dither` to the wave, and takes it off again.
 fn drag_bases_in(run: Run, dither: F32) -> List<F32> {
-  var bases = List.filled(run.last - run.first + 1, -(run.steady_flow * run.steady_flow))
+  var bases = List.filled(run.last - run.first + 1, -(run.steady_flow * run.steady_flow.abs()))
   span = dither / run.friction
 
   // With no friction to speak of, there's nothing to round.

@@ -22,7 +22,7 @@ pub type Need =
 // Some neighboring schedules of a sweep, with each one's worst outcome so far.
 pub data Tally { first: Size, outcomes: List<Outcome>, needs: List<Need> }
 
-// One starting flow.
+// One starting flow or part load.
 pub data Setting { start: Start, course: Course, forecast: Forecast }
 
 // The closing of the sweep's schedule at this place.

@@ -1,4 +1,4 @@
-// The fast solver. It follows every schedule of a sweep at every starting flow, one in each lane of
+// The fast solver. It follows every schedule of a sweep from every start, one in each lane of
 // a block. Schedules with the same first stage share its work.
 import parallel
 import ./course { Course }
@@ -22,7 +22,7 @@ pub fn Lanes.new(model: Model) -> Lanes {
   Lanes { settings }
 }
 
-// Returns each schedule's worst outcome over the starting flows, in the sweep's order. It's exact
+// Returns each schedule's worst outcome over the starts, in the sweep's order. It's exact
 // in whether the schedule passes or leaves the curves, in its tightest limit, and in its margin if
 // that isn't negative. Any other margin may be too high.
 pub fn Lanes.sweep(self, model: Model) -> List<Outcome> {

@@ -4,7 +4,7 @@ import ./plain_lanes
 import ./plant { Accuracy, Limits, Plant, Section, SurgeShaft }
 import ./samples { Changes, ShortTicks, coarse_example, example, ideal_plant, long_example, varied }
 import ./samples {
-  Digit, Hill, Oddities, odd_plant, overflowing_plant, straight_curves, with_curves,
+  Digit, Hill, Oddities, odd_plant, overflowing_plant, straight_curves, with_curves, with_dead_band,
   with_fixed_rates,
 }
 import ./schedule { KneePercent, Range, Sweep, Ticks }
@@ -125,7 +125,7 @@ test "they agree on any turbine's curves" (
 // The knees are on both sides of the start, so one block has closings with no first stage.
 test "with fixed rates, the shortcuts leave the plain lanes' results" {
   var plant = with_fixed_rates(long_example())
-  plant.starting_flows_m3_s = [3.0]
+  plant.starting_flows_m3_s = [0.7]
   plant.controller.delay_ticks = each(0, 2)
   plant.sweep = Sweep {
     first_ticks: Range { from: 10, to: 410, step: 200 },
@@ -134,6 +134,38 @@ test "with fixed rates, the shortcuts leave the plain lanes' results" {
   }
 
   _ = expect_plain_results(plant)
+}
+
+test "so they do with any limits and curves" (
+  changes: Changes,
+  hill: Hill?,
+  high: Digit,
+  knee_percent: KneePercent,
+  second_ticks: ShortTicks,
+) {
+  var plant = with_fixed_rates(hill.map(it => with_curves(changes, it)) else varied(changes))
+  plant.starting_flows_m3_s = [0.2 + 0.2 * F64(changes.flow)]
+  plant.limits.max_pressure_m = 210.0 + 5.0 * F64(high)
+  plant.sweep = Sweep {
+    first_ticks: Range { from: 10, to: 150, step: 140 },
+    knee_percent: Range { from: 1 + knee_percent / 10, to: 100, step: 50 },
+    second_ticks: Range { from: second_ticks, to: second_ticks + 20, step: 20 },
+  }
+
+  _ = expect_plain_results(plant)
+}
+
+test "from a part load that passes no water, or pumps it back, the lanes agree with the textbook" {
+  var plant = with_dead_band(each(0.0, 0.2))
+  plant.sweep.first_ticks.step = 100
+  model = Model(plant)
+  _ = expect_plain_results(plant)
+  start = model.starts[2]
+  for i, outcome in plain_lanes.follow_all(model, start, swept(plant)) {
+    plain = Outcome.of_trace(model, start, textbook.follow(model, start, swept(plant)[i]))
+    expect outcome.high_pressure.is_near(plain.high_pressure, 1e-5)
+    expect outcome.low_pressure.is_near(plain.low_pressure, 1e-5)
+  }
 }
 
 test "a lane that leaves the curves stops there, and the others go on" {

@@ -7,7 +7,7 @@ import io
 import json
 import system
 import ./grid { TooFine }
-import ./model { Model, UnreachableFlow }
+import ./model { Model, UnreachableFlow, UnreachablePartLoad }
 import ./plant { Plant }
 import ./report
 import ./study
@@ -40,6 +40,7 @@ fn main() -> u8 {
         "the turbine needs a curve between {gap.from_percent}% and {gap.to_percent}%, since its "
           + "curves may be at most {max_gap} points of opening apart, counting from shut"
       UnreachableFlow(refusal) => "the turbine's curves have no opening that passes {refusal.flow} m³/s at this head and speed"
+      UnreachablePartLoad(refusal) => "steady running at {refusal.percent}% open is beyond the turbine's curves at this head and speed"
       TooFine(_) =>
         "this needs over a million reaches or a billion steps; look for a very short section or "
           + "tick, a very light rotor, or a very long run"

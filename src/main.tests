@@ -1,10 +1,11 @@
 // These tests run the real main on a simulated machine.
 import server/scenarios { CommandResult, run_command, start_command }
 import ./samples {
-  alone, bare_penstock, coarse_example, example, with_narrow_curves, with_openings,
+  alone, bare_penstock, coarse_example, example, with_fixed_rates, with_narrow_curves,
+  with_openings,
 }
 import ./schedule { Range, Schedule, Sweep }
-import ./turbine { GateCurve }
+import ./turbine { GateCurve, Turbine }
 
 fn with_plant(plant: Plant, scene: fn()) {
   scenarios.run(main, autostart: false, files: [("plant.json", json.encode(plant))], scene)
@@ -101,6 +102,52 @@ test "it names a flow that the turbine can't pass" with scenarios {
     Plant { ..coarse_example(), starting_flows_m3_s: [3.0, 12.5] },
     2,
     "the turbine's curves have no opening that passes 12.5 m³/s at this head and speed",
+  )
+}
+
+// Friction takes less head at part load, which lowers the speed factor to 0.2359 from 0.2386.
+fn with_lowest_speed_factor(factor: F64) -> Plant {
+  var plant = with_fixed_rates(example())
+  curves = plant.turbine.curves.map(curve => GateCurve {
+    ..curve,
+    flow_factors: curve.flow_factors[3..],
+    torque_factors: curve.torque_factors[3..],
+  })
+
+  speed_factors = [factor] + plant.turbine.speed_factors[4..]
+  plant.turbine = Turbine { ..plant.turbine, speed_factors, curves }
+  plant.starting_flows_m3_s = [10.0]
+  plant
+}
+
+test "it names the lowest part load that's beyond the curves, whatever has no room" with scenarios {
+  var plant = with_lowest_speed_factor(0.237)
+  plant.limits.max_pressure_m = each(270.0, 203.0, 150.0)
+  expect_refusal(
+    plant,
+    2,
+    "steady running at 1% open is beyond the turbine's curves at this head and speed",
+  )
+}
+
+test "a flow that's beyond the curves is named before any part load" with scenarios {
+  expect_refusal(
+    Plant { ..with_lowest_speed_factor(0.237), starting_flows_m3_s: [10.0, 3.0] },
+    2,
+    "the turbine's curves have no opening that passes 3 m³/s at this head and speed",
+  )
+}
+
+test "it names the lowest part load that has no room, unless a flow has none" with scenarios {
+  var plant = with_fixed_rates(example())
+  (flows, named, steady) = each(([10.0, 9.0], "1% open", "204.0"), ([10.0, 3.0], "3 m³/s", "203.6"))
+  plant.starting_flows_m3_s = flows.map(flow => flow)
+  plant.limits.max_pressure_m = 203.0
+  expect_refusal(
+    plant,
+    1,
+    "no schedule can pass: steady running at {named} leaves no room to the high pressure limit "
+      + "(Inlet pipe at 1880 m: {steady} m against 203.0 m)",
   )
 }
 

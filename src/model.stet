@@ -1,11 +1,11 @@
 // A plant that's ready to simulate: its curves, its grid, and its steady state at each starting
-// flow. Both solvers start from here.
+// flow and part load. Both solvers start from here.
 import math { tau }
 import ./closing { Closing, Position, gates_never_reopen, start_position }
 import ./grid { Grid }
 import ./openings { Opening }
 import ./plant { Plant }
-import ./rates
+import ./rates { ExactOpening, Percent }
 import ./schedule { Schedule }
 import ./turbine { Curves }
 import ./units { gravity }
@@ -13,8 +13,11 @@ import ./units { gravity }
 // The turbine's curves have no opening that passes this starting flow, under the head that's left.
 pub data UnreachableFlow { flow: F64 }
 
+// Steady running at this opening is beyond the turbine's curves.
+pub data UnreachablePartLoad { percent: Percent }
+
 // Steady running, at the instant when the load is lost. A head is a level, like the reservoir's.
-pub data Start { flow: F64, opening: Opening, torque: F64, heads: List<F64> }
+pub data Start { flow: F64, opening: Opening, torque: F64, heads: List<F64>, part_load: Percent? }
 
 // What happens at time zero. In `:hold`, the gates stay still and the generator keeps the speed.
 pub type Event = close(Schedule) | hold
@@ -23,10 +26,12 @@ pub type Model {
   pub readonly plant: Plant,
   pub readonly curves: Curves,
   pub readonly grid: Grid,
-  pub readonly starts: List<Start>,
+  pub readonly starts: List<Start>,  // the plant's flows, and then the part loads from 1% up
 }
-  claim @starts.size == @plant.starting_flows_m3_s.size
-  claim every i in 0..@starts.size { identical(@starts[i].flow, @plant.starting_flows_m3_s[i]) }
+  claim @starts.size >= @plant.starting_flows_m3_s.size
+  claim every i in 0..@plant.starting_flows_m3_s.size {
+    identical(@starts[i].flow, @plant.starting_flows_m3_s[i])
+  }
   claim every start in @starts { @curves.covers(start.opening) }
 
   // Both solvers need a model, so no schedule is judged on curves that are far apart.
@@ -40,6 +45,14 @@ pub fn Model.new(take plant: Plant) -> Model {
   grid = Grid(plant, rotor_time(plant, curves))
   var starts = List<Start>()
   for flow in plant.starting_flows_m3_s { starts.push(steady_start(plant, curves, grid, flow)) }
+  if plant.controller.closing is :fixed_rates {
+    largest = starts.max_by(start => start.flow)?.opening else panic("there's a starting flow")
+    for percent in 1..=100 {
+      if F64(percent) / 100.0 > largest { break }
+      starts.push(part_load(plant, curves, grid, percent))
+    }
+  }
+
   Model { plant, curves, grid, starts }
 }
 
@@ -50,7 +63,7 @@ fn rotor_time(plant: Plant, curves: Curves) -> F64 {
     for unit_torque in row { torque = max(torque, unit_torque.abs()) }
   }
 
-  gross_head = (plant.reservoir_level_m - plant.tailwater_level_m).abs()
+  gross_head = plant.gross_head().abs()
   plant.turbine.inertia_kg_m2 * plant.turbine.speed_rpm * tau / 60.0 / (torque * gross_head)
 }
 
@@ -59,22 +72,49 @@ fn steady_start(plant: Plant, curves: Curves, grid: Grid, flow: F64) -> Start {
     identical(result.flow, flow) and curves.covers(result.opening)
   }
 
+  heads = steady_heads(plant, grid, flow)
+  net_head = heads[heads.size - 1] - plant.tailwater_level_m
+  if not (net_head > 0.0) { fail UnreachableFlow { flow } }
+  rpm = plant.turbine.speed_rpm
+  opening = curves.opening_for(flow, net_head, rpm) else fail UnreachableFlow { flow }
+  Start { flow, opening, torque: curves.torque(opening, net_head, rpm), heads, part_load: none }
+}
+
+fn part_load(plant: Plant, curves: Curves, grid: Grid, percent: Percent) -> Start {
+  (opening, rpm) = (F64(percent) / 100.0, plant.turbine.speed_rpm)
+  resistance = grid.pipes.sum(pipe => pipe.resistance * F64(pipe.last - pipe.first))
+  flow = curves.steady_flow(opening, rpm, plant.gross_head(), resistance)
+    else fail UnreachablePartLoad { percent }
+  heads = steady_heads(plant, grid, flow)
+  torque = curves.torque(opening, heads[heads.size - 1] - plant.tailwater_level_m, rpm)
+  Start { flow, opening, torque, heads, part_load: percent }
+}
+
+// A part load's flow may be backward, if the turbine pumps at that opening.
+fn steady_heads(plant: Plant, grid: Grid, flow: F64) -> List<F64> {
   var heads = List<F64>(), head: F64 = plant.reservoir_level_m
   for pipe in grid.pipes {
     heads.push(head)
     for _ in pipe.first..pipe.last {
-      head -= pipe.resistance * flow * flow
+      head -= pipe.resistance * flow * flow.abs()
       heads.push(head)
     }
   }
 
-  net_head = head - plant.tailwater_level_m
-  if not (net_head > 0.0) { fail UnreachableFlow { flow } }
-  rpm = plant.turbine.speed_rpm
-  opening = curves.opening_for(flow, net_head, rpm) else fail UnreachableFlow { flow }
-  torque = curves.unit_torque(opening, rpm / net_head.sqrt()) * net_head
-  Start { flow, opening, torque, heads }
+  heads
 }
+
+// A double only comes near most whole percents, and that could move the tick when the gates shut.
+fn Start.exact_opening(self) -> ExactOpening {
+  if @part_load is some(percent) {
+    percent * rates.one_percent
+  } else {
+    rates.exact_opening(@opening)
+  }
+}
+
+// The part loads come after this many starts.
+pub fn Model.flow_count(self) -> Size { @plant.starting_flows_m3_s.size }
 
 pub fn Model.net_head(self, start: Start) -> F64 {
   start.heads[start.heads.size - 1] - @plant.tailwater_level_m
@@ -101,7 +141,7 @@ pub fn Model.rotor_gain(self) -> F64 { @grid.time_step / @plant.turbine.inertia_
 pub fn Model.closing(self, start: Start, schedule: Schedule) -> Closing {
   match @plant.controller.closing {
     :fixed_times => Closing.in_fixed_times(schedule)
-    :fixed_rates => rates.closing(schedule, rates.exact_opening(start.opening))
+    :fixed_rates => rates.closing(schedule, start.exact_opening())
   }
 }
 

@@ -1,6 +1,8 @@
-import ./samples { Changes, Hill, example, with_curves, with_openings }
+import ./samples {
+  Changes, Hill, example, ideal_plant, with_curves, with_dead_band, with_fixed_rates, with_openings,
+}
 import ./textbook
-import ./turbine { CurveGap, Supply }
+import ./turbine { CurveGap, GateCurve, Supply }
 
 test "steady heads fall by Darcy and Weisbach's loss" {
   model = Model(example())
@@ -24,6 +26,69 @@ test "a start has the smallest opening that passes its flow" (changes: Changes, 
     if opening >= start.opening { break }
     expect textbook.operating_point(turbine, opening, 600.0, supply) is some(it)
       and it.flow < start.flow
+  }
+}
+
+fn part_loads_of(take plant: Plant, flows: [F64]) -> List<Percent> {
+  plant.starting_flows_m3_s = flows.map(flow => flow)
+  Model(plant).starts.filter_map(start => start.part_load)
+}
+
+test "part loads go from 1% up to the largest flow's opening, and only with fixed rates" {
+  plant = with_fixed_rates(example())
+  expect part_loads_of(plant, [3.0, 10.0, 7.0]) == List.filled_by(93, i => i + 1)
+  expect part_loads_of(plant, [0.2]) == [1]
+  expect part_loads_of(plant, [0.1]) == []
+  expect part_loads_of(example(), [10.0]) == []
+}
+
+// In doubles, 0.29 × 100 is less than 29.
+test "a flow that's at a whole percent has that part load too" {
+  var plant = with_fixed_rates(ideal_plant())
+  percent = each(29, 100)
+  plant.turbine.curves[0].opening_percent = 20.0
+  plant.turbine.curves.insert(1, GateCurve {
+    ..plant.turbine.curves[0],
+    opening_percent: 29.0,
+    flow_factors: [0.0058, 0.0058],
+  })
+
+  flow = Curves(plant.turbine).unit_flow(F64(percent) / 100.0, 30.0) * 20.0
+  expect part_loads_of(plant, [flow]).size == percent
+}
+
+fn expect_steady_part_loads(model: Model) {
+  for start in model.starts[model.flow_count()..] {
+    supply = Supply { shut_head: model.net_head(start), impedance: 0.0 }
+    expect textbook.operating_point(model.plant.turbine, start.opening, 600.0, supply) is some(it)
+      and it.flow.is_near(start.flow, 1e-9)
+      and it.torque.is_near(start.torque, 1e-5)
+  }
+}
+
+test "a part load has the flow that its opening passes, after friction" (
+  changes: Changes,
+  hill: Hill,
+) {
+  expect_steady_part_loads(Model(with_fixed_rates(with_curves(changes, hill))))
+}
+
+test "a part load may pass no water, or pump it back" {
+  pumping = each(0.0, 0.2)
+  model = Model(with_dead_band(pumping))
+  expect model.starts[2].part_load == 2 and (model.starts[2].flow < 0.0) == (pumping > 0.0)
+  expect_steady_part_loads(model)
+  for start in model.starts {
+    expect textbook.follow(model, start, :hold).pressures.all(span => span.high - span.low < 1e-9)
+  }
+}
+
+test "a part load's time after shutting counts from its own shutting tick" {
+  model = Model(with_fixed_rates(example()))
+  event = Event.close(Schedule { first_ticks: 180, knee_percent: 40, second_ticks: 200 })
+  for start in model.starts[3..43] {
+    shut = model.ticks_for(start, event) - model.grid.follow_ticks()
+    expect start.part_load.map(percent => 10 + 5 * percent) == shut
   }
 }
 

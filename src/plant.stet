@@ -100,6 +100,8 @@ pub fn Plant.penstock_start(self) -> Int {
   1 + (@sections.find_where(section => section.name == shaft.after) else panic("it's on a joint"))
 }
 
+pub fn Plant.gross_head(self) -> F64 { @reservoir_level_m - @tailwater_level_m }
+
 pub fn Plant.max_pressure_in(self, section: Section) -> F64 {
   section.max_pressure_m else @limits.max_pressure_m
 }

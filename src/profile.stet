@@ -1,4 +1,4 @@
-// Shows the pressure extremes along the pipe, over all the starting flows.
+// Shows the pressure extremes along the pipe, over all the starts.
 import unicode
 import ./grid { Pipe }
 import ./model { Model }

@@ -9,6 +9,9 @@ import ./schedule { Schedule }
 pub const one_percent = 1 << 56
 pub type ExactOpening = Int where 1 <= it <= 100 * one_percent
 
+// A part load's opening.
+pub type Percent = Int where 1 <= it <= 100
+
 pub fn exact_opening(opening: F64) -> ExactOpening {
   100 * ((opening * F64(one_percent)).ceil().to_int(1, one_percent) else panic("it's an opening"))
 }

@@ -2,8 +2,6 @@ import ./samples { ShortTicks }
 import ./schedule { KneePercent, Ticks }
 import ./textbook
 
-type Percent = Int where 1 <= it <= 100
-
 // The openings in percent, to a hundredth, from the first tick until the gates are shut.
 fn percents(
   first_ticks: Ticks,

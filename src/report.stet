@@ -3,7 +3,7 @@ import unicode
 import ./chart
 import ./choice { Review }
 import ./limits { Gauge, Limit, Place, gauges }
-import ./model { Model }
+import ./model { Model, Start }
 import ./profile
 import ./schedule { Schedule }
 import ./study { Refusal, Study }
@@ -28,12 +28,17 @@ pub fn text(model: Model, study: Study) -> Text {
 fn summary(model: Model, study: Study) -> Text {
   grid = model.grid
   passing = study.outcomes.count(outcome => outcome.passes()).with_commas()
-  flows = model.starts.size.with_noun("starting flow", "starting flows")
+  var starts = model.flow_count().with_noun("starting flow", "starting flows")
+  if model.plant.controller.closing is :fixed_rates {
+    part_loads = model.starts.size - model.flow_count()
+    starts.add(" and {part_loads.with_noun("part load", "part loads")}")
+  }
+
   reaches = (grid.nodes.size - grid.pipes.size).with_noun("reach", "reaches")
   step = (grid.time_step * 1000.0).to_fixed(3)
   change = (grid.wave_speed_error * 100.0).to_fixed(1)
   """
-    Schedules that pass at {flows}: {passing} of {study.schedules.size.with_commas()}.
+    Schedules that pass at {starts}: {passing} of {study.schedules.size.with_commas()}.
     The pipe has {reaches}, with steps of {step} ms and wave speeds changed by up to {change}%.
     Each run goes on for {seconds(model, grid.follow_ticks())} after the gates shut.
     With the gates held still, every pressure stays within {study.drift.to_fixed(3)} m.
@@ -74,7 +79,7 @@ fn closest_approaches(model: Model, review: Review) -> Text {
   var rows: List<List<Text>> = [
     ["Flow", "Opening", "Limit", "Reached", "Allowed", "Margin", "Where"],
   ]
-  for i, start in model.starts {
+  for i, start in model.starts[..model.flow_count()] {
     trace = review.traces[i]
     for limit in Limit.all {
       candidates = gauges(model, start).filter(gauge => gauge.limit == limit)
@@ -99,12 +104,17 @@ fn closest_approaches(model: Model, review: Review) -> Text {
 pub fn refusal_text(model: Model, refusal: Refusal) -> Text {
   match refusal {
     :too_many_schedules => "the sweep has more than {study.max_schedules.with_commas()} schedules"
-    :no_room(flow, gauge) =>
-      "no schedule can pass: steady running at {flow} m³/s leaves no room to the "
+    :no_room(start, gauge) =>
+      "no schedule can pass: steady running at {start_name(start)} leaves no room to the "
         + "{gauge.limit.title} limit ({place_name(model, gauge.place)}: "
         + "{amount(gauge, gauge.steady)} against {amount(gauge, gauge.bound)})"
-    :unsteady(flow) => "the simulation doesn't stay steady at {flow} m³/s with the gates held still"
+    :unsteady(start) =>
+      "the simulation doesn't stay steady at {start_name(start)} with the gates held still"
   }
+}
+
+fn start_name(start: Start) -> Text {
+  if start.part_load is some(percent) { "{percent}% open" } else { "{start.flow} m³/s" }
 }
 
 fn place_name(model: Model, place: Place) -> Text {

@@ -238,6 +238,20 @@ pub fn with_fixed_rates(take plant: Plant) -> Plant {
   plant
 }
 
+// It has fixed rates, and up to 2% open its turbine passes no water, or pumps some back.
+pub fn with_dead_band(pumping: F64) -> Plant {
+  var plant = with_fixed_rates(long_example())
+  speeds = plant.turbine.speed_factors
+  plant.turbine.curves.insert(0, GateCurve {
+    opening_percent: 2.0,
+    flow_factors: speeds.map(speed => -pumping * speed * speed),
+    torque_factors: speeds.map(speed => -0.02 * speed),
+  })
+
+  plant.starting_flows_m3_s = [0.5]
+  plant
+}
+
 // The plant with only this schedule to try.
 pub fn alone(take plant: Plant, schedule: Schedule) -> Plant {
   plant.sweep = Sweep {

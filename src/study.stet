@@ -1,4 +1,4 @@
-// Tries every schedule at every starting flow, and comes to a verdict.
+// Tries every schedule from every start, and comes to a verdict.
 import parallel
 import ./choice { Review }
 import ./lanes { Lanes }
@@ -15,8 +15,8 @@ pub const max_schedules = 100_000_000
 
 pub type Refusal =
   | too_many_schedules
-  | no_room(flow: F64, gauge: Gauge)  // Steady running is already at a limit, or past it.
-  | unsteady(flow: F64)
+  | no_room(start: Start, gauge: Gauge)  // Steady running is already at a limit, or past it.
+  | unsteady(start: Start)
 
 pub type Verdict = recommended(Review) | nearest_miss(Review) | all_left_curves
 
@@ -85,12 +85,12 @@ pub fn run(model: Model) -> Study {
   Study { schedules, outcomes, verdict, drift }
 }
 
-// Fails at the first starting flow that has no room, or for any before it that isn't steady.
+// Fails at the first start that has no room, or for any before it that isn't steady.
 fn check_room(model: Model) {
   for i, start in model.starts {
     gauge = gauges(model, start).first_where(it => not (it.room() > 0.0)) else continue
     for earlier in model.starts[..i] { _ = drift_when_held(model, earlier) }
-    fail Refusal.no_room(start.flow, gauge)
+    fail Refusal.no_room(start, gauge)
   }
 }
 
@@ -104,6 +104,6 @@ fn drift_when_held(model: Model, start: Start) -> F64 {
   var drift = 0.0
   for span in held.pressures { drift = max(drift, span.high - span.low) }
   is_steady = not held.left_curves and drift <= steady_tolerance * model.net_head(start)
-  if not is_steady { fail Refusal.unsteady(start.flow) }
+  if not is_steady { fail Refusal.unsteady(start) }
   drift
 }

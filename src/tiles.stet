@@ -50,7 +50,7 @@ pub inline fn follow(
   (up_low, up_high) = range_of(ups)
   var loud: u32 = 0, turning: u32 = 0
   for k in 0..width {
-    flow = larger(run.steady_flow, larger(down_high[k] - up_low[k], up_high[k] - down_low[k]))
+    flow = larger(run.steady_flow.abs(), larger(down_high[k] - up_low[k], up_high[k] - down_low[k]))
     size = larger(down_high[k], -down_low[k]) + larger(up_high[k], -up_low[k])
 
     // Friction can't change a head or a flow by more than `drift`, as long as it's too weak to add

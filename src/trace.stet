@@ -163,7 +163,7 @@ inline fn Run.take_tick(edit self, model: Model, start: Start, event: Event) {
   }
 
   gain = if event is :hold { 0.0 } else { model.rotor_gain() }
-  gross_head = model.plant.reservoir_level_m - model.plant.tailwater_level_m
+  gross_head = model.plant.gross_head()
   for step in 1..=steps {
     @rpm += gain * @torque
     @peak_rpm = max(@peak_rpm, @rpm)

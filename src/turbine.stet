@@ -133,8 +133,8 @@ pub fn Curves.unit_flow(self, opening: F64, unit_speed: F64) -> F64 {
   @interpolate(@flows, opening, unit_speed)
 }
 
-pub fn Curves.unit_torque(self, opening: F64, unit_speed: F64) -> F64 {
-  @interpolate(@torques, opening, unit_speed)
+pub fn Curves.torque(self, opening: F64, head: F64, rpm: F64) -> F64 {
+  @interpolate(@torques, opening, rpm / head.sqrt()) * head
 }
 
 // There's a curve at this opening or a wider one.
@@ -156,6 +156,35 @@ pub fn Curves.opening_for(self, flow: F64, head: F64, rpm: F64) -> Opening? {
 
   // Rounding mustn't take it past the last curve.
   min(between(@openings[above - 1], @openings[above], share), @openings[above])
+}
+
+// Returns the flow that an opening passes in steady running, or none if that's beyond the curves.
+// The pipe takes `resistance` times the square of the flow from the head.
+pub fn Curves.steady_flow(self, opening: F64, rpm: F64, gross_head: F64, resistance: F64) -> F64? {
+  var low = @lowest_speed(), high = @highest_speed()
+  is_between = @steady_shortfall(opening, rpm, gross_head, resistance, low) >= 0.0
+    and @steady_shortfall(opening, rpm, gross_head, resistance, high) <= 0.0
+  if not is_between { return none }
+
+  loop {
+    middle = between(low, high, 0.5)
+    if not (low < middle < high) { return @unit_flow(opening, high) * rpm / high }
+    is_short = @steady_shortfall(opening, rpm, gross_head, resistance, middle) > 0.0
+    if is_short { low = middle } else { high = middle }
+  }
+}
+
+// Like `Supply.shortfall`, this is the head that's missing, times the square of the unit speed.
+fn Curves.steady_shortfall(
+  self,
+  opening: F64,
+  rpm: F64,
+  gross_head: F64,
+  resistance: F64,
+  unit_speed: F64,
+) -> F64 {
+  flow = @unit_flow(opening, unit_speed)
+  rpm * rpm * (1.0 + resistance * flow * flow.abs()) - gross_head * unit_speed * unit_speed
 }
 
 // What the pipe offers the turbine at one instant: a net head of `shut_head - impedance * flow`.
