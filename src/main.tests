@@ -1,5 +1,6 @@
 // These tests run the real main on a simulated machine.
 import server/scenarios { CommandResult, run_command, start_command }
+import ./plant { Limits }
 import ./samples {
   alone, bare_penstock, coarse_example, example, with_fixed_rates, with_narrow_curves,
   with_openings,
@@ -76,6 +77,46 @@ test "follow_at_least_s lengthens every run, to ten times itself" with scenarios
     " 90 │^^            90 │vv",
     "110 │@█           110 │vv",
   ])
+}
+
+const penstock_report: Str = embed "../test/rates_penstock.out"
+
+test "fixed rates count from 100% though the curves end lower, and pass a knee within a tick"
+    with scenarios {
+  var plant = with_fixed_rates(bare_penstock())
+  plant.sections[0].length_m = 496.0
+  _ = plant.turbine.curves.pop()
+  plant.starting_flows_m3_s = [8.0, 5.0]
+  plant.limits = Limits { max_pressure_m: 280.0, min_pressure_m: 0.0, max_speed_rpm: 790.0 }
+  (plant.controller.tick_ms, plant.controller.delay_ticks) = (200.0, 1)
+  plant.sweep = Sweep {
+    first_ticks: Range { from: 13, to: 21, step: 4 },
+    knee_percent: Range { from: 25, to: 45, step: 20 },
+    second_ticks: Range { from: 9, to: 19, step: 5 },
+  }
+
+  with_plant(plant, () => {
+    expect run_command("plant.json") == CommandResult { stdout: penstock_report }
+  })
+}
+
+test "with no part loads, their table is left out" with scenarios {
+  (flow, part_loads) = each((0.1, "0 part loads"), (0.2, "1 part load"))
+  with_plant(Plant { ..with_fixed_rates(coarse_example()), starting_flows_m3_s: [flow] }, () => {
+    report = run_command("plant.json").stdout
+    expect report.starts_with(
+      "Schedules that pass at 1 starting flow and {part_loads}: 40 of 40.\n"
+    )
+    expect report.contains("rotor\n\nThe worst part load for each limit:\n") == (flow == 0.2)
+    expect report.contains("rotor\n\nPressure extremes over all the starting flows")
+  })
+}
+
+test "of part loads with equal margins, the lowest is shown" with scenarios {
+  // With no torque, the rotor keeps its speed from every start.
+  var plant = Plant { ..with_fixed_rates(coarse_example()), starting_flows_m3_s: [0.5] }
+  for edit curve in plant.turbine.curves { curve.torque_factors.fill(0.0) }
+  expect_lines(plant, 0, ["0.12 m³/s     1.0%  speed          600.0 rpm  800.0 rpm  100.0%  rotor"])
 }
 
 test "when every schedule leaves the curves, it says so and exits with 1" with scenarios {

@@ -7,6 +7,7 @@ import ./model { Model, Start }
 import ./profile
 import ./schedule { Schedule }
 import ./study { Refusal, Study }
+import ./trace { Trace }
 
 pub fn text(model: Model, study: Study) -> Text {
   recommended: Size? = if study.verdict is :recommended(review) { review.at } else { none }
@@ -48,11 +49,14 @@ fn summary(model: Model, study: Study) -> Text {
 
 fn details(model: Model, study: Study, review: Review, title: Str) -> List<Text> {
   margin = percent(choice.outcome_of(model, review.traces).margin())
-  [
+  var parts: List<Text> = [
     "{title}, with a margin of {margin}:\n{stages(model, study.schedules[review.at])}",
     closest_approaches(model, review),
-    profile.draw(model, review.traces),
   ]
+
+  if model.starts.size > model.flow_count() { parts.push(worst_part_loads(model, review)) }
+  parts.push(profile.draw(model, review.traces))
+  parts
 }
 
 fn stages(model: Model, schedule: Schedule) -> Text {
@@ -76,30 +80,58 @@ fn stage(model: Model, action: Str, ticks: Int) -> List<Text> {
 
 // For each starting flow and limit, the place with the least margin.
 fn closest_approaches(model: Model, review: Review) -> Text {
-  var rows: List<List<Text>> = [
-    ["Flow", "Opening", "Limit", "Reached", "Allowed", "Margin", "Where"],
-  ]
+  var rows = List<List<Text>>()
   for i, start in model.starts[..model.flow_count()] {
-    trace = review.traces[i]
     for limit in Limit.all {
-      candidates = gauges(model, start).filter(gauge => gauge.limit == limit)
-      gauge =
-        candidates.min_by(candidate => candidate.margin(trace)) else panic("each limit has a gauge")
       is_first = limit is :high_pressure
-      rows.push([
-        if is_first { "{start.flow} m³/s" } else { "" },
-        if is_first { "{(start.opening * 100.0).to_fixed(1)}%" } else { "" },
-        limit.title,
-        amount(gauge, gauge.extreme(trace)),
-        amount(gauge, gauge.bound),
-        percent(gauge.margin(trace)),
-        place_name(model, gauge.place),
-      ])
+      flow: Text = if is_first { "{start.flow} m³/s" } else { "" }
+      opening: Text = if is_first { opening_of(start) } else { "" }
+      rows.push([flow, opening] + approach(model, start, review.traces[i], limit))
     }
   }
 
-  unicode.format_table(rows, [:right, :right, :left, :right, :right, :right, :left])
+  approach_table(rows)
 }
+
+// For each limit, the part load with the least margin, or the lowest of equals.
+fn worst_part_loads(model: Model, review: Review) -> Text {
+  (starts, traces) = (model.starts[model.flow_count()..], review.traces[model.flow_count()..])
+  rows = Limit.all.map(limit => {
+    margins = List.filled_by(starts.size, i => {
+      tightest_gauge(model, starts[i], traces[i], limit).margin(traces[i])
+    })
+
+    worst = margins.find_min_by(margin => margin) else panic("there's a part load")
+    start = starts[worst]
+    ["{start.flow.to_fixed(2)} m³/s", opening_of(start)]
+      + approach(model, start, traces[worst], limit)
+  })
+
+  "The worst part load for each limit:\n{approach_table(rows)}"
+}
+
+fn tightest_gauge(model: Model, start: Start, trace: Trace, limit: Limit) -> Gauge {
+  candidates = gauges(model, start).filter(gauge => gauge.limit == limit)
+  candidates.min_by(gauge => gauge.margin(trace)) else panic("each limit has a gauge")
+}
+
+fn approach(model: Model, start: Start, trace: Trace, limit: Limit) -> List<Text> {
+  gauge = tightest_gauge(model, start, trace, limit)
+  [
+    limit.title,
+    amount(gauge, gauge.extreme(trace)),
+    amount(gauge, gauge.bound),
+    percent(gauge.margin(trace)),
+    place_name(model, gauge.place),
+  ]
+}
+
+fn approach_table(rows: [List<Text>]) -> Text {
+  titles: List<Text> = ["Flow", "Opening", "Limit", "Reached", "Allowed", "Margin", "Where"]
+  unicode.format_table([titles] + rows, [:right, :right, :left, :right, :right, :right, :left])
+}
+
+fn opening_of(start: Start) -> Text { "{(start.opening * 100.0).to_fixed(1)}%" }
 
 pub fn refusal_text(model: Model, refusal: Refusal) -> Text {
   match refusal {

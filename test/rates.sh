@@ -1,0 +1,25 @@
+#!/bin/sh
+# Runs the built program, $PROGRAM, on the example plant with fixed rates. The reports beside this
+# script are the owner's.
+set -eu
+
+here="$(dirname "$0")"
+
+# Takes the flows, each range as "from to step", the exit code and the report's name.
+check() {
+  range='s/\([0-9]*\) \([0-9]*\) \([0-9]*\)/"from": \1, "to": \2, "step": \3/'
+  sed -e 's/"delay_ticks": 10/&, "closing": "fixed_rates"/' \
+    -e "s/\[3, 7, 10\]/[$1]/" \
+    -e "/first_ticks/s/{.*}/{ $(echo "$2" | sed "$range") }/" \
+    -e "/knee_percent/s/{.*}/{ $(echo "$3" | sed "$range") }/" \
+    -e "/second_ticks/s/{.*}/{ $(echo "$4" | sed "$range") }/" \
+    "$here/../examples/francis.json" > plant.json
+  code=0
+  "$PROGRAM" plant.json > out || code=$?
+  [ "$code" = "$5" ] || { echo "$6 gave exit code $code"; exit 1; }
+  diff "$here/rates_$6.out" out
+}
+
+#     flows      first stages   knees        second stages
+check '3, 7, 10' '180 240 60'   '20 40 20'   '200 320 120' 0 recommended
+check '3'        '100 200 100'  '30 100 70'  '110 170 60'  0 below_knee
