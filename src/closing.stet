@@ -2,8 +2,10 @@
 // both solvers go through just the same positions.
 import ./schedule { Schedule }
 
-// A gate position is in millionths of the opening that the gates started from.
-pub const start_position = 1_000_000
+// A gate position is a share of the opening that the gates started from. Fixed times keep to whole
+// millionths, but fixed rates use the units in between, since a millionth can be 0.6 mm of hammer.
+pub const millionth = 512
+pub const start_position = 1_000_000 * millionth
 pub type Position = Int where 0 <= it <= start_position
 
 // A straight line of positions, which drops by `drop` in `ticks`.
@@ -13,10 +15,21 @@ pub data Stage {
   ticks: Int where 1 <= it <= 1_000_000_001,
 }
 
+pub inline fn rounded(position: Int, to_millionths: Bool) -> Int {
+  if to_millionths { (position + millionth - 1) / millionth * millionth } else { position }
+}
+
 // The gates close steadily to `knee` in `first_ticks`, and then follow the second stage until it
 // ends. Its line needn't start at the knee, but they never open to meet it.
-pub data Closing { first_ticks: Int where 0 <= it <= 1_000_000_000, knee: Position, second: Stage }
-  where first_ticks > 0 or knee == start_position, second.drop >= second.from
+pub data Closing {
+  first_ticks: Int where 0 <= it <= 1_000_000_000,
+  knee: Position,
+  second: Stage,
+  in_millionths: Bool = false,  // Each position is rounded up to one.
+}
+  where first_ticks > 0 or knee == start_position,
+    not in_millionths or knee % millionth == 0,
+    second.drop >= second.from
 
 // The knee is a share of the starting opening, and the stages take as long from any start.
 pub fn Closing.in_fixed_times(schedule: Schedule) -> Closing {
@@ -25,7 +38,7 @@ pub fn Closing.in_fixed_times(schedule: Schedule) -> Closing {
 
   knee = schedule.knee_percent * (start_position / 100)
   second = Stage { from: knee, drop: knee, ticks: schedule.second_ticks }
-  Closing { first_ticks: schedule.first_ticks, knee, second }
+  Closing { first_ticks: schedule.first_ticks, knee, second, in_millionths: true }
 }
 
 pub fn Closing.total_ticks(self) -> Int { @first_ticks + @second.ticks }
@@ -39,9 +52,10 @@ pub fn Closing.position(self, tick: Int) -> Position {
   if tick <= 0 {
     start_position
   } else if tick <= @first_ticks {
-    start_position - (start_position - @knee) * tick / @first_ticks
+    rounded(start_position - (start_position - @knee) * tick / @first_ticks, @in_millionths)
   } else if tick < @total_ticks() {
-    (@second.from - @second.drop * (tick - @first_ticks) / @second.ticks).clamp(0, @knee)
+    line = @second.from - @second.drop * (tick - @first_ticks) / @second.ticks
+    min(rounded(max(line, 0), @in_millionths), @knee)
   } else {
     0
   }

@@ -1,6 +1,6 @@
 // The gates in each lane, which close at a steady rate. They go through the same positions as
 // `Closing.position`, but carry a remainder from tick to tick instead of dividing.
-import ./closing { Closing, Stage, start_position }
+import ./closing { Closing, Stage, millionth, rounded, start_position }
 import ./rows { Lane, Picks, Row, width, zeros }
 import ./strokes { Opening, Strokes }
 
@@ -15,12 +15,13 @@ pub type Gates {
   part: Counts = [0; width],
   ticks: Counts = [1; width],
   owed: Counts = [0; width],
-  starting: Row,  // the opening at `start_position`
+  in_millionths: Counts = [0; width],  // 1 if the line is rounded up to those
+  starting: Row,                       // the opening at `start_position`
   pub readonly strokes: Strokes,
 }
   claim every k in 0..width {
     0 <= @position[k] <= start_position
-      and @line[k] >= 0
+      and 0 <= @line[k] <= 2 * start_position
       and @whole[k] >= 0
       and 0 <= @part[k] < @ticks[k]
       and 0 <= @owed[k] < @ticks[k]
@@ -53,7 +54,11 @@ proof fn falls_with_position(starting: F32, from: i32, to: i32) {
 // Where a lane's gates will be after this many more ticks, if they're left alone.
 pub spec fn Gates.position_after(self, lane: Lane, ticks: Int) -> Int {
   dropped = ticks * @whole[lane] + (@owed[lane] + ticks * @part[lane]) / @ticks[lane]
-  if ticks == 0 { @position[lane] } else { min(@position[lane], max(@line[lane] - dropped, 0)) }
+  if ticks == 0 {
+    @position[lane]
+  } else {
+    min(@position[lane], rounded(max(@line[lane] - dropped, 0), @in_millionths[lane] != 0))
+  }
 }
 
 // Every other lane's gates will do just what they would have done before.
@@ -96,7 +101,11 @@ pub fn Gates.start_first_stage(edit self, lane: Lane, closing: Closing) {
 
   if closing.first_ticks == 0 { return }
   drop = start_position - closing.knee
-  @follow(lane, Stage { from: start_position, drop, ticks: closing.first_ticks })
+  @follow(
+    lane,
+    Stage { from: start_position, drop, ticks: closing.first_ticks },
+    closing.in_millionths,
+  )
 }
 
 pub fn Gates.start_second_stage(edit self, lane: Lane, closing: Closing) {
@@ -108,16 +117,18 @@ pub fn Gates.start_second_stage(edit self, lane: Lane, closing: Closing) {
 
   claim @changes_only(old self, lane)
 
-  @follow(lane, closing.second)
+  @follow(lane, closing.second, closing.in_millionths)
 }
 
 // Sets a lane's gates closing along a stage's line, from the next tick on.
-fn Gates.follow(edit self, lane: Lane, stage: Stage) {
+fn Gates.follow(edit self, lane: Lane, stage: Stage, in_millionths: Bool) {
   claim @position == old @position and @changes_only(old self, lane)
   claim every n: Size {
     n == 0
-      or @position_after(lane, n)
-        == min(@position[lane], max(stage.from - stage.drop * n / stage.ticks, 0))
+      or @position_after(lane, n) == min(
+        @position[lane],
+        rounded(max(stage.from - stage.drop * n / stage.ticks, 0), in_millionths),
+      )
   }
 
   @line[lane] = i32(stage.from)
@@ -125,6 +136,7 @@ fn Gates.follow(edit self, lane: Lane, stage: Stage) {
   @part[lane] = i32(stage.drop % stage.ticks)
   @ticks[lane] = i32(stage.ticks)
   @owed[lane] = 0
+  @in_millionths[lane] = if in_millionths { 1 } else { 0 }
 }
 
 pub fn Gates.slam(edit self, lane: Lane) {
@@ -149,7 +161,8 @@ pub inline fn Gates.tick(edit self) {
     carries = @owed[k] >= short
     @owed[k] += if carries { -short } else { @part[k] }
     @line[k] = max(@line[k] - @whole[k] - if carries { 1 } else { 0 }, 0)
-    @position[k] = min(@position[k], @line[k])
+    coarse = (@line[k] + millionth - 1) / millionth * millionth
+    @position[k] = min(@position[k], if @in_millionths[k] != 0 { coarse } else { @line[k] })
   }
 
   prove every k in 0..width {
@@ -215,6 +228,7 @@ pub inline fn Gates.copy_lanes(edit self, from: Gates, picks: Picks) {
   picks.apply(from.part, edit @part)
   picks.apply(from.ticks, edit @ticks)
   picks.apply(from.owed, edit @owed)
+  picks.apply(from.in_millionths, edit @in_millionths)
   picks.apply(from.starting, edit @starting)
   @strokes.copy_lanes(from.strokes, picks)
 }

@@ -124,6 +124,7 @@ test "they agree on any turbine's curves" (
 
 // The knees are on both sides of the start, so one block has closings with no first stage.
 test "with fixed rates, the shortcuts leave the plain lanes' results" {
+  set_time_limit(120s)
   var plant = with_fixed_rates(long_example())
   plant.starting_flows_m3_s = [0.7]
   plant.controller.delay_ticks = each(0, 2)

@@ -1,3 +1,4 @@
+import ./closing { millionth }
 import ./samples {
   Changes, Hill, example, ideal_plant, with_curves, with_dead_band, with_fixed_rates, with_openings,
 }
@@ -139,6 +140,6 @@ test "the gates wait for the controller's delay" {
   event = Event.close(Schedule { first_ticks: 1, knee_percent: 40, second_ticks: 1 })
   closing = model.closing_in(model.starts[0], event)
   expect List.filled_by(4, i => model.position_at(closing, 9 + i))
-    == [1_000_000, 1_000_000, 400_000, 0]
+    == [1_000_000, 1_000_000, 400_000, 0].map(it => it * millionth)
   expect model.ticks_for(model.starts[0], event) == 12 + model.grid.follow_ticks()
 }

@@ -10,7 +10,10 @@ fn percents(
   from: Percent,
 ) -> Text {
   found = closing(Schedule { first_ticks, knee_percent, second_ticks }, from * one_percent)
-  openings = List.filled_by(found.total_ticks(), i => F64(from * found.position(i + 1)) / 1e6)
+  openings = List.filled_by(
+    found.total_ticks(),
+    i => F64(from * found.position(i + 1)) / F64(start_position),
+  )
   openings.map(opening => "{(opening * 100.0).round() / 100.0}").join(" ")
 }
 
@@ -55,7 +58,17 @@ test "a crawl to the knee and then a slam is still placed to 0.001 points" {
   opening = 199 * (one_percent / 2) + 100 * (one_percent >> 31)
   found = closing(schedule, opening)
   expect (found.first_ticks, found.total_ticks()) == (500_000_046, 500_000_048)
-  expect (99.5 * F64(found.position(500_000_047)) / 1e6).is_near(99.0 * 0.566_128_731, 0.001)
+  expect (99.5 * F64(found.position(500_000_047)) / F64(start_position)).is_near(
+    99.0 * 0.566_128_731,
+    0.001,
+  )
+}
+
+test "the longest stages fit the arithmetic, with any knee" {
+  ticks = 1_000_000_000
+  schedule = Schedule { first_ticks: ticks, knee_percent: each(1..100), second_ticks: ticks }
+  expect closing(schedule, 100 * one_percent).total_ticks() == 2 * ticks
+  expect closing(schedule, 100 * one_percent - 1).total_ticks() == 2 * ticks
 }
 
 test "the least opening shuts in one tick" {
@@ -79,7 +92,7 @@ test "from any start, the gates are where the textbook's rates put them" (
   found = closing(schedule, exact_opening(opening))
   for tick in -1..=first_ticks + second_ticks {
     expected = textbook.opening_at_rates(schedule, opening, tick)
-    expect (opening * F64(found.position(tick)) / 1e6).is_near(expected, 2e-6)
+    expect (opening * F64(found.position(tick)) / F64(start_position)).is_near(expected, 1e-8)
     expect (found.position(tick) == 0) == (expected == 0.0)
     expect (tick >= found.total_ticks()) == (expected == 0.0)
   }

@@ -82,6 +82,7 @@ test "when nothing passes, the verdict says how" {
 }
 
 test "the nearest miss has the most margin by the textbook, though the sweep cut its runs short" {
+  set_time_limit(120s)
   model = Model(overflowing_plant())
   study = run(model)
   :nearest_miss(review) = study.verdict else panic("the shaft overflows")

@@ -152,15 +152,15 @@ test "it agrees on any turbine's curves" (
   expect_textbook_trace(with_curves(changes, hill), closing)
 }
 
-// The textbook doesn't round fixed rates to millionths, each of which is up to 0.6 mm of hammer.
-test "it agrees with fixed rates, to 5 mm" (
+// The textbook doesn't round fixed rates to whole positions.
+test "it agrees with fixed rates, to 0.02 mm" (
   changes: Changes,
   first_ticks: ShortTicks,
   knee_percent: KneePercent,
   second_ticks: ShortTicks,
 ) {
   closing = Event.close(Schedule { first_ticks, knee_percent, second_ticks })
-  expect_textbook_trace(with_fixed_rates(varied(changes)), closing, 0.005)
+  expect_textbook_trace(with_fixed_rates(varied(changes)), closing, 2e-5)
 }
 
 test "steady flow stays steady on any turbine's curves" (changes: Changes, hill: Hill) {

@@ -23,3 +23,4 @@ check() {
 #     flows      first stages   knees        second stages
 check '3, 7, 10' '180 240 60'   '20 40 20'   '200 320 120' 0 recommended
 check '3'        '100 200 100'  '30 100 70'  '110 170 60'  0 below_knee
+check '3, 7, 10' '240 240 1'    '20 20 1'    '320 320 1'   1 nearest_miss
