@@ -64,4 +64,22 @@ pub fn Closing.position(self, tick: Int) -> Position {
 pub proof fn gates_never_reopen(closing: Closing, earlier: Int, later: Int) {
   require earlier <= later
   claim closing.position(later) <= closing.position(earlier)
+
+  (first, second) = (closing.first_ticks, closing.second)
+  if 0 < earlier and later <= first {
+    drops_with_time(start_position - closing.knee, first, earlier, later)
+  }
+
+  if 0 < earlier <= first {
+    drops_with_time(start_position - closing.knee, first, earlier, first)
+  }
+
+  if first < earlier {
+    drops_with_time(second.drop, second.ticks, earlier - first, later - first)
+  }
+}
+
+proof fn drops_with_time(drop: Int, ticks: Int, earlier: Int, later: Int) {
+  require drop >= 0, ticks > 0, 0 <= earlier <= later
+  claim 0 <= drop * earlier / ticks <= drop * later / ticks
 }

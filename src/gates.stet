@@ -51,14 +51,15 @@ proof fn falls_with_position(starting: F32, from: i32, to: i32) {
   claim opening_at(starting, to) <= opening_at(starting, from)
 }
 
+spec fn Gates.line_after(self, lane: Lane, ticks: Int) -> Int {
+  dropped = ticks * @whole[lane] + (@owed[lane] + ticks * @part[lane]) / @ticks[lane]
+  max(@line[lane] - dropped, 0)
+}
+
 // Where a lane's gates will be after this many more ticks, if they're left alone.
 pub spec fn Gates.position_after(self, lane: Lane, ticks: Int) -> Int {
-  dropped = ticks * @whole[lane] + (@owed[lane] + ticks * @part[lane]) / @ticks[lane]
-  if ticks == 0 {
-    @position[lane]
-  } else {
-    min(@position[lane], rounded(max(@line[lane] - dropped, 0), @in_millionths[lane] != 0))
-  }
+  if ticks <= 0 { return @position[lane] }
+  min(@position[lane], rounded(@line_after(lane, ticks), @in_millionths[lane] != 0))
 }
 
 // Every other lane's gates will do just what they would have done before.
@@ -161,6 +162,16 @@ pub inline fn Gates.tick(edit self) {
     carries = @owed[k] >= short
     @owed[k] += if carries { -short } else { @part[k] }
     @line[k] = max(@line[k] - @whole[k] - if carries { 1 } else { 0 }, 0)
+  }
+
+  prove every k in 0..width { @line[k] == (old self).line_after(k, 1) }
+  prove every k in 0..width {
+    every n: Size {
+      @line_after(k, n) == (old self).line_after(k, n + 1) and @line_after(k, n) <= @line[k]
+    }
+  }
+
+  for k in 0..width {
     coarse = (@line[k] + millionth - 1) / millionth * millionth
     @position[k] = min(@position[k], if @in_millionths[k] != 0 { coarse } else { @line[k] })
   }

@@ -32,6 +32,24 @@ pub type Model {
   claim every i in 0..@plant.starting_flows_m3_s.size {
     identical(@starts[i].flow, @plant.starting_flows_m3_s[i])
   }
+
+  // With fixed rates, each whole percent up to any flow's opening is a start.
+  claim every i in @plant.starting_flows_m3_s.size..@starts.size {
+    percent = i + 1 - @plant.starting_flows_m3_s.size
+    @plant.controller.closing is :fixed_rates
+      and @starts[i].part_load == percent
+      and @starts[i].opening == F64(percent) / 100.0
+  }
+
+  claim if @plant.controller.closing is :fixed_rates {
+    every i in 0..@plant.starting_flows_m3_s.size {
+      every percent in 1..=100 {
+        (F64(percent) / 100.0 > @starts[i].opening)
+          or @plant.starting_flows_m3_s.size + percent <= @starts.size
+      }
+    }
+  }
+
   claim every start in @starts { @curves.covers(start.opening) }
 
   // Both solvers need a model, so no schedule is judged on curves that are far apart.
@@ -46,8 +64,13 @@ pub fn Model.new(take plant: Plant) -> Model {
   var starts = List<Start>()
   for flow in plant.starting_flows_m3_s { starts.push(steady_start(plant, curves, grid, flow)) }
   if plant.controller.closing is :fixed_rates {
-    largest = starts.max_by(start => start.flow)?.opening else panic("there's a starting flow")
+    // The largest flow has the widest opening.
+    largest = starts.map(start => start.opening).max() else panic("there's a starting flow")
     for percent in 1..=100 {
+      invariant starts.size == plant.starting_flows_m3_s.size + percent - 1
+      invariant every i in 0..plant.starting_flows_m3_s.size { starts[i].opening <= largest }
+
+      prove every later in percent..=100 { F64(percent) / 100.0 <= F64(later) / 100.0 }
       if F64(percent) / 100.0 > largest { break }
       starts.push(part_load(plant, curves, grid, percent))
     }
@@ -81,6 +104,10 @@ fn steady_start(plant: Plant, curves: Curves, grid: Grid, flow: F64) -> Start {
 }
 
 fn part_load(plant: Plant, curves: Curves, grid: Grid, percent: Percent) -> Start {
+  claim if succeeds {
+    result.part_load == percent and result.opening == F64(percent) / 100.0
+  }
+
   (opening, rpm) = (F64(percent) / 100.0, plant.turbine.speed_rpm)
   resistance = grid.pipes.sum(pipe => pipe.resistance * F64(pipe.last - pipe.first))
   flow = curves.steady_flow(opening, rpm, plant.gross_head(), resistance)
@@ -139,6 +166,11 @@ pub fn Model.shaft_inertia(self, start: Start, area: F64) -> F64 {
 pub fn Model.rotor_gain(self) -> F64 { @grid.time_step / @plant.turbine.inertia_kg_m2 * 60.0 / tau }
 
 pub fn Model.closing(self, start: Start, schedule: Schedule) -> Closing {
+  claim every tick: Size {
+    @plant.controller.closing is :fixed_times
+      or rates.keeps_to_rates(result, schedule, start.exact_opening(), tick)
+  }
+
   match @plant.controller.closing {
     :fixed_times => Closing.in_fixed_times(schedule)
     :fixed_rates => rates.closing(schedule, start.exact_opening())

@@ -2,6 +2,8 @@
 //
 // The arithmetic is exact. With a slow first rate and a quick second one, the least rounding in
 // when the gates pass the knee would put them far from where they should be.
+part proofs/rates
+
 import ./closing { Closing, Stage, start_position }
 import ./schedule { Schedule }
 
@@ -17,44 +19,155 @@ pub fn exact_opening(opening: F64) -> ExactOpening {
 }
 
 // After some ticks, the gates have `(start - fall * ticks) / scale` of their starting opening.
-data Line { start: i128, fall: i128, scale: i128 }
+data Line { start: i128, fall: i128, scale: i128 } where fall > 0, scale > 0
+
+spec fn Line.height(self, tick: Int) -> Int { @start - @fall * tick }
+
+// The position is on the line, or above it by less than this many.
+spec fn Line.is_under(self, position: Int, tick: Int, by: Int) -> Bool {
+  0 <= position * @scale - start_position * @height(tick) < by * @scale
+}
 
 // It rounds up, so that the gates are open until the very tick when they should be shut.
 fn Line.position(self, tick: Int) -> i128 {
+  claim @is_under(result, tick, 1)
+
   ceil_div(start_position * (@start - @fall * tick), @scale)
 }
 
-fn ceil_div(dividend: i128, divisor: i128) -> i128 { -(-dividend).floor_div(divisor) }
+fn ceil_div(dividend: i128, divisor: i128) -> i128 {
+  require divisor > 0
 
-pub fn closing(schedule: Schedule, opening: ExactOpening) -> Closing {
-  (first_ticks, second_ticks) = (i128(schedule.first_ticks), i128(schedule.second_ticks))
-  knee = i128(schedule.knee_percent) * one_percent
-  if opening <= knee {
-    scale = opening * second_ticks
-    return ending_on(Line { start: scale, fall: knee, scale }, 0, start_position)
+  claim (result - 1) * divisor < dividend <= result * divisor
+
+  -(-dividend).floor_div(divisor)
+}
+
+// The opening that the rates give, as a fraction. It's zero or less once the gates should be shut.
+spec fn by_rates(schedule: Schedule, opening: Int, tick: Int) -> (Int, Int) {
+  (first_ticks, second_ticks) = (schedule.first_ticks, schedule.second_ticks)
+  (upper, lower) = (100 - schedule.knee_percent, schedule.knee_percent)
+  knee = lower * one_percent
+  if opening <= knee { return (opening * second_ticks - knee * tick, second_ticks) }
+
+  // This is how far below the knee the first rate would be, times its ticks.
+  past_knee = upper * one_percent * tick - (opening - knee) * first_ticks
+  if past_knee <= 0 { return (knee * first_ticks - past_knee, first_ticks) }
+  (knee * upper * second_ticks - lower * past_knee, upper * second_ticks)
+}
+
+// The gates are shut just when the rates say so. Until then they're within two positions of where
+// the rates put them, which is at most 0.0000004 points of opening.
+pub spec fn keeps_to_rates(found: Closing, schedule: Schedule, opening: Int, tick: Int) -> Bool {
+  (above, below) = by_rates(schedule, opening, tick)
+  if above <= 0 {
+    return tick >= found.total_ticks() and found.position(tick) == 0
   }
 
+  error = found.position(tick) * opening * below - start_position * above
+  tick < found.total_ticks() and 0 <= error < 2 * opening * below
+}
+
+pub fn closing(schedule: Schedule, opening: ExactOpening) -> Closing {
+  claim every tick: Size { keeps_to_rates(result, schedule, opening, tick) }
+
+  if opening <= schedule.knee_percent * one_percent {
+    from_below_knee(schedule, opening)
+  } else {
+    from_above_knee(schedule, opening)
+  }
+}
+
+fn from_below_knee(schedule: Schedule, opening: ExactOpening) -> Closing {
+  proved require opening <= schedule.knee_percent * one_percent
+  claim every tick: Size { keeps_to_rates(result, schedule, opening, tick) }
+
+  scale = i128(opening) * schedule.second_ticks
+  line = Line { start: scale, fall: schedule.knee_percent * one_percent, scale }
+  found = ending_on(line, 0, start_position)
+  prove every tick: Size { keeps_to_rates(found, schedule, opening, tick) } by {
+    prove by_rates(schedule, opening, tick).0 == line.height(tick)
+    prove opening * by_rates(schedule, opening, tick).1 == line.scale
+    prove follows(found, line, tick)
+    is_kept_on(line, found, schedule, opening, tick)
+  }
+
+  found
+}
+
+fn from_above_knee(schedule: Schedule, opening: ExactOpening) -> Closing {
+  proved require opening > schedule.knee_percent * one_percent
+  claim every tick: Size { keeps_to_rates(result, schedule, opening, tick) }
+
+  (upper, lower) = (i128(100 - schedule.knee_percent), i128(schedule.knee_percent))
+  scale = i128(opening) * schedule.first_ticks
+  first = Line { start: scale, fall: upper * one_percent, scale }
+
   // The gates pass the knee after `to_knee / first.fall` ticks, and shut `second_ticks` later.
-  scale = opening * first_ticks
-  first = Line { start: scale, fall: 100 * one_percent - knee, scale }
-  to_knee = (opening - knee) * first_ticks
+  to_knee = (opening - lower * one_percent) * schedule.first_ticks
   second = Line {
-    start: schedule.knee_percent * (to_knee + first.fall * second_ticks),
-    fall: schedule.knee_percent * first.fall,
-    scale: (100 - schedule.knee_percent) * second_ticks * opening,
+    start: lower * (to_knee + first.fall * schedule.second_ticks),
+    fall: lower * first.fall,
+    scale: upper * schedule.second_ticks * opening,
   }
 
   whole_ticks = Int(to_knee / first.fall)
-  ending_on(second, whole_ticks, Int(first.position(whole_ticks)))
+  knee = Int(first.position(whole_ticks))
+  prove first.fall * whole_ticks <= to_knee < first.fall * (whole_ticks + 1)
+  prove first.height(whole_ticks) >= lower * one_percent * schedule.first_ticks
+  prove second.height(whole_ticks + 1) <= lower * one_percent * upper * schedule.second_ticks
+  proof knee_is_between(
+    knee,
+    opening,
+    lower * one_percent,
+    schedule.first_ticks,
+    upper * schedule.second_ticks,
+  )
+  prove second.height(whole_ticks) > 0
+  prove second.fall <= second.scale
+  found = ending_on(second, whole_ticks, knee)
+  prove every tick: Size { keeps_to_rates(found, schedule, opening, tick) } by {
+    if tick <= whole_ticks {
+      prove first.fall * tick <= to_knee
+      prove by_rates(schedule, opening, tick).0 == first.height(tick)
+      prove opening * by_rates(schedule, opening, tick).1 == first.scale
+      first_stage_follows(found, first, tick)
+      is_kept_on(first, found, schedule, opening, tick)
+    } else {
+      prove first.fall * tick > to_knee
+      prove by_rates(schedule, opening, tick).0 == second.height(tick)
+      prove opening * by_rates(schedule, opening, tick).1 == second.scale
+      is_kept_on(second, found, schedule, opening, tick)
+    }
+  }
+
+  found
 }
 
 // The closing that has this first stage, and then follows the line until it's shut.
 fn ending_on(line: Line, first_ticks: Int, knee: Int) -> Closing {
+  proved require line.height(first_ticks) > 0
+  proved require start_position * line.height(first_ticks + 1) <= knee * line.scale
+  proved require line.fall <= line.scale or line.height(first_ticks + 1) <= 0
+  claim result.first_ticks == first_ticks and result.knee == knee and not result.in_millionths
+  claim every tick: Size { tick <= first_ticks or follows(result, line, tick) }
+
   shut_tick = Int(ceil_div(line.start, line.fall))
   from = line.position(first_ticks)
 
   // A line only ends further below shut than this if it takes one tick, and then any depth will do.
   to = max(line.position(shut_tick), -start_position)
   second = Stage { from: Int(from), drop: Int(from - to), ticks: shut_tick - first_ticks }
-  Closing { first_ticks, knee, second }
+  found = Closing { first_ticks, knee, second }
+  prove every tick: Size { tick <= first_ticks or follows(found, line, tick) } by {
+    prove (line.height(tick) <= 0) == (tick >= shut_tick)
+    if first_ticks < tick < shut_tick {
+      prove line.height(first_ticks + 1) >= line.height(tick) > 0
+      prove line.height(shut_tick) > -line.scale
+      prove line.is_under(to, shut_tick, 1)
+      second_stage_follows(found, line, tick)
+    }
+  }
+
+  found
 }
