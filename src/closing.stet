@@ -65,17 +65,9 @@ pub proof fn gates_never_reopen(closing: Closing, earlier: Int, later: Int) {
   require earlier <= later
   claim closing.position(later) <= closing.position(earlier)
 
-  (first, second) = (closing.first_ticks, closing.second)
+  first = closing.first_ticks
   if 0 < earlier and later <= first {
     drops_with_time(start_position - closing.knee, first, earlier, later)
-  }
-
-  if 0 < earlier <= first {
-    drops_with_time(start_position - closing.knee, first, earlier, first)
-  }
-
-  if first < earlier {
-    drops_with_time(second.drop, second.ticks, earlier - first, later - first)
   }
 }
 

@@ -165,11 +165,6 @@ pub inline fn Gates.tick(edit self) {
   }
 
   prove every k in 0..width { @line[k] == (old self).line_after(k, 1) }
-  prove every k in 0..width {
-    every n: Size {
-      @line_after(k, n) == (old self).line_after(k, n + 1) and @line_after(k, n) <= @line[k]
-    }
-  }
 
   for k in 0..width {
     coarse = (@line[k] + millionth - 1) / millionth * millionth

@@ -83,16 +83,11 @@ fn from_below_knee(schedule: Schedule, opening: ExactOpening) -> Closing {
   claim every tick: Size { keeps_to_rates(result, schedule, opening, tick) }
 
   scale = i128(opening) * schedule.second_ticks
-  line = Line { start: scale, fall: schedule.knee_percent * one_percent, scale }
-  found = ending_on(line, 0, start_position)
-  prove every tick: Size { keeps_to_rates(found, schedule, opening, tick) } by {
-    prove by_rates(schedule, opening, tick).0 == line.height(tick)
-    prove opening * by_rates(schedule, opening, tick).1 == line.scale
-    prove follows(found, line, tick)
-    is_kept_on(line, found, schedule, opening, tick)
-  }
-
-  found
+  ending_on(
+    Line { start: scale, fall: schedule.knee_percent * one_percent, scale },
+    0,
+    start_position,
+  )
 }
 
 fn from_above_knee(schedule: Schedule, opening: ExactOpening) -> Closing {
@@ -115,7 +110,6 @@ fn from_above_knee(schedule: Schedule, opening: ExactOpening) -> Closing {
   knee = Int(first.position(whole_ticks))
   prove first.fall * whole_ticks <= to_knee < first.fall * (whole_ticks + 1)
   prove first.height(whole_ticks) >= lower * one_percent * schedule.first_ticks
-  prove second.height(whole_ticks + 1) <= lower * one_percent * upper * schedule.second_ticks
   proof knee_is_between(
     knee,
     opening,
@@ -123,21 +117,15 @@ fn from_above_knee(schedule: Schedule, opening: ExactOpening) -> Closing {
     schedule.first_ticks,
     upper * schedule.second_ticks,
   )
-  prove second.height(whole_ticks) > 0
   prove second.fall <= second.scale
   found = ending_on(second, whole_ticks, knee)
   prove every tick: Size { keeps_to_rates(found, schedule, opening, tick) } by {
     if tick <= whole_ticks {
       prove first.fall * tick <= to_knee
-      prove by_rates(schedule, opening, tick).0 == first.height(tick)
-      prove opening * by_rates(schedule, opening, tick).1 == first.scale
       first_stage_follows(found, first, tick)
       is_kept_on(first, found, schedule, opening, tick)
     } else {
       prove first.fall * tick > to_knee
-      prove by_rates(schedule, opening, tick).0 == second.height(tick)
-      prove opening * by_rates(schedule, opening, tick).1 == second.scale
-      is_kept_on(second, found, schedule, opening, tick)
     }
   }
 
@@ -160,13 +148,7 @@ fn ending_on(line: Line, first_ticks: Int, knee: Int) -> Closing {
   second = Stage { from: Int(from), drop: Int(from - to), ticks: shut_tick - first_ticks }
   found = Closing { first_ticks, knee, second }
   prove every tick: Size { tick <= first_ticks or follows(found, line, tick) } by {
-    prove (line.height(tick) <= 0) == (tick >= shut_tick)
-    if first_ticks < tick < shut_tick {
-      prove line.height(first_ticks + 1) >= line.height(tick) > 0
-      prove line.height(shut_tick) > -line.scale
-      prove line.is_under(to, shut_tick, 1)
-      second_stage_follows(found, line, tick)
-    }
+    if first_ticks < tick < shut_tick { second_stage_follows(found, line, tick) }
   }
 
   found

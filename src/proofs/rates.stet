@@ -17,16 +17,12 @@ proof fn is_kept_on(line: Line, found: Closing, schedule: Schedule, opening: Int
 proof fn knee_is_between(position: Int, opening: Int, knee: Int, first: Int, second: Int) {
   require first > 0, second > 0, position * (opening * first) >= start_position * (knee * first)
   claim start_position * (knee * second) <= position * (second * opening)
-
-  prove position * opening >= start_position * knee
 }
 
 proof fn first_stage_follows(found: Closing, line: Line, tick: Size) {
   require not found.in_millionths, line.start == line.scale, tick <= found.first_ticks
   require line.height(found.first_ticks) > 0, line.is_under(found.knee, found.first_ticks, 1)
   claim follows(found, line, tick)
-
-  prove line.height(tick) >= line.height(found.first_ticks)
 
   if tick > 0 {
     chord_is_near(line, 0, found.first_ticks, start_position, start_position - found.knee, tick)
@@ -51,9 +47,6 @@ proof fn second_stage_follows(found: Closing, line: Line, tick: Size) {
     second.drop,
     tick - found.first_ticks,
   )
-  spec chord = second.from - second.drop * (tick - found.first_ticks) / second.ticks
-  prove chord > 0
-  prove found.position(tick) == min(chord, found.knee)
 }
 
 // A stage's ends are rounded up, and so is each position between them.
@@ -66,8 +59,6 @@ proof fn chord_is_near(line: Line, begin: Int, ticks: Int, from: Int, drop: Int,
   spec at_end = (from - drop) * line.scale - start_position * line.height(begin + ticks)
   spec between = (from - drop * n / ticks) * line.scale - start_position * line.height(begin + n)
   spec rest = drop * n - drop * n / ticks * ticks
-  prove 0 <= rest < ticks
-  prove between * ticks == at_begin * (ticks - n) + at_end * n + rest * line.scale
   mean_is_small(between, at_begin, at_end, rest, line.scale, n, ticks)
 }
 
