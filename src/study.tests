@@ -1,7 +1,7 @@
 import ./limits { is_safe }
 import ./plant { Limits, Plant }
 import ./samples { Changes, Oddities, ShortTicks, alone, coarse_example, example, odd_plant }
-import ./samples { overflowing_plant, varied, with_narrow_curves }
+import ./samples { overflowing_plant, varied, with_fixed_rates, with_narrow_curves }
 import ./schedule { KneePercent, Range, Sweep }
 import ./textbook
 
@@ -32,6 +32,38 @@ test "the study agrees with the plain solver on every schedule, at every flow" {
   expect margins.count(margin => margin >= 0.0) is 2..=30
   expect margins[review.at] == margins.max()
   expect study.drift < 1e-9
+}
+
+test "with fixed rates, a schedule passes only if the textbook keeps every limit from every start" {
+  set_time_limit(120s)
+  var plant = with_fixed_rates(coarse_example())
+  plant.starting_flows_m3_s = [3.0]
+  plant.limits.max_pressure_m = 250.0
+  plant.sweep = Sweep {
+    first_ticks: Range { from: 50, to: 50 },
+    knee_percent: Range { from: 15, to: 40, step: 25 },
+    second_ticks: Range { from: 35, to: 95, step: 20 },
+  }
+
+  model = Model(plant)
+  study = run(model)
+  :recommended(review) = study.verdict else panic("some schedules pass")
+  var margins = List<F64>(), failed_by_part_loads = 0
+  for i, schedule in study.schedules {
+    traces = model.starts.map(start => textbook.follow(model, start, :close(schedule)))
+    is_harmless = traces.all(traced => is_safe(model, traced))
+    worst = choice.outcome_of(model, traces)
+    expect study.outcomes[i].passes() == is_harmless
+    expect study.outcomes[i].tightest() == worst.tightest()
+    if is_harmless {
+      expect study.outcomes[i].margin().is_near(worst.margin(), 1e-4)
+    }
+
+    if is_safe(model, traces[0]) and not is_harmless { failed_by_part_loads += 1 }
+    margins.push(worst.margin())
+  }
+
+  expect failed_by_part_loads > 0 and margins[review.at] == margins.max()
 }
 
 // What the report shows for a schedule that's tried alone, unless it leaves the curves.
