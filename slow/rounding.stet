@@ -1,5 +1,5 @@
 // Holds the sweep to README.md's bounds on rounding, on thousands of drawn plants. Each margin is
-// compared with the review's over the whole time. It takes about seven minutes on four cores:
+// compared with the review's over the whole time. It takes about fifteen minutes on four cores:
 //
 //     stet build slow/rounding.stet -o tmp/rounding && tmp/rounding
 import math { pi }
@@ -7,16 +7,18 @@ import parallel
 import random { Rng }
 import ../src/lanes { Lanes }
 import ../src/limits { Gauge, Limit, gauges }
-import ../src/model { Model }
-import ../src/plant { Accuracy, Controller, Limits, Plant, Section, SurgeShaft }
+import ../src/model { Model, Start }
+import ../src/plant { Accuracy, Controller, Governor, Limits, Plant, Section, SurgeShaft }
 import ../src/schedule { Range, Sweep }
 import ../src/trace { Trace }
 import ../src/turbine { Turbine }
 
-const plant_count = 6000
+// The plants after these have fixed rates.
+const fixed_times_count = 6000
+const plant_count = 7500
 const example: Str = embed "../examples/francis.json"
 
-// A plant is left out if one run would take more steps than this, over all of its nodes.
+// A plant is left out if one schedule would take more steps than this, over all nodes and starts.
 const most_work = 3_000_000_000
 
 // Every order of magnitude is as likely.
@@ -51,7 +53,7 @@ fn draw_sections(edit rng: Rng, is_usual: Bool, step_s: F64, full_flow: F64) -> 
 
 // The example's turbine, scaled to any size and head, under any pipe. Its limits are out of the
 // way. A usual plant is likely to be inside the boundary, and many are at its edge.
-fn draw_plant(edit rng: Rng, is_usual: Bool) -> Plant {
+fn draw_plant(edit rng: Rng, is_usual: Bool, closing: Governor) -> Plant {
   (head, size) = (draw(edit rng, 0.15, 5.0), draw(edit rng, 0.5, 5.0))  // against the example's
   full_flow = 10.5 * size * size * head.sqrt()
   tick_s = max(draw(edit rng, 0.0002, 0.05), if is_usual { 0.005 } else { 0.0 })
@@ -91,7 +93,7 @@ fn draw_plant(edit rng: Rng, is_usual: Bool) -> Plant {
     turbine,
     starting_flows_m3_s: [full_flow * min(draw(edit rng, 0.1, 5.0), 0.9)],
     limits: Limits { max_pressure_m: 1e5, min_pressure_m: -10.0, max_speed_rpm: 1e6 },
-    controller: Controller { tick_ms: 1000.0 * tick_s, delay_ticks: rng.below(10) },
+    controller: Controller { tick_ms: 1000.0 * tick_s, delay_ticks: rng.below(10), closing },
     sweep: Sweep {
       first_ticks: draw_ticks(edit rng, 0.2, 30.0, tick_s),
       knee_percent: Range { from: knee, to: knee + 60, step: 30 },
@@ -113,10 +115,10 @@ fn bound_for(all: [Gauge], limit: Limit, run: Trace, margin: F64) -> F64 {
 }
 
 // Moves one of the limits in, until the run has this margin to it.
-fn tightened(edit rng: Rng, model: Model, run: Trace, margin: F64) -> Plant {
+fn tightened(edit rng: Rng, model: Model, start: Start, run: Trace, margin: F64) -> Plant {
   plant = model.plant
   var limits = copy plant.limits, sections = copy plant.sections, shaft = copy plant.surge_shaft
-  all = gauges(model, model.starts[0])
+  all = gauges(model, start)
   at_shaft = all.filter(gauge => gauge.place is :shaft)
   match rng.below(8) {
     0 => limits.max_speed_rpm = bound_for(all, :speed, run, margin)
@@ -172,8 +174,15 @@ fn allowance(model: Model, run: Trace, gauge: Gauge, widest_swing: F64) -> F64 {
 
 // Returns the share of its allowance by which the sweep's margin is off. One that's negative may
 // have been cut short, so it's only wrong if it's too low.
-fn share_of_allowance(model: Model, run: Trace, swept: F64) -> F64 {
-  all = gauges(model, model.starts[0])
+fn share_of_allowance(model: Model, runs: [Trace], swept: F64) -> F64 {
+  shortfalls =
+    List.filled_by(runs.size, i => least_shortfall(model, model.starts[i], runs[i], swept))
+  least = shortfalls.min() else panic("there's a starting flow")
+  if swept < 0.0 { max(least, 0.0) } else { least.abs() }
+}
+
+fn least_shortfall(model: Model, start: Start, run: Trace, swept: F64) -> F64 {
+  all = gauges(model, start)
   widest_swing = all
       .filter(gauge => gauge.limit is not :speed)
       .map(gauge => (gauge.extreme(run) - gauge.steady).abs())
@@ -183,27 +192,34 @@ fn share_of_allowance(model: Model, run: Trace, swept: F64) -> F64 {
     (gauge.margin(run) - swept) * gauge.room() / allowance(model, run, gauge, widest_swing)
   })
 
-  least = shortfalls.min() else panic("a pipe has nodes")
-  if swept < 0.0 { max(least, 0.0) } else { least.abs() }
+  shortfalls.min() else panic("a pipe has nodes")
 }
 
 data Finding { seed: Int, is_inside: Bool, share: F64 }
 
 fn try_plant(seed: Int) -> Finding? {
   var rng = random.new(u64(seed))
-  loose = Model(draw_plant(edit rng, seed % 5 != 0)) catch _ { return none }
-  if run_steps(loose) * loose.grid.nodes.size > most_work { return none }
-  runs = loose.plant.sweep.schedules().map(it => trace.follow(loose, loose.starts[0], :close(it)))
-  chosen = runs[rng.below(runs.size)]
-  model = Model(tightened(edit rng, loose, chosen, draw(edit rng, 0.001, 0.5))) catch _ {
-    return none
-  }
+  closing: Governor = if seed < fixed_times_count { :fixed_times } else { :fixed_rates }
+  loose = Model(draw_plant(edit rng, seed % 5 != 0, closing)) catch _ { return none }
+  if run_steps(loose) * loose.grid.nodes.size * loose.starts.size > most_work { return none }
+  runs = loose.plant.sweep.schedules().map(schedule => {
+    loose.starts.map(start => trace.follow(loose, start, :close(schedule)))
+  })
 
-  if gauges(model, model.starts[0]).any(gauge => gauge.room() <= 0.0) { return none }
+  chosen = runs[rng.below(runs.size)]
+
+  // The limit is fitted to the start that hammers the turbine the hardest.
+  at = chosen.find_min_by(run => -run.pressures[run.pressures.size - 1].high)
+    else panic("there's a starting flow")
+  plant = tightened(edit rng, loose, loose.starts[at], chosen[at], draw(edit rng, 0.001, 0.5))
+  model = Model(plant) catch _ { return none }
+  for start in model.starts {
+    if gauges(model, start).any(gauge => gauge.room() <= 0.0) { return none }
+  }
 
   var share = 0.0
   for i, outcome in Lanes(model).sweep(model) {
-    if outcome.left_curves or runs[i].left_curves { continue }
+    if outcome.left_curves or runs[i].any(run => run.left_curves) { continue }
     share = max(share, share_of_allowance(model, runs[i], outcome.margin()))
   }
 
@@ -212,11 +228,15 @@ fn try_plant(seed: Int) -> Finding? {
 
 fn main() -> u8 {
   findings = parallel.map(List.filled_by(plant_count, seed => seed), try_plant).filter_map(it => it)
-  for is_inside in [true, false] {
-    own = findings.filter(finding => finding.is_inside == is_inside)
+  for (has_rates, is_inside) in [(false, true), (false, false), (true, true), (true, false)] {
+    own = findings.filter(finding => {
+      finding.is_inside == is_inside and (finding.seed >= fixed_times_count) == has_rates
+    })
+
     worst = own.max_by(finding => finding.share) else panic("both kinds are drawn")
     Console.print(
       "{if is_inside { "Inside" } else { "Beyond" }} the boundary, "
+        + "with fixed {if has_rates { "rates" } else { "times" }}, "
         + "{own.count(finding => not (finding.share <= 1.0))} of {own.size} plants break the bound. "
         + "The worst, seed {worst.seed}, uses {(100.0 * worst.share).to_fixed(0)}% of it."
     )
