@@ -19,13 +19,41 @@ A margin is the share of the room between steady running and a limit that's left
 schedule's margin is its least, over every limit, place and starting flow. A margin of zero passes,
 so put any allowance into the limits.
 
-**This doesn't cover a governor that closes at fixed rates.** From part load, the knee here is a
-share of the starting opening, and both stages take the same time as from full load. A governor with
-fixed rates shuts sooner from part load, and can hammer much harder. With one, the example's
-recommendation reaches 296.5 m from 3 m³/s, against a limit of 270 m.
-
 It exits with 0 if it recommends a schedule, 1 if none passes, 2 if the plant can't be read or
 simulated, and 3 if the output was lost. `-` reads the plant from standard input.
+
+## Fixed times or fixed rates
+By default the governor has **fixed times**. From part load, its knee is a share of the starting
+opening, and both stages take as long as from full load. A governor with **fixed rates** shuts sooner
+from part load, and can hammer much harder. For one of those, give the controller
+`"closing": "fixed_rates"`, as [examples/fixed_rates.json](examples/fixed_rates.json) does:
+
+    tmp/gates examples/fixed_rates.json
+
+Part of what that prints:
+
+    Schedules that pass at 3 starting flows and 93 part loads: 213 of 3,168.
+
+    Recommended, with a margin of 5.2%:
+      wait                             10 ticks  0.200 s
+      close from 100% to 40% open in  180 ticks  3.600 s
+      close the rest of the way in    200 ticks  4.000 s
+
+    The worst part load for each limit:
+         Flow  Opening  Limit            Reached    Allowed  Margin  Where
+    1.42 m³/s    12.0%  high pressure    265.6 m    270.0 m    6.6%  Inlet pipe at 1880 m
+    9.99 m³/s    93.0%  low pressure     410.7 m    392.0 m   69.7%  surge shaft level
+    9.99 m³/s    93.0%  speed          855.3 rpm  870.0 rpm    5.4%  rotor
+
+A schedule then gives the stroke from 100% open, even if the curves end lower, and that sets the two
+rates. The gates leave their starting opening at the first rate, and take the second from the knee
+down. They're where the rates put them at each whole tick, and move steadily between ticks.
+
+Besides your flows, each schedule is tried from steady running at every whole percent of opening,
+from 1% up to your largest flow's. These part loads count as your flows do. If one is beyond the
+curves (exit 2) or leaves no room to a limit (exit 1), the lowest is named and there's no report.
+
+**Nothing is promised between whole percents,** where peaks 0.6 m higher have been seen.
 
 ## The plant file
 It's JSON, like [examples/francis.json](examples/francis.json). Levels and elevations share one
@@ -40,7 +68,7 @@ datum, and pressures are in metres of water above the atmosphere's. Unknown fiel
 | `turbine` | `diameter_m`, `speed_rpm`, `inertia_kg_m2` of all that rotates, rising `speed_factors` (n_ED, with n in turns a second), and `curves`. Each curve has an `opening_percent` above 0, and `flow_factors` (Q_ED) and `torque_factors` (T_ED) at those speeds, as in IEC 60193 |
 | `starting_flows_m3_s` | A schedule has to pass from every one |
 | `limits` | `max_pressure_m`, `min_pressure_m` (-10 or more) and `max_speed_rpm` |
-| `controller` | `tick_ms`, and `delay_ticks` before the gates move (default 0) |
+| `controller` | `tick_ms`, `delay_ticks` before the gates move (default 0), and `closing`, which is `"fixed_times"` (the default) or `"fixed_rates"` |
 | `sweep` | `first_ticks`, `knee_percent` and `second_ticks`, each with whole `from`, `to` and `step` (default 1). Every combination is tried |
 | `accuracy` (optional) | `penstock_reaches`, the fewest below the shaft (32); `wave_speed_tolerance_percent`, how far a wave speed may be changed to fit the time step (2); and `follow_at_least_s` (0), which is explained below |
 
@@ -108,7 +136,7 @@ The lanes leave out work that can't change the report:
 - Once the gates have shut, the water's energy limits every later pressure (src/forecast.stet). A run
   ends as soon as that can't change the schedule's mark, which for most is at once.
 
-These times are for five starting flows, on four cores with AVX-512:
+These times are for fixed times and five starting flows, on four cores with AVX-512:
 
 | Plant | Reaches | 19,565 schedules | 363 around the winner | Memory |
 |-|-|-|-|-|
@@ -120,13 +148,23 @@ It can be tens of times slower if the tunnel, the shaft or a late echo sets the 
 then have to go on for longer. Halving the time step takes at least four times as long, and a very short section
 forces a short step, so merge it with its neighbor.
 
+With fixed rates, each part load costs about as much as a flow. The example's 3,168 schedules take
+2.5 s and 11 MB, and the long tunnel's 19,565 take 20 s and 26 MB.
+
 ## What's proved, and what isn't
 The proofs are about runs that come to an answer. That a sound plant isn't refused is only tested.
 
 **Proved**
-- At every tick, a schedule's gate position is no higher than at any earlier one. It's at the knee
-  when the first stage ends, and shut from the end of the second. Times are whole ticks by their
-  type. The lanes' gates go through those same positions in each stage, however long it is.
+- At every tick, a schedule's gate position is no higher than at any earlier one. With fixed times,
+  it's at the knee when the first stage ends, and shut from the end of the second. Times are whole
+  ticks by their type. The lanes' gates go through those same positions in each stage, however long
+  it is.
+- With fixed rates, from any start, each tick's position is within 0.0000004 points of where the two
+  rates put the gates, and they shut on the first tick that the rates say. The proof takes the
+  starting opening as a whole number of tiny units. Converting it to those is only tested.
+- With fixed rates, every whole percent up to each flow's opening is a start, and so counts in the
+  review and the steady check below. That part loads stop there, and the flow that each one passes,
+  are only tested.
 - The gates don't reopen between ticks either, even by a rounding, and shut gates have an opening of
   exactly zero. For the lanes, that's proved of every opening that a turbine is given, even after
   its lane is copied. For the review, it's proved of the opening at each tick and step.
@@ -139,19 +177,19 @@ The proofs are about runs that come to an answer. That a sound plant isn't refus
   recommended one, and there's a recommendation whenever one passes. A nearest miss broke a limit in
   its review, and no schedule that stayed on the curves has over 0.01 points more margin than it
   shows. Those margins are only tested.
-- The review of a recommendation or a nearest miss has a whole run for each starting flow. It takes
-  every tick in order, from steady running until the whole time after the gates shut, however the
-  cores share the work. What happens within a tick is only tested.
+- The review of a recommendation or a nearest miss has a whole run for each starting flow and part
+  load. It takes every tick in order, from steady running until the whole time after its own gates
+  shut, however the cores share the work. What happens within a tick is only tested.
 - An outcome's mark is a shade only if it passes, and the rule for ending a run early can't change
   whether it does, provided that the forecast holds. The forecast, and where each mark goes on the
   chart, are only tested.
 
 **Checked on every run**
-- The recommended schedule is simulated again at every starting flow, and has to stay on the curves
-  and within every limit at every node. It's proved that the study can't recommend one that fails
-  this check. The check itself is only tested, at every node.
+- The recommended schedule is simulated again from every starting flow and part load, and has to
+  stay on the curves and within every limit at every node. It's proved that the study can't
+  recommend one that fails this check. The check itself is only tested, at every node.
 - With the gates held still, the double-precision solver has to keep every pressure within 0.01% of
-  the net head. It's proved that there's no report unless that held at every starting flow.
+  the net head. It's proved that there's no report unless that held from every start.
 - Each lane's gates have to be at its schedule's knee when its second stage starts.
 
 **Only tested**
@@ -161,11 +199,13 @@ The proofs are about runs that come to an answer. That a sound plant isn't refus
   turbine curves: the review to 10⁻⁸ m at every node, and the lanes to 0.01 points of margin. The
   textbook reads the curves by itself, but shares the grid and the steady start. Also that both
   solvers stop at the edge of the curves, and that the lanes hold steady flow and don't affect each
-  other. Those plants have coarse grids.
+  other. Those plants have coarse grids. The textbook follows fixed rates by itself, and the review
+  is within 0.02 mm of it there.
 - The bounds on rounding, which were measured and not derived. test/rounding.sh puts each kind of
   limit 0.005 points or 2.5 mm to either side of a schedule's extreme, on the long tunnel's grid and
   over its whole time. test/fine_ticks.sh has 1,580 reaches and 2 million steps. slow/rounding.stet,
-  which is run by hand, holds over 5,000 drawn plants to the bounds, inside the boundary and beyond.
+  which is run by hand, holds over 6,000 drawn plants to the bounds, inside the boundary and beyond.
+  Some 900 of them have fixed rates.
 - That a schedule has the same verdict and margin on the chart as when it's tried alone.
 - That the lanes' shortcuts give the same marks, nearest miss and passing margins, to the bit, as
   src/plain_lanes.tests, which takes none, and that a limit 2 cm to either side of a run's extreme
