@@ -190,7 +190,7 @@ The proofs are about runs that come to an answer. That a sound plant isn't refus
   recommend one that fails this check. The check itself is only tested, at every node.
 - With the gates held still, the double-precision solver has to keep every pressure within 0.01% of
   the net head. It's proved that there's no report unless that held from every start.
-- Each lane's gates have to be at its schedule's knee when its second stage starts.
+- Each lane's gates have to be where its first stage ends when its second stage starts.
 
 **Only tested**
 - The physics, against Joukowsky's rise, Allievi's equations, a wave at a joint, a shaft's swing

@@ -166,6 +166,7 @@ pub fn Model.shaft_inertia(self, start: Start, area: F64) -> F64 {
 pub fn Model.rotor_gain(self) -> F64 { @grid.time_step / @plant.turbine.inertia_kg_m2 * 60.0 / tau }
 
 pub fn Model.closing(self, start: Start, schedule: Schedule) -> Closing {
+  claim @plant.controller.closing is :fixed_rates or result == Closing.in_fixed_times(schedule)
   claim every tick: Size {
     @plant.controller.closing is :fixed_times
       or rates.keeps_to_rates(result, schedule, start.exact_opening(), tick)
