@@ -1,6 +1,9 @@
 # Notes
 
 ## Open questions
+- What if the schedule in use has more margin than any in the sweep? The ticket keeps only the count
+  and the chart's cells to the sweep, so rule 2 decides. If it passes, it's recommended, with exit 0,
+  even when the count is 0. If nothing passes, it can be the nearest miss too.
 - With fixed rates, what if one of my flows leaves no room to a limit, and a part load is also beyond
   the curves? "My own flows are named first" is taken to hold within each fault, so the part load is
   named, with exit 2.
@@ -10,6 +13,7 @@
    the pipe, at every starting flow that I supplied. With fixed rates, it does from every part load
    too.
 2. No schedule that passes has more margin than the recommended one, and if any passes, I get one.
+   That includes the schedule in use.
 3. A schedule's times are whole controller ticks, and its gates shut and never reopen.
 4. With the gates held still, steady flow stays steady.
 5. A schedule never passes on a guess about what my turbine does beyond its curves, and none is
@@ -21,6 +25,8 @@
 8. With fixed rates, from any start, the gates are where the two rates put them at each tick, to
    within 0.001 points of opening.
 9. With fixed times, fixed rates change no answer and cost no time.
+10. The schedule in use passes just when it would if I swept it alone, and has the same margin.
+11. Without `in_use`, every answer is as it was before that field, and no slower.
 
 ## Other rules
 - Each limit has some room between steady running and the limit. A margin is the share of that room
@@ -44,7 +50,9 @@
   touches a limit, there's no room to measure a margin in, so nothing is swept, and the command
   names the place and exits with 1.
 - Of schedules with equal margins, the lowest knee wins, then the shortest first stage, then the
-  shortest second.
+  shortest second. The schedule in use takes its place in that order like any other.
+- The chart's shades go up to the sweep's own best margin, even if the schedule in use has more.
+- `"in_use": null` is refused, as `"closing": null` is.
 - A printed margin is rounded down.
 - A run stops where the turbine leaves its curves. The chart shows `?` if it had broken no limit by
   then. Any other failure is marked by the limit that it's furthest past.
@@ -57,3 +65,5 @@
   billion steps for its longest closing and a tenth of the time after it, since it couldn't finish
   or fit in memory. With fixed rates, that closing is the whole stroke from 100%. A quantity can be
   up to a billion in size, and one that has to be positive can be down to a millionth.
+- The billion steps also limit the schedule in use, as they would if it were swept alone. That's
+  refused with exit 2, naming `in_use`, before the room to any limit is looked at.
