@@ -35,6 +35,9 @@ fn main() -> u8 {
   loaded = load(options.plant) catch e {
     message: Text = match e {
       io.Error(reason) => "{reason}"
+      // An error's own text leaves out an unknown name, which its path has.
+      json.Error(error) if error.path.starts_with("controller.in_use.") =>
+        "\"{error.path}\": {error.reason}"
       json.Error(reason) => "{reason}"
       CurveGap(gap) =>
         "the turbine needs a curve between {gap.from_percent}% and {gap.to_percent}%, since its "

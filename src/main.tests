@@ -2,7 +2,7 @@
 import server/scenarios { CommandResult, run_command, start_command }
 import ./plant { Limits }
 import ./samples {
-  alone, bare_penstock, coarse_example, example, with_fixed_rates, with_narrow_curves,
+  alone, bare_penstock, coarse_example, example, example_file, with_fixed_rates, with_narrow_curves,
   with_openings,
 }
 import ./schedule { Range, Schedule, Sweep }
@@ -241,6 +241,21 @@ test "curves that are exactly 25 points apart get a report" with scenarios {
     "110 │░▓",
     "Recommended, with a margin of 7.7%:",
   ])
+}
+
+test "a wrong, missing or unknown field of the schedule in use is named" with scenarios {
+  (rest, field) = each(
+    (`"knee_percent": 101, "second_ticks": 148`, "knee_percent"),
+    (`"knee_percent": 37`, "second_ticks"),
+    (`"knee_percent": 37, "second_ticks": 148, "delay_ticks": 5`, "delay_ticks"),
+  )
+
+  controller = `"tick_ms": 20, "in_use": {"first_ticks": 163, ` + rest + `}`
+  with_plant(example(), () => {
+    result = run_command("-", input: example_file.replace(`"tick_ms": 20`, controller))
+    expect result.exit_code == 2 and result.stdout == ""
+    expect result.stderr.starts_with("gates: \"controller.in_use.{field}\": ")
+  })
 }
 
 test "a plant that can't be read or simulated exits with 2" with scenarios {

@@ -2,7 +2,7 @@
 // the atmosphere's.
 import json { Json }
 import math { pi }
-import ./schedule { Sweep }
+import ./schedule { Schedule, Sweep }
 import ./turbine { Turbine }
 import ./units { NotNegative, Positive, Signed }
 
@@ -43,6 +43,7 @@ pub data Controller {
   tick_ms: Positive,
   delay_ticks: DelayTicks = 0,
   closing: Governor = :fixed_times,
+  in_use: Schedule? = none,  // what the governor is set to today
 }
 
 pub data Accuracy {
@@ -77,7 +78,7 @@ pub Section is Json
 pub SurgeShaft is Json
 pub Limits is Json
 pub Governor is Json
-pub Controller is Json
+pub Controller is Json { null_is_none = false }
 pub Accuracy is Json
 pub Plant is Json
 

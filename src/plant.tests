@@ -51,3 +51,37 @@ test "a closing has fixed times unless it says fixed rates, and nothing else is 
     expect with_closing(`{"fixed_rates": ` + inner + `}`).contains("controller.closing")
   }
 }
+
+fn with_in_use(value: Str) -> Text {
+  refusal(`"tick_ms": 20`, `"tick_ms": 20, "in_use": ` + value)
+}
+
+const in_use = `{"first_ticks": 163, "knee_percent": 37, "second_ticks": 148}`
+
+test "the schedule in use is optional, and has the bounds of the sweep's values" {
+  expect example().controller.in_use is none
+  (field, given, most) = each(
+    ("first_ticks", "163", 1_000_000_000),
+    ("knee_percent", "37", 100),
+    ("second_ticks", "148", 1_000_000_000),
+  )
+
+  for value in [1, most] {
+    expect with_in_use(in_use.replace(given, "{value}")) == "accepted"
+  }
+
+  too_high = "{most + 1}"
+  for value in ["0", "-1", too_high[..], "1.5", `"1"`, "null", "true", "[1]"] {
+    expect with_in_use(in_use.replace(given, value)).contains("controller.in_use.{field}")
+  }
+}
+
+test "the schedule in use has all three of its fields, and no other" {
+  expect with_in_use(in_use.replace(`"first_ticks": 163,`, "")).contains("first_ticks")
+  expect with_in_use(in_use.replace(`"knee_percent": 37,`, "")).contains("knee_percent")
+  expect with_in_use(in_use.replace(`, "second_ticks": 148`, "")).contains("second_ticks")
+  expect with_in_use(in_use.replace("148", `148, "delay_ticks": 5`)).contains("isn't allowed")
+  for value in ["null", `{}`, "[163, 37, 148]", "163", `"none"`] {
+    expect with_in_use(value).contains("controller.in_use")
+  }
+}

@@ -9,6 +9,8 @@ pub type KneePercent = Int where 1 <= it <= 100
 // With fixed rates, that's the stroke from 100% open.
 pub data Schedule { first_ticks: Ticks, knee_percent: KneePercent, second_ticks: Ticks }
 
+pub Schedule is Json
+
 // The values `from`, `from + step` and so on, up to and including `to`.
 pub data Range { from: Ticks, to: Ticks, step: Ticks = 1 } where from <= to, "from is above to"
 
