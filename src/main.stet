@@ -6,11 +6,11 @@ import cli
 import io
 import json
 import system
+import ./findings { Findings }
 import ./grid { TooFine }
 import ./model { Model, UnreachableFlow, UnreachablePartLoad }
 import ./plant { Plant }
 import ./report
-import ./study
 import ./turbine { CurveGap, max_gap }
 
 // Finds the two-stage gate closing that leaves a hydro plant the most margin when it loses its
@@ -52,7 +52,7 @@ fn main() -> u8 {
     return report_error(2, message)
   }
 
-  findings = study.run(loaded) catch refusal {
+  findings = Findings(loaded) catch refusal {
     exit_code: u8 = if refusal is :no_room(_, _) { 1 } else { 2 }
     return report_error(exit_code, report.refusal_text(loaded, refusal))
   }
@@ -61,5 +61,5 @@ fn main() -> u8 {
     return report_error(3, "the output is incomplete: {e}")
   }
 
-  if findings.verdict is :recommended(_) { 0 } else { 1 }
+  if findings.swept.verdict is :recommended(_) { 0 } else { 1 }
 }

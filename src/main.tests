@@ -2,8 +2,8 @@
 import server/scenarios { CommandResult, run_command, start_command }
 import ./plant { Limits }
 import ./samples {
-  alone, bare_penstock, coarse_example, example, example_file, with_fixed_rates, with_narrow_curves,
-  with_openings,
+  alone, bare_penstock, coarse_example, example, example_file, using, with_fixed_rates,
+  with_narrow_curves, with_openings,
 }
 import ./schedule { Range, Schedule, Sweep }
 import ./turbine { GateCurve, Turbine }
@@ -241,6 +241,63 @@ test "curves that are exactly 25 points apart get a report" with scenarios {
     "110 │░▓",
     "Recommended, with a margin of 7.7%:",
   ])
+}
+
+fn closing(first_ticks: Int, knee_percent: Int, second_ticks: Int) -> Schedule {
+  Schedule { first_ticks, knee_percent, second_ticks }
+}
+
+// The schedule in use adds this fifth line to the report, and changes nothing else.
+fn expect_in_use(plant: Plant, schedule: Schedule, line: Str) {
+  with_plant(plant, () => {
+    without = run_command("plant.json")
+    var lines = without.stdout.lines()
+    lines.insert(4, line)
+    expect run_command("-", input: json.encode(using(plant, schedule)))
+      == CommandResult { ..without, stdout: "{lines.join("\n")}\n" }
+  })
+}
+
+test "a schedule in use may fail on low pressure, long after its gates have shut" with scenarios {
+  expect_in_use(
+    alone(bare_penstock(), closing(110, 10, 20)),
+    closing(90, 30, 35),
+    "In use: 90 ticks to a knee of 30%, then 35 ticks. It fails on low pressure, with a margin of -3.0%.",
+  )
+}
+
+test "a schedule in use that breaks a limit and then leaves the curves has left them"
+    with scenarios {
+  var plant = with_narrow_curves(coarse_example())
+  plant.limits.max_speed_rpm = 601.0
+  expect_in_use(
+    plant,
+    closing(90, 50, 1),
+    "In use: 90 ticks to a knee of 50%, then 1 tick. It takes the turbine beyond its curves.",
+  )
+}
+
+test "a schedule in use doesn't get a report for a plant that has none" with scenarios {
+  var plant = coarse_example()
+  match each(0..3) {
+    0 => plant.limits.max_speed_rpm = 600.0
+    1 => plant.starting_flows_m3_s = [12.5]
+    else => plant.sweep.first_ticks.to = 900_000_000
+  }
+
+  with_plant(plant, () => {
+    refusal = run_command("plant.json")
+    expect refusal.stdout == ""
+    expect run_command("-", input: json.encode(using(plant, closing(50, 20, 50)))) == refusal
+  })
+}
+
+test "a schedule in use that's too long to sweep alone is refused" with scenarios {
+  expect_refusal(
+    using(coarse_example(), closing(1_000_000_000, 50, 1)),
+    2,
+    "controller.in_use needs over a billion steps; look at its first_ticks and second_ticks",
+  )
 }
 
 test "a wrong, missing or unknown field of the schedule in use is named" with scenarios {

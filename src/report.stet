@@ -2,6 +2,7 @@
 import unicode
 import ./chart
 import ./choice { Review }
+import ./findings { Findings }
 import ./limits { Gauge, Limit, Place, gauges }
 import ./model { Model, Start }
 import ./profile
@@ -9,12 +10,12 @@ import ./schedule { Schedule }
 import ./study { Refusal, Study }
 import ./trace { Trace }
 
-pub fn text(model: Model, study: Study) -> Text {
+pub fn text(model: Model, findings: Findings) -> Text {
+  study = findings.swept
   recommended: Size? = if study.verdict is :recommended(review) { review.at } else { none }
-  var parts: List<Text> = [
-    summary(model, study),
-    chart.draw(model.plant.sweep, study.outcomes, recommended),
-  ]
+  var opening = summary(model, study)
+  if findings.in_use is some(alone) { opening.add(in_use_line(model, alone)) }
+  var parts: List<Text> = [opening, chart.draw(model.plant.sweep, study.outcomes, recommended)]
 
   match study.verdict {
     :recommended(review) => parts.append(details(model, study, review, "Recommended"))
@@ -45,6 +46,23 @@ fn summary(model: Model, study: Study) -> Text {
     With the gates held still, every pressure stays within {study.drift.to_fixed(3)} m.
 
     """
+}
+
+fn in_use_line(model: Model, alone: Study) -> Text {
+  judgment: Text = match alone.verdict {
+    :recommended(review) =>
+      "passes, with a margin of {percent(choice.outcome_of(model, review.traces).margin())}"
+    :nearest_miss(review) => {
+      outcome = choice.outcome_of(model, review.traces)
+      "fails on {outcome.tightest().title}, with a margin of {percent(outcome.margin())}"
+    }
+    :all_left_curves => "takes the turbine beyond its curves"
+  }
+
+  schedule = alone.schedules[0]
+  first = schedule.first_ticks.with_noun("tick", "ticks")
+  second = schedule.second_ticks.with_noun("tick", "ticks")
+  "In use: {first} to a knee of {schedule.knee_percent}%, then {second}. It {judgment}.\n"
 }
 
 fn details(model: Model, study: Study, review: Review, title: Str) -> List<Text> {
@@ -136,6 +154,8 @@ fn opening_of(start: Start) -> Text { "{(start.opening * 100.0).to_fixed(1)}%" }
 pub fn refusal_text(model: Model, refusal: Refusal) -> Text {
   match refusal {
     :too_many_schedules => "the sweep has more than {study.max_schedules.with_commas()} schedules"
+    :in_use_too_long =>
+      "controller.in_use needs over a billion steps; look at its first_ticks and second_ticks"
     :no_room(start, gauge) =>
       "no schedule can pass: steady running at {start_name(start)} leaves no room to the "
         + "{gauge.limit.title} limit ({place_name(model, gauge.place)}: "

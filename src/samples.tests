@@ -263,6 +263,12 @@ pub fn alone(take plant: Plant, schedule: Schedule) -> Plant {
   plant
 }
 
+// The plant with this schedule in use.
+pub fn using(take plant: Plant, schedule: Schedule) -> Plant {
+  plant.controller.in_use = schedule
+  plant
+}
+
 // Here the shaft goes on rising long after it has overflowed.
 pub fn overflowing_plant() -> Plant {
   var plant = long_example()

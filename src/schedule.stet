@@ -36,6 +36,14 @@ pub data Sweep { first_ticks: Range, knee_percent: Range, second_ticks: Range }
 
 pub Sweep is Json
 
+pub fn Sweep.only(schedule: Schedule) -> Sweep {
+  Sweep {
+    first_ticks: Range { from: schedule.first_ticks, to: schedule.first_ticks },
+    knee_percent: Range { from: schedule.knee_percent, to: schedule.knee_percent },
+    second_ticks: Range { from: schedule.second_ticks, to: schedule.second_ticks },
+  }
+}
+
 pub fn Sweep.count(self) -> i128 {
   i128(@knee_percent.count()) * @first_ticks.count() * @second_ticks.count()
 }

@@ -15,6 +15,7 @@ pub const max_schedules = 100_000_000
 
 pub type Refusal =
   | too_many_schedules
+  | in_use_too_long
   | no_room(start: Start, gauge: Gauge)  // Steady running is already at a limit, or past it.
   | unsteady(start: Start)
 
