@@ -16,7 +16,11 @@ const legend = """
 pub fn draw(sweep: Sweep, outcomes: [Outcome], recommended: Size?) -> Text {
   require outcomes.size == sweep.count()
 
-  best_margin = recommended.map(at => outcomes[at].margin()) else 0.0
+  var best_margin = 0.0
+  for outcome in outcomes {
+    if outcome.passes() { best_margin = max(best_margin, outcome.margin()) }
+  }
+
   marks = List.filled_by(outcomes.size, at => {
     if at == recommended { '@' } else { mark(outcomes[at], best_margin) }
   })

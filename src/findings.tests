@@ -2,10 +2,11 @@ import ./choice
 import ./limits { is_safe }
 import ./samples { Changes, ShortTicks, alone, coarse_example, ideal_plant, using, varied }
 import ./samples { with_fixed_rates }
-import ./schedule { KneePercent }
+import ./schedule { KneePercent, Range }
 import ./study { Verdict }
 import ./textbook
 import ./trace
+import ./turbine { GateCurve, Turbine }
 
 fn verdict_in_use(plant: Plant, schedule: Schedule) -> Verdict {
   Findings(Model(using(plant, schedule))).in_use?.verdict else panic("there's one in use")
@@ -65,4 +66,64 @@ test "the limit on steps goes by the schedule in use and the sweep, each by itse
     ..long,
     second_ticks: ticks,
   }) fails Refusal.in_use_too_long
+}
+
+// The schedule that the report shows, and whether it's recommended.
+fn shown(found: Study) -> (Schedule, Bool)? {
+  match found.verdict {
+    :recommended(review) => (found.schedules[review.at], true)
+    :nearest_miss(review) => (found.schedules[review.at], false)
+    :all_left_curves => none
+  }
+}
+
+fn shown_with(plant: Plant, swept: Schedule, in_use: Schedule) -> (Schedule, Bool)? {
+  model = Model(using(alone(plant, swept), in_use))
+  findings = Findings(model)
+  shown(findings.best(model))
+}
+
+test "the same schedule is shown, whichever of two is in use, as when both are swept" {
+  var plant = Plant { ..coarse_example(), starting_flows_m3_s: [10.0] }
+  curves = plant.turbine.curves.map(curve => GateCurve {
+    ..curve,
+    flow_factors: curve.flow_factors[..7],
+    torque_factors: curve.torque_factors[..7],
+  })
+
+  speed_factors = plant.turbine.speed_factors[..7]
+  plant.turbine = Turbine { ..plant.turbine, speed_factors, curves }
+
+  // Each first stage's ticks, and whether it passes. The last two leave the curves.
+  cases: List<(Int, Bool?)> = [
+    (10, false),
+    (20, false),
+    (40, true),
+    (50, true),
+    (70, false),
+    (3000, none),
+    (4000, none),
+  ]
+
+  i = each(1..7)
+  ((short, passes), (long, _)) = (cases[each(0..i)], cases[i])
+  quick = Schedule { first_ticks: short, knee_percent: 50, second_ticks: 50 }
+  slow = Schedule { ..quick, first_ticks: long }
+  expect shown_with(plant, quick, quick) == passes.map(it => (quick, it))
+
+  var both = alone(plant, quick)
+  both.sweep.first_ticks = Range { from: short, to: long, step: long - short }
+  expected = shown(study.run(Model(both)))
+  expect shown_with(plant, quick, slow) == expected and shown_with(plant, slow, quick) == expected
+}
+
+test "of equal margins, the first in a sweep's order is shown, whichever is in use" {
+  // Each of these shuts the gates by 1% a tick.
+  low = Schedule { first_ticks: 75, knee_percent: 25, second_ticks: 25 }
+  high = Schedule { first_ticks: 50, knee_percent: 50, second_ticks: 50 }
+  var plant = coarse_example()
+  passes = each(true, false)
+  plant.limits.max_speed_rpm = if passes { 900.0 } else { 650.0 }
+  expect shown_with(plant, low, high) == (low, passes)
+  expect shown_with(plant, high, low) == (low, passes)
 }

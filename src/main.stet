@@ -61,5 +61,5 @@ fn main() -> u8 {
     return report_error(3, "the output is incomplete: {e}")
   }
 
-  if findings.swept.verdict is :recommended(_) { 0 } else { 1 }
+  if findings.best(loaded).verdict is :recommended(_) { 0 } else { 1 }
 }

@@ -277,6 +277,41 @@ test "a schedule in use that breaks a limit and then leaves the curves has left 
   )
 }
 
+test "a schedule in use that has the most margin is recommended, though it's off the chart"
+    with scenarios {
+  var plant = bare_penstock()
+  plant.sweep.first_ticks.to = 100
+  with_better = using(plant, closing(110, 10, 20))
+  expect_lines(with_better, 0, [
+    "In use: 110 ticks to a knee of 10%, then 20 ticks. It passes, with a margin of 14.8%.",
+    "Recommended, with a margin of 14.8%:",
+    "  close to 10% of the starting opening in  110 ticks  2.200 s",
+  ])
+
+  // The chart is the sweep's own, and its best schedule gets the darkest shade.
+  with_plant(plant, () => {
+    without = run_command("plant.json").stdout
+    report = run_command("-", input: json.encode(with_better)).stdout
+    expect report.lines()[..4] == without.lines()[..4]
+    expect report.lines()[6..11].join("\n") == without.lines()[5..10].join("\n").replace("@", "█")
+  })
+}
+
+test "a schedule in use that passes is recommended when none in the sweep does" with scenarios {
+  expect_lines(using(alone(bare_penstock(), closing(90, 30, 35)), closing(110, 10, 20)), 0, [
+    "Schedules that pass at 3 starting flows: 0 of 1.",
+    "90 │v",
+    "Recommended, with a margin of 14.8%:",
+  ])
+}
+
+test "a schedule in use that fails by the least is the nearest miss" with scenarios {
+  expect_lines(using(alone(bare_penstock(), closing(20, 30, 35)), closing(90, 30, 35)), 1, [
+    "Do not use. The nearest miss, with a margin of -3.0%:",
+    "  close to 30% of the starting opening in  90 ticks  1.800 s",
+  ])
+}
+
 test "a schedule in use doesn't get a report for a plant that has none" with scenarios {
   var plant = coarse_example()
   match each(0..3) {

@@ -11,11 +11,18 @@ import ./study { Refusal, Study }
 import ./trace { Trace }
 
 pub fn text(model: Model, findings: Findings) -> Text {
-  study = findings.swept
-  recommended: Size? = if study.verdict is :recommended(review) { review.at } else { none }
-  var opening = summary(model, study)
+  swept = findings.swept
+  study = findings.best(model)
+
+  // The schedule in use may be recommended, and yet have no cell on the chart.
+  recommended: Size? = match study.verdict {
+    :recommended(review) => swept.schedules.find(study.schedules[review.at])
+    else => none
+  }
+
+  var opening = summary(model, swept)
   if findings.in_use is some(alone) { opening.add(in_use_line(model, alone)) }
-  var parts: List<Text> = [opening, chart.draw(model.plant.sweep, study.outcomes, recommended)]
+  var parts: List<Text> = [opening, chart.draw(model.plant.sweep, swept.outcomes, recommended)]
 
   match study.verdict {
     :recommended(review) => parts.append(details(model, study, review, "Recommended"))

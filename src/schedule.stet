@@ -11,6 +11,12 @@ pub data Schedule { first_ticks: Ticks, knee_percent: KneePercent, second_ticks:
 
 pub Schedule is Json
 
+// This is a sweep's order, which settles equal margins.
+pub fn Schedule.comes_before(self, other: Schedule) -> Bool {
+  (@knee_percent, @first_ticks, @second_ticks)
+    < (other.knee_percent, other.first_ticks, other.second_ticks)
+}
+
 // The values `from`, `from + step` and so on, up to and including `to`.
 pub data Range { from: Ticks, to: Ticks, step: Ticks = 1 } where from <= to, "from is above to"
 
