@@ -43,6 +43,8 @@ pub data Sweep { first_ticks: Range, knee_percent: Range, second_ticks: Range }
 pub Sweep is Json
 
 pub fn Sweep.only(schedule: Schedule) -> Sweep {
+  claim every other: Schedule { result.has(other) == (other == schedule) }
+
   Sweep {
     first_ticks: Range { from: schedule.first_ticks, to: schedule.first_ticks },
     knee_percent: Range { from: schedule.knee_percent, to: schedule.knee_percent },
