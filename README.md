@@ -55,6 +55,30 @@ curves (exit 2) or leaves no room to a limit (exit 1), the lowest is named and t
 
 **Nothing is promised between whole percents,** where peaks 0.6 m higher have been seen.
 
+## The schedule in use
+To find out whether the governor's present setting is safe, give it to the controller:
+
+    "in_use": {"first_ticks": 163, "knee_percent": 37, "second_ticks": 148}
+
+All three are required, and are whole numbers: 1 to a billion ticks, and a knee of 1% to 100%. It
+needn't be on the sweep's grid, or inside its ranges. It's judged as if you'd swept it alone, with
+the same delay and kind of closing, from every starting flow and part load. The report gets a fifth
+line, in one of these forms:
+
+    In use: 163 ticks to a knee of 37%, then 148 ticks. It passes, with a margin of 8.3%.
+    In use: 1 tick to a knee of 95%, then 120 ticks. It fails on high pressure, with a margin of -130.2%.
+    In use: 1,200 ticks to a knee of 50%, then 300 ticks. It takes the turbine beyond its curves.
+
+A failure names the limit that it's furthest past: `high pressure`, `low pressure` or `speed`, and the
+first of those if they're equal. If it leaves the curves from any start, it gets the last form,
+whatever else it broke. A failure doesn't change the exit code. But one that would take over a
+billion steps is refused with exit 2, as it would be in a sweep.
+
+The first line's count and the chart cover just the sweep. **If the schedule in use passes with more
+margin than any there, it's the one that's recommended,** with exit 0, even if the count is 0. The
+chart then has no `@`, unless it has a cell for that schedule. If nothing passes, the schedule in use
+can be the nearest miss in the same way.
+
 ## The plant file
 It's JSON, like [examples/francis.json](examples/francis.json). Levels and elevations share one
 datum, and pressures are in metres of water above the atmosphere's. Unknown fields are refused.
@@ -68,7 +92,7 @@ datum, and pressures are in metres of water above the atmosphere's. Unknown fiel
 | `turbine` | `diameter_m`, `speed_rpm`, `inertia_kg_m2` of all that rotates, rising `speed_factors` (n_ED, with n in turns a second), and `curves`. Each curve has an `opening_percent` above 0, and `flow_factors` (Q_ED) and `torque_factors` (T_ED) at those speeds, as in IEC 60193 |
 | `starting_flows_m3_s` | A schedule has to pass from every one |
 | `limits` | `max_pressure_m`, `min_pressure_m` (-10 or more) and `max_speed_rpm` |
-| `controller` | `tick_ms`, `delay_ticks` before the gates move (default 0), and `closing`, which is `"fixed_times"` (the default) or `"fixed_rates"` |
+| `controller` | `tick_ms`, `delay_ticks` before the gates move (default 0), and `closing`, which is `"fixed_times"` (the default) or `"fixed_rates"`. It may have the schedule that's `in_use` |
 | `sweep` | `first_ticks`, `knee_percent` and `second_ticks`, each with whole `from`, `to` and `step` (default 1). Every combination is tried |
 | `accuracy` (optional) | `penstock_reaches`, the fewest below the shaft (32); `wave_speed_tolerance_percent`, how far a wave speed may be changed to fit the time step (2); and `follow_at_least_s` (0), which is explained below |
 
@@ -172,11 +196,15 @@ The proofs are about runs that come to an answer. That a sound plant isn't refus
   time, is only tested.
 - No starting flow's opening is past the last curve, and nothing is simulated on curves that are
   over 25 points apart, counting from shut. Which gap is named is only tested.
-- A study has an outcome for every schedule in the plant's sweep, and for no other.
+- The sweep has an outcome for every schedule in the plant's ranges, and for no other.
 - Going by the margins that the solvers worked out, no passing schedule has more than the
   recommended one, and there's a recommendation whenever one passes. A nearest miss broke a limit in
   its review, and no schedule that stayed on the curves has over 0.01 points more margin than it
   shows. Those margins are only tested.
+- The schedule in use gets the very result that it would if it were swept alone, and changes nothing
+  in the sweep's own. Of the two results, the one that's picked for the report is a recommendation
+  just when either is, and the other has no more margin if it's of the same kind. Which of equals is
+  picked, the fifth line's words and the exit code are only tested.
 - The review of a recommendation or a nearest miss has a whole run for each starting flow and part
   load. It takes every tick in order, from steady running until the whole time after its own gates
   shut, however the cores share the work. What happens within a tick is only tested.
