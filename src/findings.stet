@@ -69,18 +69,13 @@ spec fn has_more_margin(model: Model, one: Review, other: Review) -> Bool {
 
 fn outranks(model: Model, one: Study, other: Study) -> Bool {
   match (one.verdict, other.verdict) {
-    (:recommended(a), :recommended(b)) | (:nearest_miss(a), :nearest_miss(b)) => if margin_of(
-      model, a,
-    ) == margin_of(model, b) {
-      one.schedules[a.at].comes_before(other.schedules[b.at])
-    } else {
-      margin_of(model, a) > margin_of(model, b)
+    (:recommended(review), :recommended(rival)) | (:nearest_miss(review), :nearest_miss(rival)) => {
+      margin = choice.outcome_of(model, review.traces).margin()
+      to_beat = choice.outcome_of(model, rival.traces).margin()
+      is_earlier = one.schedules[review.at].comes_before(other.schedules[rival.at])
+      margin > to_beat or (margin == to_beat and is_earlier)
     }
     (:recommended(_), _) | (:nearest_miss(_), :all_left_curves) => true
     else => false
   }
-}
-
-fn margin_of(model: Model, review: Review) -> F64 {
-  choice.outcome_of(model, review.traces).margin()
 }
