@@ -31,6 +31,10 @@ check 100 60 170 0 \
 check 1 95 120 0 \
   'In use: 1 tick to a knee of 95%, then 120 ticks. It fails on high pressure, with a margin of -130.2%.'
 
+# This one isn't the owner's. It takes over five hours to close, far beyond the sweep's ranges.
+check 1000000 37 1000 0 \
+  'In use: 1,000,000 ticks to a knee of 37%, then 1,000 ticks. It fails on speed, with a margin of -45.9%.'
+
 # These curves lack the three highest speeds.
 sed -E '/_factors/s/(, *[-0-9.]+){3}\]/]/' plant.json > short.json
 mv short.json plant.json
