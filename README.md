@@ -176,7 +176,17 @@ With fixed rates, each part load costs about as much as a flow. The example's 3,
 2.5 s and 11 MB, and the long tunnel's 19,565 take 20 s and 26 MB.
 
 ## What's proved, and what isn't
-The proofs are about runs that come to an answer. That a sound plant isn't refused is only tested.
+The *lanes* are the fast solver, which sweeps every schedule. The *review* is the double-precision
+run of the one that's shown. A *start* is a starting flow or a part load.
+
+These gaps apply to everything below:
+- The proofs are about runs that come to an answer. That a sound plant isn't refused is only tested.
+- They go by the pressures, speeds and margins that the solvers work out, and those are only tested.
+  So are the report's words and figures, and the exit code.
+- **Nothing bounds the error from cutting the pipe into reaches.** "Close margins" covers only
+  rounding. With a surge shaft, a schedule recommended with a margin of 19% has failed on a finer
+  grid ([REVIEWS.md](REVIEWS.md)). Before you rely on a schedule, try it alone and keep doubling
+  `penstock_reaches` until its margin settles.
 
 **Proved**
 - At every tick, a schedule's gate position is no higher than at any earlier one. With fixed times,
@@ -184,33 +194,31 @@ The proofs are about runs that come to an answer. That a sound plant isn't refus
   ticks by their type. The lanes' gates go through those same positions in each stage, however long
   it is.
 - With fixed rates, from any start, each tick's position is within 0.0000004 points of where the two
-  rates put the gates, and they shut on the first tick that the rates say. The proof takes the
-  starting opening as a whole number of tiny units. Converting it to those is only tested.
+  rates put the gates, and they shut on the first tick that the rates say. Turning the starting
+  opening into the whole number that this proof uses is only tested.
 - With fixed rates, every whole percent up to each flow's opening is a start, and so counts in the
   review and the steady check below. That part loads stop there, and the flow that each one passes,
   are only tested.
 - The gates don't reopen between ticks either, even by a rounding, and shut gates have an opening of
-  exactly zero. For the lanes, that's proved of every opening that a turbine is given, even after
-  its lane is copied. For the review, it's proved of the opening at each tick and step.
-  That an opening is the right size, and that the solvers take each step and stage at the right
-  time, is only tested.
+  exactly zero. That holds in both solvers. That an opening is the right size, and that the solvers
+  take each step and stage at the right time, is only tested.
 - No starting flow's opening is past the last curve, and nothing is simulated on curves that are
   over 25 points apart, counting from shut. Which gap is named is only tested.
-- The sweep has an outcome for every schedule in the plant's ranges, and for no other.
-- Going by the margins that the solvers worked out, no passing schedule has more than the
-  recommended one, and there's a recommendation whenever one passes. A nearest miss broke a limit in
-  its review, and no schedule that stayed on the curves has over 0.01 points more margin than it
-  shows. Those margins are only tested.
-- The schedule in use gets the very result that it would if it were swept alone, and changes nothing
-  in the sweep's own. Of the two results, the one that's picked for the report is a recommendation
-  just when either is, and the other has no more margin if it's of the same kind. Which of equals is
-  picked, the fifth line's words and the exit code are only tested.
-- The review of a recommendation or a nearest miss has a whole run for each starting flow and part
-  load. It takes every tick in order, from steady running until the whole time after its own gates
-  shut, however the cores share the work. What happens within a tick is only tested.
-- An outcome's mark is a shade only if it passes, and the rule for ending a run early can't change
-  whether it does, provided that the forecast holds. The forecast, and where each mark goes on the
-  chart, are only tested.
+- The sweep lists every schedule in the plant's ranges, and no other. That the lanes run each one
+  from every start, and give it its own result, is only tested.
+- If any schedule passes, one is recommended, and none that passes has over 0.01 points more margin
+  than it shows. A nearest miss broke a limit in its review, and no schedule that stayed on the
+  curves has over 0.01 points more margin than it shows.
+- The schedule in use gets the same result as a sweep of just that schedule. That adding `in_use` to
+  a plant file changes no sweep's results is only tested.
+- If the schedule in use or the sweep's best passes, the one that's shown passes. If both pass, or
+  both are nearest misses, the other has no more margin. Which of equals is shown is only tested.
+- The review runs from every start, and takes every tick in order, from steady running until the
+  time after the gates shut is up. How long that time is, and what happens within a tick, are only
+  tested.
+- A schedule gets a shade on the chart only if it passes. Ending its run early can't change whether
+  it passes, provided that the forecast of later pressures holds. The forecast, and where each mark
+  goes on the chart, are only tested.
 
 **Checked on every run**
 - The recommended schedule is simulated again from every starting flow and part load, and has to
